@@ -1,0 +1,165 @@
+"""Answers the port in mailboxes.stet. It only opens and decodes mail, and leaves the editing to Stet."""
+import codecs
+import email
+import email.errors
+import email.header
+import email.utils
+import mailbox
+import os
+import re
+from datetime import datetime, timedelta, timezone
+
+from stet import Damage, Message, Sent
+
+# An envelope line that has a time in it, or else one that's followed by a usual header.
+MESSAGE_START = re.compile(
+    rb"From \S+ +\w{3},? .*\d\d:\d\d.*\n(?:[!-9;-~]+:|\r?\n)"
+    rb"|From .*\n(?i:from|to|date|subject|received|return-path|message-id|mime-version|content-type|x-[\w-]+):"
+)
+ESCAPED_FROM = re.compile(rb"^>(>*From )", re.MULTILINE)
+MESSAGE_ID = re.compile(r"<[^<>\s]+>")
+
+
+def read(path):
+    stored = maildir_messages(path) if os.path.isdir(path) else mbox_messages(path)
+    return [decode_message(place, raw) for place, raw in stored]
+
+
+def mbox_messages(path):
+    """Yields each message's place and bytes."""
+    with open(path, "rb") as file:
+        first_line = next((line for line in file if line.strip()), None)
+    if first_line is not None and not first_line.startswith(b"From "):
+        raise ValueError("it isn't an mbox file, since it doesn't begin with a From line")
+
+    box = mailbox.mbox(path, create=False)
+    try:
+        stored = (box.get_bytes(key, from_=True) for key in box.iterkeys())
+        for number, raw in enumerate(rejoined(stored), start=1):
+            yield f"message {number}", ESCAPED_FROM.sub(rb"\1", raw.partition(b"\n")[2])
+    finally:
+        box.close()
+
+
+def rejoined(pieces):
+    """Undoes the splits that the mailbox module makes at any line of a letter that begins with "From "."""
+    message = []
+    for piece in pieces:
+        if message and MESSAGE_START.match(piece):
+            yield b"\n".join(message)
+            message = []
+        message.append(piece)
+    if message:
+        yield b"\n".join(message)
+
+
+def maildir_messages(path):
+    """Yields each message's place and bytes, including those in the Maildir's own folders."""
+    if not all(os.path.isdir(os.path.join(path, name)) for name in ("cur", "new")):
+        raise ValueError("it isn't a Maildir, since it doesn't have the folders cur and new")
+
+    top = mailbox.Maildir(path, create=False)
+    folders = [(f".{name}/", top.get_folder(name)) for name in sorted(top.list_folders())]
+    for prefix, box in [("", top), *folders]:
+        # A hidden file, such as .DS_Store, isn't a message.
+        for key in sorted(key for key in box.keys() if not key.startswith(".")):
+            yield decode_text(os.fsencode(f"file {prefix}{key}"), None, set()), box.get_bytes(key)
+
+
+def decode_message(place, raw):
+    damage, attachments = set(), []
+    message = email.message_from_bytes(raw)
+    headers = decode_headers(message, damage)
+    body = body_text(message, attachments, damage)
+    return Message(
+        place=place,
+        id=next(iter(MESSAGE_ID.findall(headers.get("message-id", ""))), ""),
+        references=MESSAGE_ID.findall(headers.get("references", "") + headers.get("in-reply-to", "")),
+        sender=headers.get("from", ""),
+        recipients=", ".join(headers[name] for name in ("to", "cc") if headers.get(name)),
+        subject=headers.get("subject", ""),
+        date_header=headers.get("date", ""),
+        sent=parse_date(headers.get("date", "")),
+        body=body,
+        attachments=attachments,
+        damage=sorted(damage),
+    )
+
+
+def decode_headers(message, damage):
+    """Returns the headers that the manuscript uses, by their names in lower case."""
+    wanted = ("message-id", "references", "in-reply-to", "from", "to", "cc", "subject", "date")
+    return {
+        name.lower(): decode_header(value, damage)
+        for name, value in reversed(list(message.raw_items()))
+        if name.lower() in wanted
+    }
+
+
+def decode_header(value, damage):
+    """Returns a header's text on one line. It may have both raw 8-bit text and encoded words."""
+
+    def decode_words(match):
+        try:
+            words = email.header.decode_header(match[0])
+        except email.errors.HeaderParseError:
+            return match[0]
+        return "".join(
+            word if isinstance(word, str) else decode_text(word, charset, damage) for word, charset in words
+        )
+
+    text = decode_text(value.encode("utf-8", "surrogateescape"), None, damage)
+    encoded_word = r"=\?[^?\s]+\?[bBqQ]\?[^?]*\?="
+    return " ".join(re.sub(rf"{encoded_word}(?:\s+{encoded_word})*", decode_words, text).split())
+
+
+def decode_text(data, charset, damage):
+    """Decodes by the declared charset, or as UTF-8, or failing those by a guess that's noted as damage."""
+    try:
+        declared = codecs.lookup(charset or "ascii").name
+    except (LookupError, ValueError):
+        declared = "ascii"
+
+    # Mail that's labeled Latin-1 often has Windows' curly quotes in it.
+    for name in ("cp1252" if declared == "iso8859-1" else declared, "utf-8"):
+        try:
+            text = data.decode(name)
+            text.encode("utf-8")  # Some codecs let half of a surrogate pair through.
+            return text
+        except (LookupError, ValueError):
+            continue
+
+    damage.add(Damage.guessed_characters)
+    is_mostly_utf8 = not data.decode("utf-8", "ignore").isascii()
+    return data.decode("utf-8" if declared == "utf-8" and is_mostly_utf8 else "cp1252", "replace")
+
+
+def parse_date(header):
+    """Returns None unless the header names a real day. The time that a server received it is no substitute."""
+    try:
+        fields = email.utils.parsedate_tz(header)
+        # Programs with the year-2000 bug wrote years such as 100.
+        if fields is None or fields[0] < 1900:
+            return None
+        clock = datetime(*fields[:5], min(fields[5], 59), tzinfo=timezone.utc)
+        return Sent(day=clock.date(), moment=clock - timedelta(seconds=fields[9] or 0))
+    except (ValueError, OverflowError, IndexError):
+        return None
+
+
+def body_text(part, attachments, damage):
+    """Returns the writing in a MIME part, and lists whatever else it holds in attachments."""
+    kind = part.get_content_type()
+    if part.is_multipart():
+        text = "\n\n".join(filter(None, (body_text(child, attachments, damage) for child in part.get_payload())))
+    elif kind == "text/plain" and part.get_content_disposition() != "attachment" or kind.startswith("multipart/"):
+        # A multipart whose boundary is missing is printed as it is, rather than lost.
+        text = decode_text(part.get_payload(decode=True), part.get_content_charset(), damage)
+        text = re.sub(r"\r\n?", "\n", text)
+    else:
+        attachments.append(decode_header(part.get_filename() or f"unnamed {kind}", damage))
+        text = ""
+
+    if part.defects:
+        damage.add(Damage.broken_structure)
+    return text

@@ -1,0 +1,43 @@
+// These tests run the real Python.
+
+fn messages_in(mailbox: grants.Readable) -> List<Message> {
+  :ok(messages) = Mailboxes.read(mailbox) else panic("the mailbox should be readable")
+  messages
+}
+
+test "headers and text are decoded, and a line that begins with From stays in its letter" {
+  messages = messages_in(grants.readable("testdata/encodings.mbox"))
+  expect messages.size == 2
+  expect messages[0] == Message {
+    place: "message 1",
+    id: "<farm@example.org>",
+    references: ["<first@example.org>"],
+    sender: "Renée Hale <mom@example.org>",
+    recipients: "ann@example.org, bob@example.org",
+    subject: "The old farm",
+    date_header: "Wed, 3 Mar 2004 23:30:00 -0800",
+    sent: Sent {
+      day: time.Date { year: 2004, month: 3, day: 3 },
+      moment: time.parse("2004-03-04T07:30:00Z") else panic("that's a time"),
+    },
+    body: "It’s near the café.\nFrom there we walked.\n\nFrom then on it rained.\n",
+  }
+}
+
+test "a damaged message keeps its words, and an impossible date is no date" {
+  message = messages_in(grants.readable("testdata/encodings.mbox"))[1]
+  expect message.body == "It cost £5." and message.attachments == ["barn.jpg"]
+  expect message.damage == [:broken_structure, :guessed_characters]
+  expect message.sent is none
+}
+
+test "a Maildir is read along with its folders" {
+  messages = messages_in(grants.readable("testdata/maildir"))
+  expect messages.map(message => "{message.place}: {message.subject}")
+    == ["file 2.host: Received", "file 3.host: Unread", "file .Sent/1.host: Sent"]
+}
+
+test "other files and folders are refused" {
+  expect Mailboxes.read(grants.readable("testdata/notes.txt")) is :failed(_)
+  expect Mailboxes.read(grants.readable("testdata")) is :failed(_)
+}

@@ -1,0 +1,3 @@
+Subject: Unread
+
+Hello again.

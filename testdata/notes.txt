@@ -1,0 +1,1 @@
+A shopping list, and not a mailbox.
