@@ -1,1 +1,2 @@
 # Only Python's standard library is used.
+# files: src/plain_text.py

@@ -9,6 +9,7 @@ import os
 import re
 from datetime import datetime, timedelta, timezone
 
+from plain_text import html_to_text, unflowed
 from stet import Damage, Message, Sent
 
 # An envelope line that has a time in it, or else one that's followed by a usual header.
@@ -148,14 +149,21 @@ def parse_date(header):
 
 
 def body_text(part, attachments, damage):
-    """Returns the writing in a MIME part, and lists whatever else it holds in attachments."""
+    """Returns the writing in a MIME part, with > before quoted lines, and lists its other files in attachments."""
     kind = part.get_content_type()
-    if part.is_multipart():
+    is_attached = part.get_content_disposition() == "attachment"
+    if kind == "message/rfc822" and part.is_multipart():
+        text = forwarded_text(part.get_payload(0), attachments, damage)
+    elif kind == "multipart/alternative" and part.is_multipart():
+        # Plain text is preferred, since it's the form that replies usually quote.
+        forms = sorted(part.get_payload(), key=lambda form: form.get_content_type() != "text/plain")
+        texts = [body_text(form, attachments, damage) for form in forms]
+        text = next((text for text in texts if text.strip()), "")
+    elif part.is_multipart():
         text = "\n\n".join(filter(None, (body_text(child, attachments, damage) for child in part.get_payload())))
-    elif kind == "text/plain" and part.get_content_disposition() != "attachment" or kind.startswith("multipart/"):
+    elif kind in ("text/plain", "text/html") and not is_attached or kind.startswith("multipart/"):
         # A multipart whose boundary is missing is printed as it is, rather than lost.
-        text = decode_text(part.get_payload(decode=True), part.get_content_charset(), damage)
-        text = re.sub(r"\r\n?", "\n", text)
+        text = leaf_text(part, damage)
     else:
         attachments.append(decode_header(part.get_filename() or f"unnamed {kind}", damage))
         text = ""
@@ -163,3 +171,27 @@ def body_text(part, attachments, damage):
     if part.defects:
         damage.add(Damage.broken_structure)
     return text
+
+
+def leaf_text(part, damage):
+    text = decode_text(part.get_payload(decode=True), part.get_content_charset(), damage)
+    text = re.sub(r"\r\n?", "\n", text)
+    if part.get_content_type() == "text/html":
+        return html_to_text(text)
+    if str(part.get_param("format")).lower() == "flowed":
+        return unflowed(text, deletes_space=str(part.get_param("delsp")).lower() == "yes")
+    return text
+
+
+def forwarded_text(message, attachments, damage):
+    """Writes an attached message as if it had been forwarded in the text, so that it can be rescued."""
+    headers = decode_headers(message, damage)
+    names = [name for name in ("date", "to", "cc", "subject") if name in headers]
+    lines = [
+        "----- Forwarded message -----",
+        f"From: {headers.get('from', '')}",
+        *(f"{name.title()}: {headers[name]}" for name in names),
+        "",
+        *body_text(message, attachments, damage).split("\n"),
+    ]
+    return "Begin forwarded message:\n" + "".join(f"> {line}\n" for line in lines)

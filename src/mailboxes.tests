@@ -41,3 +41,30 @@ test "other files and folders are refused" {
   expect Mailboxes.read(grants.readable("testdata/notes.txt")) is :failed(_)
   expect Mailboxes.read(grants.readable("testdata")) is :failed(_)
 }
+
+fn body_in_format(index: Int) -> Text {
+  messages_in(grants.readable("testdata/formats.mbox"))[index].body
+}
+
+test "HTML becomes plain text, with its quotations marked" {
+  expect body_in_format(0)
+    == "Fish & chips.\n\nLove,\nAnn\n\nA verse.\n\n> Lunch?\n> \n>> Hungry.\n>> "
+}
+
+test "plain text is preferred, and flowed lines are joined" {
+  expect body_in_format(1) == "> Is it far?\nNot very.\n-- \nAnn"
+}
+
+test "an attached message reads as a forwarded one" {
+  expect body_in_format(2) == """
+    Look at this.
+
+    Begin forwarded message:
+    > ----- Forwarded message -----
+    > From: Joe <joe@example.org>
+    > Subject: News
+    >\u{20}
+    > It's a girl!
+
+    """
+}

@@ -1,0 +1,88 @@
+"""Turns HTML and format=flowed mail into plain lines, with > before those that are quoted."""
+import re
+from html.parser import HTMLParser
+
+HIDDEN = {"script", "style", "title"}
+LINES = {"div", "li", "tr", "dt", "dd", "center"}
+PARAGRAPHS = {"p", "blockquote", "pre", "hr", "table", "ul", "ol", "h1", "h2", "h3", "h4", "h5", "h6"}
+
+
+def marked(depth, text):
+    return f"{'>' * depth} {text}" if depth else text
+
+
+def unflowed(text, deletes_space):
+    """Joins the lines that RFC 3676 says were only wrapped for sending."""
+    lines, is_open = [], False
+    for line in text.split("\n"):
+        unmarked = line.lstrip(">")
+        depth, words = len(line) - len(unmarked), unmarked.removeprefix(" ")
+        if not is_open or depth != lines[-1][0] or words in ("", "-- "):
+            lines.append((depth, []))
+        is_open = words.endswith(" ") and words != "-- " and not words.isspace()
+        lines[-1][1].append(words[:-1] if is_open and deletes_space else words)
+    return "\n".join(marked(depth, "".join(pieces)) for depth, pieces in lines)
+
+
+def html_to_text(source):
+    reader = HtmlReader()
+    # Word writes sections such as <![if !supportLists]>, and the parser raises an error on some of them.
+    reader.feed(re.sub(r"<!\[(?!CDATA\[)", "<!", source))
+    reader.close()
+    reader.end_line()
+    return "\n".join(reader.lines).strip("\n")
+
+
+class HtmlReader(HTMLParser):
+    def __init__(self):
+        super().__init__()
+        self.lines, self.pieces = [], []
+        self.blockquotes = []  # For each open one, whether it's a quotation and not just an indent.
+        self.is_hidden = self.is_preformatted = False
+
+    def end_line(self, even_if_blank=False):
+        text = "".join(self.pieces)
+        text = text.rstrip() if self.is_preformatted else " ".join(text.split())
+        if text or even_if_blank and self.lines and self.lines[-1].strip("> "):
+            self.lines.append(marked(sum(self.blockquotes), text))
+        self.pieces = []
+
+    def break_at(self, tag):
+        if tag in LINES or tag in PARAGRAPHS:
+            self.end_line()
+        if tag in PARAGRAPHS:
+            self.end_line(even_if_blank=True)
+
+    def handle_starttag(self, tag, attrs):
+        self.break_at(tag)
+        if tag in HIDDEN:
+            self.is_hidden = True
+        elif tag == "body":
+            self.is_hidden = False  # A title may never be closed.
+        elif tag == "br":
+            self.end_line(even_if_blank=True)
+        elif tag == "pre":
+            self.is_preformatted = True
+        elif tag in ("td", "th"):
+            self.pieces.append(" ")
+        elif tag == "blockquote":
+            # The indent button of a mail program makes a blockquote with no border.
+            self.blockquotes.append(not re.search(r"border: *none", dict(attrs).get("style") or "", re.IGNORECASE))
+
+    def handle_endtag(self, tag):
+        self.break_at(tag)
+        if tag in HIDDEN:
+            self.is_hidden = False
+        elif tag == "pre":
+            self.is_preformatted = False
+        elif tag == "blockquote" and self.blockquotes:
+            self.blockquotes.pop()
+
+    def handle_data(self, data):
+        if self.is_hidden:
+            return
+        first, *others = data.split("\n") if self.is_preformatted else [data]
+        self.pieces.append(first)
+        for line in others:
+            self.end_line(even_if_blank=True)
+            self.pieces.append(line)

@@ -1,0 +1,41 @@
+From a@example.org Wed Mar  3 23:30:00 2004
+Content-Type: text/html
+
+<html><head><style>p { margin: 0 }</style></head><body><![odd]>
+<p>Fish &amp;
+<b>chips</b>.</p><div>Love,<br>Ann</div>
+<blockquote style="border:none">A verse.</blockquote>
+<blockquote type="cite">Lunch?<blockquote>Hungry.</blockquote></blockquote>
+
+From a@example.org Wed Mar  3 23:30:00 2004
+Content-Type: multipart/alternative; boundary=b
+
+--b
+Content-Type: text/html
+
+<p>The HTML form</p>
+--b
+Content-Type: text/plain; format=flowed; delsp=yes
+
+> Is it  
+> far?
+Not ve 
+ry.
+-- 
+Ann
+--b--
+
+From a@example.org Wed Mar  3 23:30:00 2004
+Content-Type: multipart/mixed; boundary=b
+
+--b
+
+Look at this.
+--b
+Content-Type: message/rfc822
+
+From: Joe <joe@example.org>
+Subject: News
+
+It's a girl!
+--b--
