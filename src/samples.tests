@@ -1,0 +1,41 @@
+// Builds messages and manuscripts for the tests.
+import time
+import ./archive { Archive }
+import ./letters
+import ./mailboxes { Message, Sent }
+import ./manuscript
+
+// A message that was sent at noon on a day in March 2004.
+pub fn mail(sender: Str, day: Int, body: Str, subject: Str = "News") -> Message {
+  date = time.Date.of(2004, 3, day) else panic("March has no such day")
+  Message {
+    place: "message {day}",
+    sender: "{sender} <{sender.lower_ascii()}@example.org>",
+    subject,
+    sent: Sent { day: date, moment: date.start_of_day() + 12h },
+    body,
+  }
+}
+
+pub fn manuscript_of(messages: List<Message>) -> Text {
+  var archive = Archive.new()
+  archive.add("inbox", messages)
+  manuscript.typeset(letters.untangle(archive.in_order()))
+}
+
+// One letter as it's printed, with its note on one line.
+pub data Printed { title: Text, heading: Text, body: Text, note: Text }
+
+pub fn printed(messages: List<Message>) -> List<Printed> {
+  text = manuscript_of(messages)
+  sections = text.split_text("\n{"=".repeat(72)}\n")
+  sections.filter(section => section.starts_with("Letter ")).map(section => {
+    (heading, some(rest)) = section.cut_text("\n\n") else panic("a letter has a heading")
+    (body, some(note)) = rest.cut_last_text("\n\n") else panic("a letter has a note")
+    Printed { title: heading.cut('\n').0, heading, body, note: note.trim().replace("\n", " ") }
+  })
+}
+
+pub fn bodies(messages: List<Message>) -> List<Text> {
+  printed(messages).map(letter => letter.body)
+}

@@ -1,0 +1,49 @@
+#!/bin/sh
+# Runs the built program, with the real Python, on real files.
+set -eu
+
+cat > inbox <<'MAIL'
+From mom@example.org Wed Mar  3 10:00:00 2004
+From: Mom <mom@example.org>
+Date: Wed, 3 Mar 2004 10:00:00 -0500
+
+It snowed.
+MAIL
+cp inbox original
+mkdir -p sent/cur sent/new
+printf 'From: Ann\nDate: Tue, 2 Mar 2004 10:00:00 -0500\n\nHow is the weather?\n' > sent/cur/1
+
+"$PROGRAM" inbox sent > printed
+"$PROGRAM" inbox sent --out saved
+cmp printed saved
+grep -qxF 'Letter 2: Wednesday, 3 March 2004' saved
+grep -qxF '[Source: sent, file 1.]' saved
+
+: > empty
+"$PROGRAM" empty | grep -qxF '0 letters.'
+
+# Expects the program to fail with this code and message, and to print no manuscript.
+refuses() {
+  code=$1 message=$2
+  shift 2
+  status=0
+  "$PROGRAM" "$@" > out 2> err || status=$?
+  if [ "$status" != "$code" ] || [ -s out ] || ! grep -qF -- "$message" err; then
+    echo "untangle $* exited with $status: $(cat err)"
+    exit 1
+  fi
+}
+
+ln -s inbox link
+ln inbox twin
+refuses 1 'would change the mailbox' inbox --out inbox
+refuses 1 'would change the mailbox' inbox --out link
+refuses 1 'would change the mailbox' inbox --out twin
+refuses 1 'would change the mailbox' inbox sent --out sent/cur/1
+refuses 1 'no such file' missing --out saved
+refuses 1 "isn't an mbox file" printed --out saved
+refuses 1 "isn't a Maildir" sent/cur
+refuses 2 'MAILBOX'
+
+cmp inbox original
+cmp printed saved
