@@ -1,0 +1,100 @@
+// Reads the date in a quotation's introduction, without guessing at any part of it.
+import time { Date }
+
+type Token =
+  | day(Int)
+  | month(Int)
+  | year(Int)
+  | year_first(Int, Int, Int)  // 2004-03-14
+  | year_last(Int, Int, Int)   // 3/14/2004 or 14/3/2004
+  | other
+
+const separators = ascii_set(" \t,")
+const numeric_separators = ascii_set("/-.")
+
+// Returns none unless the text has a day, a month and a four-digit year with only one reading.
+pub fn written_in(text: Str) -> Date? {
+  tokens = text.split_in(separators).filter(word => not word.is_empty()).map(word => token(word))
+  first_date(tokens)
+}
+
+pub fn month_named(word: Str) -> Int? {
+  name = word.trim_suffix(".").lower_ascii()
+  if name.size < 3 { return none }
+  1 + try time.month_names.find_where(month => month.lower_ascii().starts_with(name))
+}
+
+fn token(word: Str) -> Token {
+  if month_named(word) is some(month) { return :month(month) }
+  digits =
+    word.trim_suffix(".").trim_suffix("st").trim_suffix("nd").trim_suffix("rd").trim_suffix("th")
+  parts = digits.split_in(numeric_separators).map(part => number_token(part))
+  match parts {
+    [only] => only
+    [:year(year), :day(month), :day(day)] => :year_first(year, month, day)
+    [:day(first), :day(second), :year(year)] => :year_last(first, second, year)
+    else => :other
+  }
+}
+
+fn number_token(digits: Str) -> Token {
+  number = digits.parse_digits(10) else return :other
+  if digits.size <= 2 { return :day(Int(number)) }
+  if digits.size == 4 and number >= 1000 { :year(Int(number)) } else { :other }
+}
+
+// Says whether the tokens that begin at `at` can be read as this date, by anyone's custom.
+spec fn reads_as(tokens: [Token], at: Int, date: Date) -> Bool {
+  year = date.year
+  month = date.month
+  day = date.day
+  tokens.get(at) == :year_first(year, month, day)
+    or tokens.get(at) == :year_last(month, day, year)
+    or tokens.get(at) == :year_last(day, month, year)
+    or (tokens.get(at + 2) == :year(year)
+      and ((tokens.get(at) == :day(day) and tokens.get(at + 1) == :month(month))
+        or (tokens.get(at) == :month(month) and tokens.get(at + 1) == :day(day))))
+}
+
+fn first_date(tokens: [Token]) -> Date? {
+  // **No date is invented.** Its day, month and year all stand together in the text.
+  claim if result is some(date) {
+    any at in 0..tokens.size { reads_as(tokens, at, date) }
+  }
+
+  for at in 0..tokens.size {
+    if date_at(tokens, at) is some(date) { return date }
+  }
+
+  none
+}
+
+fn date_at(tokens: [Token], at: Size) -> Date? {
+  require at < tokens.size
+  claim if result is some(date) { reads_as(tokens, at, date) }
+
+  // Nobody could read it as another day, as they could 3/4/2004.
+  claim if result is some(date) {
+    every other: Date {
+      if reads_as(tokens, at, other) { other == date }
+    }
+  }
+
+  // A date is refused only if it has no reading, or two.
+  claim if result is none {
+    every date: Date {
+      if reads_as(tokens, at, date) {
+        date.day <= 12 and date.day != date.month and tokens[at] is :year_last(_, _, _)
+      }
+    }
+  }
+
+  match (tokens[at], tokens.get(at + 1) else :other, tokens.get(at + 2) else :other) {
+    (:day(day), :month(month), :year(year))
+      | (:month(month), :day(day), :year(year))
+      | (:year_first(year, month, day), _, _) => Date.of(year, month, day)
+    (:year_last(first, second, year), _, _) if first == second or max(first, second) > 12 =>
+      Date.of(year, min(first, second), max(first, second))
+    else => none
+  }
+}
