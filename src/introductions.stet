@@ -1,0 +1,151 @@
+// Recognizes the lines that mail programs put above a quotation.
+import unicode
+import ./dates
+import ./lines { Line }
+
+// What an introduction says about the quoted letter, as it's written. Any of it may be empty.
+pub data Label { writer: Text = "", date: Text = "", recipients: Text = "", subject: Text = "" }
+
+pub type Form =
+  | attribution     // On 3 March 2004, Ann wrote:
+  | reply_banner    // -----Original Message-----
+  | forward_banner  // Begin forwarded message:
+  | headers         // From: Ann, and so on
+
+pub data Introduction { form: Form, label: Label = Label {}, line_count: Size = 1 }
+
+// Looks for an introduction at the start of `lines`. Under a banner, one header is enough.
+pub fn at_start(lines: [Line], is_under_banner: Bool) -> Introduction? {
+  banner(lines[0].text) else headers(lines, is_under_banner) else attribution(lines)
+}
+
+const banner_trim = ascii_set("- \t")
+
+fn banner(text: Str) -> Introduction? {
+  if text.trim() == "Begin forwarded message:" { return Introduction { form: :forward_banner } }
+  if not text.trim_start().starts_with("--") { return none }
+  match text.trim_chars(banner_trim).lower_ascii() {
+    "original message" => Introduction { form: :reply_banner }
+    "forwarded message" => Introduction { form: :forward_banner }
+    else => none
+  }
+}
+
+type Field = from | date | to | cc | subject | reply_to | importance
+
+fn field_of(text: Str) -> (Field, Str)? {
+  (before, some(value)) = text.cut(':') else return none
+  if before.size > 16 { return none }
+
+  // Gmail turns a bold name into *From:*.
+  name = before.trim().trim_prefix("*").lower_ascii().replace("-", "_")
+  field = try if name == "sent" { Field.date } else { Field.from_name(name) }
+  (field, value.trim_prefix("*").trim())
+}
+
+fn headers(lines: [Line], is_under_banner: Bool) -> Introduction? {
+  has_rule = lines[0].text.starts_with("_____") and lines[0].text.bytes.all(byte => byte == '_')
+  var fields = Map<Field, Text>(), at: Size = if has_rule { 1 } else { 0 }
+  while has_rule and lines.get(at)?.is_blank() == true { at += 1 }
+
+  while lines.get(at) is some(line) and line.depth == lines[0].depth {
+    (field, value) = field_of(line.text) else break
+    if fields.has(field) { break }
+    wrapped = if field is :to | :cc { wrapped_addresses(lines[at..]) } else { lines[..0] }
+    fields[field] = value + wrapped.map(more => " {more.text.trim()}").join("")
+    at += 1 + wrapped.size
+  }
+
+  label = Label {
+    writer: try fields.get(:from),
+    date: fields.get(:date) else "",
+    recipients: [Field.to, :cc].filter_map(field => fields.get(field)).join(", "),
+    subject: fields.get(:subject) else "",
+  }
+
+  // An invitation may have a From and a Date of its own, so without a banner it takes more.
+  is_complete = fields.has(:subject) and has_digit(label.date)
+  if not is_under_banner and not is_complete { return none }
+  Introduction { form: :headers, label, line_count: at }
+}
+
+// Returns the lines that continue the list of addresses in the first line, if a header ends them.
+fn wrapped_addresses(lines: [Line]) -> [Line] {
+  for at in 1..lines.size {
+    if lines[at].is_blank() or lines[at].depth != lines[0].depth { break }
+    if field_of(lines[at].text) is not none { return lines[1..at] }
+  }
+
+  lines[..0]
+}
+
+// A long attribution is wrapped over as many as three lines.
+fn attribution(lines: [Line]) -> Introduction? {
+  window = lines.first_items(3)
+  last = try window.find_where(line => line.text.ends_with(":"))
+  wrapped = window[..last + 1]
+  if wrapped.any(line => line.is_blank() or line.depth != lines[0].depth) { return none }
+
+  text = wrapped.map(line => line.text.trim()).join(" ").replace("< ", "<")
+  label = try attribution_label(text.trim_start_chars(banner_trim))
+
+  // The last line of someone's own writing mustn't be taken for the start of one.
+  if last > 0 and not (has_digit(label.date) and has_digit(lines[0].text)) { return none }
+  Introduction { form: :attribution, label, line_count: last + 1 }
+}
+
+fn attribution_label(text: Str) -> Label? {
+  subject = try (text.strip_suffix(" wrote:") else text.strip_suffix(" writes:"))
+  dated = subject.strip_prefix("On ")
+    else subject.strip_prefix("At ")
+    else subject.strip_prefix("In a message dated ")
+  words = unicode.words(dated else subject)
+  date_size = if dated is none { 0 } else { date_word_count(words) }
+  name = words[date_size..]
+  if not is_name(name) or (dated is not none and date_size == 0) { return none }
+
+  writer = name.join(" ")
+  Label {
+    writer: if ["you", "i", "he", "she", "they"].has(writer.lower_ascii()) {
+      ""
+    } else {
+      writer.trim_suffix(",")
+    },
+    date: words[..date_size].join(" ").trim_suffix(","),
+  }
+}
+
+const weekdays = ["monday", "tuesday", "wednesday", "thursday", "friday", "saturday", "sunday"]
+
+const time_words = [
+  "at", "am", "pm", "a.m.", "p.m.", "gmt", "utc", "est", "edt", "cst", "cdt", "mst", "mdt", "pst",
+  "pdt", "bst", "eastern", "central", "mountain", "pacific", "standard", "daylight", "time",
+]
+
+// Counts the words at the start that belong to a date. May, Jan and Sun are also people's names.
+fn date_word_count(words: [Str]) -> Size {
+  var has_month = false
+  for at, spelled in words {
+    word = spelled.trim_suffix(",").lower_ascii()
+    is_weekday =
+      at == 0 and word.size >= 3 and weekdays.any(day => day.starts_with(word.trim_suffix(".")))
+    is_month = not has_month and dates.month_named(word) is not none
+    is_number = has_digit(word.first_bytes(2)) and not word.has('@')
+    if not (is_weekday or is_month or is_number or time_words.has(word)) { return at }
+    has_month = has_month or is_month or word.has('/')
+  }
+
+  words.size
+}
+
+const name_particles = ["and", "&", "de", "van", "von", "der"]
+
+// Tells a name from the end of someone's sentence, as in "after the war your father wrote:".
+fn is_name(words: [Str]) -> Bool {
+  if words.is_empty() or words.size > 8 { return false }
+  words.size == 1 or words[words.size - 1].has('@') or words.all(word => {
+    name_particles.has(word) or not word.first_chars(1).chars.any(c => unicode.is_lower(c))
+  })
+}
+
+fn has_digit(text: Str) -> Bool { text.bytes.any(byte => byte.is_digit()) }

@@ -1,0 +1,42 @@
+import ./lines { lines_of }
+
+fn found(text: Str) -> Text {
+  Introduction { label, line_count, .. } =
+    at_start(lines_of(text), is_under_banner: false) else return "none"
+  "{line_count}|{label.writer}|{label.date}|{label.recipients}|{label.subject}"
+}
+
+test "attributions" {
+  expect found("On Wed, Mar 3, 2004 at 10:32 AM, Ann <a@x.org> wrote:")
+    == "1|Ann <a@x.org>|Wed, Mar 3, 2004 at 10:32 AM||"
+  expect found("On Mar 3, 2004 at 9:05 PM Ann Hale <\na@x.org> wrote:")
+    == "2|Ann Hale <a@x.org>|Mar 3, 2004 at 9:05 PM||"
+  expect found("On 3 March 2004, May Hale wrote:") == "1|May Hale|3 March 2004||"
+  expect found("--- On Mon, 3/1/04, Jan wrote:") == "1|Jan|Mon, 3/1/04||"
+  expect found("At 10:32 AM 3/1/2004 -0500, you wrote:") == "1||10:32 AM 3/1/2004 -0500||"
+  expect found("In a message dated 3/1/04 9:05:00 PM Eastern Standard Time,\na@x.org writes:")
+    == "2|a@x.org|3/1/04 9:05:00 PM Eastern Standard Time||"
+  expect found("--- Bob and Ann <a@x.org> wrote:") == "1|Bob and Ann <a@x.org>|||"
+}
+
+test "someone's own words aren't taken for an introduction" {
+  expect found(
+    each(
+      "On 3 March 1944, after the funeral, your aunt wrote:",
+      "This is what Grandpa wrote:",
+      "On Monday\nOn 3 March 2004, Ann wrote:",
+      "On Monday. Love, Bob\nAnn <a@x.org> wrote:",
+      "Love,\nBob\nAnn wrote:",
+      "From: Ann\nTo: Everyone\nDate: Saturday at 3",
+      "__________",
+    )
+  ) == "none"
+}
+
+test "banners and headers" {
+  expect found("-----Original Message-----") == "1||||"
+  expect found("Begin forwarded message:") == "1||||"
+  expect found(
+    "_________\n*From:* Ann\nSent: 3 March 2004\nTo: Bob;\nJoe\nCc: Mom\nSubject: Hi\nDate: Saturday"
+  ) == "7|Ann|3 March 2004|Bob; Joe, Mom|Hi"
+}

@@ -1,0 +1,57 @@
+// Splits mail into lines and words.
+
+// `depth` counts the > marks that came before the text.
+pub data Line { depth: Size, text: Text }
+
+pub fn Line.is_blank(self) -> Bool { @text.is_empty() }
+
+pub fn lines_of(body: Str) -> List<Line> { body.lines().map(text => line_of(text)) }
+
+fn line_of(text: Str) -> Line {
+  var rest = text, depth: Size = 0
+  while rest.trim_start().strip_prefix(">") is some(unmarked) {
+    rest = unmarked
+    depth += 1
+  }
+
+  if depth > 0 { rest = rest.trim_prefix(" ") }
+  Line {
+    depth,
+    text: if rest.chars.all(c => is_gap(c) or c == '>') { "" } else { rest.trim_end() },
+  }
+}
+
+// Returns the form in which text is compared: each word, with one space before it. This leaves out
+// what mail programs change as they quote, which is the spacing, the style of quotation marks, and
+// the > marks that rewrapping strands in a line.
+pub fn words_of(text: Str) -> Text {
+  var words = "", word = ""
+  for c in text.chars {
+    if is_gap(c) { end_word(edit words, edit word) } else { word.push_char(straightened(c)) }
+  }
+
+  end_word(edit words, edit word)
+  words
+}
+
+fn end_word(edit words: Text, edit word: Text) {
+  if word.bytes.any(byte => byte != '>') {
+    words.push(' ')
+    words.add(word)
+  }
+
+  word.clear()
+}
+
+pub fn word_count(words: Str) -> Int { words.bytes.count(byte => byte == ' ') }
+
+// The last two are a zero-width space and a byte-order mark.
+fn is_gap(c: Char) -> Bool { c.is_space() or c is '\u{200b}' | '\u{feff}' }
+
+fn straightened(c: Char) -> Char {
+  match c {
+    '‘' | '’' => '\''
+    '“' | '”' => '"'
+    else => c
+  }
+}
