@@ -188,7 +188,6 @@ def forwarded_text(message, attachments, damage):
     headers = decode_headers(message, damage)
     names = [name for name in ("date", "to", "cc", "subject") if name in headers]
     lines = [
-        "----- Forwarded message -----",
         f"From: {headers.get('from', '')}",
         *(f"{name.title()}: {headers[name]}" for name in names),
         "",

@@ -60,7 +60,6 @@ test "an attached message reads as a forwarded one" {
     Look at this.
 
     Begin forwarded message:
-    > ----- Forwarded message -----
     > From: Joe <joe@example.org>
     > Subject: News
     >\u{20}

@@ -1,0 +1,147 @@
+// Works out who is speaking in each paragraph of each message.
+import ./introductions { Form, Introduction, Label }
+import ./lines { Line, words_of }
+
+// A message's own writer, or one letter that's quoted in it. Voices are numbered as they begin, so
+// the ones that are quoted inside a voice come straight after it.
+pub data Voice {
+  message: Size,
+  parent: Size? = none,  // the voice that quotes this one
+  level: Size = 0,       // how many quotations deep it is
+  label: Label = Label {},
+}
+
+pub type Role = writing | introduction
+
+// A paragraph, or the introduction to its voice. `words` is the text as `words_of` gives it.
+pub data Passage { voice: Size, role: Role, text: Text, words: Text }
+
+pub fn Passage.new(voice: Size, role: Role, take text: Text) -> Passage {
+  Passage { voice, role, words: words_of(text), text }
+}
+
+// Each line that isn't blank is in one passage, and the passages are in the order of the lines.
+pub data Transcript { voices: List<Voice> = [], passages: List<Passage> = [] }
+
+pub fn Transcript.add_message(edit self, message: Size, lines: [Line]) {
+  var open: List<OpenVoice> = [OpenVoice { voice: @voices.size, depth: 0 }]
+  @voices.push(Voice { message })
+
+  var at: Size = 0
+  while at < lines.size {
+    if lines[at].is_blank() {
+      at += 1
+      continue
+    }
+
+    speaker = @speaker_at(edit open, lines[at].depth)
+    is_under_banner = open[speaker].awaits_headers()
+    if introduction_at(lines[at..], is_under_banner) is some(introduction) {
+      @introduce(edit open, speaker, introduction, lines[at..])
+      at += introduction.line_count
+    } else {
+      paragraph = paragraph_at(lines[at..])
+      @passages.push(Passage(open[speaker].voice, :writing, joined(paragraph)))
+      for edit each in open[..speaker + 1] { each.has_writing = true }
+      at += paragraph.size
+    }
+  }
+}
+
+// A voice that may speak again. An inline answer doesn't close the quotation that it interrupts.
+type OpenVoice {
+  voice: Size,
+  depth: Size,             // the number of > marks on its lines
+  forms: List<Form> = [],  // of the introductions that it has had
+  has_writing: Bool = false,
+}
+
+fn OpenVoice.awaits_headers(self) -> Bool {
+  not @has_writing and @forms.last() is some(:reply_banner | :forward_banner)
+}
+
+// Says whether an introduction is more of this quotation's own, and not the start of another.
+fn OpenVoice.is_described_by(self, form: Form) -> Bool {
+  if @has_writing { return false }
+  match form {
+    :attribution => false
+    :reply_banner | :forward_banner => @forms.is_empty()
+    :headers => not @forms.has(:headers)
+  }
+}
+
+// Returns the position in `open` of the voice whose lines have this depth.
+fn Transcript.speaker_at(edit self, edit open: List<OpenVoice>, depth: Size) -> Size {
+  while open[open.size - 1].depth < depth { @open_voice(edit open, open[open.size - 1].depth + 1) }
+  open.partition_point(each => each.depth <= depth) - 1
+}
+
+fn Transcript.open_voice(edit self, edit open: List<OpenVoice>, depth: Size) {
+  parent = open[open.size - 1].voice
+  open.push(OpenVoice { voice: @voices.size, depth })
+  @voices.push(Voice { message: @voices[parent].message, parent, level: @voices[parent].level + 1 })
+}
+
+fn Transcript.introduce(
+  edit self,
+  edit open: List<OpenVoice>,
+  speaker: Size,
+  introduction: Introduction,
+  lines: [Line],
+) {
+  depth = lines[0].depth
+  is_same_voice =
+    speaker > 0 and speaker == open.size - 1 and open[speaker].is_described_by(introduction.form)
+  if not is_same_voice {
+    open.truncate(speaker + 1)
+    @open_voice(edit open, depth)
+  }
+
+  // Marks below a forwarded letter's headers are that letter's own.
+  edit quoted = open[open.size - 1]
+  has_own_marks = introduction.form is :headers and quoted.forms.has(:forward_banner)
+  if depth_below(lines, introduction) is some(below) and below > depth and not has_own_marks {
+    quoted.depth = depth + 1
+  }
+
+  quoted.forms.push(introduction.form)
+  @voices[quoted.voice].label = introduction.label
+  @passages.push(Passage(quoted.voice, :introduction, joined(lines[..introduction.line_count])))
+}
+
+// Returns the introduction that the lines begin with, if there's a quotation under it.
+fn introduction_at(lines: [Line], is_under_banner: Bool) -> Introduction? {
+  introduction = try introductions.at_start(lines, is_under_banner)
+  if introduction.form is :headers { return introduction }
+
+  // Above lines with no marks, "Grandpa wrote:" may be the writer's own, but not with a time of
+  // day.
+  label = introduction.label
+  is_surely_automatic = introduction.form is not :attribution
+    or label.date.has(':')
+    or (label.writer.has('@') and not label.date.is_empty())
+
+  below = try depth_below(lines, introduction)
+  if below > lines[0].depth or (below == lines[0].depth and is_surely_automatic) {
+    introduction
+  } else {
+    none
+  }
+}
+
+fn depth_below(lines: [Line], introduction: Introduction) -> Size? {
+  lines[introduction.line_count..].first_where(line => not line.is_blank())?.depth
+}
+
+fn paragraph_at(lines: [Line]) -> [Line] {
+  for at in 1..lines.size {
+    is_break = lines[at].is_blank() or lines[at].depth != lines[0].depth
+    if is_break or introduction_at(lines[at..], is_under_banner: false) is not none {
+      return lines[..at]
+    }
+  }
+
+  lines
+}
+
+fn joined(lines: [Line]) -> Text { lines.map(line => line.text[..]).join("\n") }
