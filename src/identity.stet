@@ -1,0 +1,62 @@
+// Compares what's known about a quotation with what's known about a letter, apart from their words.
+import time
+import unicode
+import ./dates
+import ./introductions { Label }
+import ./mailboxes { Message }
+
+pub type Identity {
+  address: Text,  // This and the name are empty if they're unknown.
+  name: List<Text>,
+  pub readonly day: time.Date?,
+  pub readonly topic: Text,  // the subject, without "Re:"
+}
+
+pub fn Identity.of_message(message: Message) -> Identity {
+  identity(
+    message.sender,
+    message.sent?.day else dates.written_in(message.date_header),
+    message.subject,
+  )
+}
+
+// A quotation shares the topic of the message that it's in, unless it has its own subject.
+pub fn Identity.of_quotation(label: Label, carrier: Message) -> Identity {
+  subject = if label.subject.is_empty() { carrier.subject } else { label.subject }
+  identity(label.writer, dates.written_in(label.date), subject)
+}
+
+const address_ends = ascii_set(" <>[]():\"',")
+
+fn identity(writer: Str, day: time.Date?, subject: Str) -> Identity {
+  folded = unicode.lower(writer)
+  parts = folded.split_in(address_ends).filter(part => not part.is_empty() and part != "mailto")
+  Identity {
+    address: parts.last_where(part => part.has('@')) else "",
+    name: parts.filter(part => not part.has('@')).map(part => copy part),
+    day,
+    topic: topic_of(subject),
+  }
+}
+
+fn topic_of(subject: Str) -> Text {
+  folded = unicode.lower(subject)
+  var rest = folded.trim()
+  while rest.cut(':') is ("re" | "fw" | "fwd", some(after)) { rest = after.trim() }
+  rest
+}
+
+// Says whether these can't be the same letter, because of who wrote them or when.
+pub fn Identity.contradicts(self, other: Identity) -> Bool {
+  // A quotation's date is in the quoter's time zone, so it may be a day off.
+  if @day is some(day)
+      and other.day is some(other_day)
+      and time.days_between(day, other_day).abs() > 1 {
+    return true
+  }
+
+  if not @address.is_empty() and not other.address.is_empty() { return @address != other.address }
+
+  // A family shares its surname, so one name has to have all of the other.
+  not (@name.all(word => other.name.has(word)) or other.name.all(word => @name.has(word)))
+}
