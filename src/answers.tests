@@ -1,0 +1,26 @@
+// In a sketch, A is an answer, q is quoted by its writer, b is background that's quoted the same
+// way, and o is an older letter inside those. The result has a dash for each one that isn't kept.
+fn kept_in(sketch: Str) -> Text {
+  parts = sketch.bytes.map(mark => match mark {
+    'A' => Part { voice: 0, is_answer: true }
+    'o' => Part { voice: 2, quoted_by: 1, is_answer: false }
+    else => Part { voice: 1, quoted_by: 0, is_answer: false, is_background: mark == 'b' }
+  })
+
+  var shown = ""
+  for at, is_kept in answered(parts) {
+    shown.add(if is_kept or parts[at].is_answer { sketch[at..at + 1] } else { "-" })
+  }
+
+  shown
+}
+
+test kept_in {
+  "Aqqo"    => "A---"
+  "qqAqAqo" => "qqAqA--"
+  "bbAbbA"  => "bbAbbA"
+  "AbqbA"   => "A-q-A"
+  "oqAq"    => "-qA-"
+  "qoAq"    => "qoA-"
+  ""        => ""
+}
