@@ -1,14 +1,39 @@
 // Makes the manuscript's letters from the archive's messages.
 import ./archive { Filed }
+import ./bodies { Body }
+import ./edition { Edition }
 import ./mailboxes { Damage }
 import ./manuscript { Heading, Letter }
 
 pub fn untangle(archive: [Filed]) -> List<Letter> {
-  archive.map(filed => Letter {
-    heading: heading_of(filed),
-    lines: filed.message.body.trim().lines().map(line => copy line),
-    notes: source_notes(filed),
+  edition = Edition(archive)
+  var numbers = Map<Size, Size>()
+  for voice in 0..edition.standings.size {
+    if edition.is_letter(voice) { numbers[voice] = numbers.size + 1 }
+  }
+
+  numbers.keys().map(voice => {
+    filed = archive[edition.ledger.voices[voice].message]
+    body = bodies.body_of(edition, voice, numbers)
+    Letter {
+      heading: heading_of(filed),
+      notes: source_notes(filed) + editing_notes(body),
+      paragraphs: body.paragraphs,
+    }
   })
+}
+
+fn editing_notes(body: Body) -> List<Text> {
+  var notes = List<Text>()
+  if not body.quoted.is_empty() {
+    notes.push("It quotes {manuscript.letter_list(body.quoted)}.")
+  }
+
+  if body.has_additions {
+    notes.push("Paragraphs marked + were inside a quotation, but differ from the letter quoted.")
+  }
+
+  notes
 }
 
 fn heading_of(filed: Filed) -> Heading {

@@ -18,7 +18,10 @@ pub data Heading {
   subject: Text,
 }
 
-pub data Letter { heading: Heading, lines: List<Text>, notes: List<Text> }
+// The margin goes before each line, and is empty for the letter's own writing.
+pub data Paragraph { margin: Text, text: Text }
+
+pub data Letter { heading: Heading, paragraphs: List<Paragraph>, notes: List<Text> }
 
 pub fn typeset(letters: [Letter]) -> Text {
   var page = "FAMILY LETTERS\n\n{letters.size.with_noun("letter", "letters")}.\n"
@@ -36,10 +39,9 @@ fn add_letter(edit page: Text, number: Int, letter: Letter) {
   )
   if not heading.recipients.is_empty() { add_line(edit page, "To: {heading.recipients}") }
   if not heading.subject.is_empty() { add_line(edit page, "Subject: {heading.subject}") }
-  page.add("\n")
 
-  for line in letter.lines { add_line(edit page, line) }
-  if letter.lines.is_empty() { add_line(edit page, "[No words of its own.]") }
+  for paragraph in letter.paragraphs { add_paragraph(edit page, paragraph) }
+  if letter.paragraphs.is_empty() { page.add("\n[No words of its own.]\n") }
 
   page.add("\n")
   add_line(edit page, "[{letter.notes.join(" ")}]")
@@ -54,14 +56,28 @@ fn long_date(day: time.Date) -> Text {
   "{weekdays[day.weekday() - 1]}, {day.day} {time.month_names[day.month - 1]} {day.year}"
 }
 
+// Returns "letter 3", or "letters 3, 5 and 8".
+pub fn letter_list(numbers: [Size]) -> Text {
+  require not numbers.is_empty()
+
+  last = numbers.size - 1
+  if last == 0 { return "letter {numbers[0]}" }
+  "letters {numbers[..last].map(number => "{number}").join(", ")} and {numbers[last]}"
+}
+
+fn add_paragraph(edit page: Text, paragraph: Paragraph) {
+  page.add("\n")
+  for line in paragraph.text.lines() { add_line(edit page, line, paragraph.margin) }
+}
+
 // Mail comes from other people, so its control characters mustn't reach a terminal.
-fn add_line(edit page: Text, line: Str) {
+fn add_line(edit page: Text, line: Str, margin: Str = "") {
   safe = printf.replace_control_chars(line.replace("\t", "    "))
   rows: List<Text> = if safe.char_count() <= longest_line {
     [safe]
   } else {
-    wrapping.at_spaces(safe, F64(page_width), word => F64(word.char_count()))
+    wrapping.at_spaces(safe, F64(page_width - margin.size), word => F64(word.char_count()))
   }
 
-  for row in rows { page.add("{row.trim_end()}\n") }
+  for row in rows { page.add("{"{margin}{row}".trim_end()}\n") }
 }

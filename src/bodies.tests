@@ -1,0 +1,91 @@
+import ./samples { bodies, mail, printed }
+
+const questions =
+  "Did you find the photographs in the attic?\n\nIs the piano still in tune after all these years?"
+
+fn quoted(text: Str) -> Text { text.lines().map(line => "> {line}").join("\n") }
+
+fn reply_to_questions(reply: Str) -> Text {
+  bodies([mail("Mom", 1, questions), mail("Ann", 2, reply)])[1]
+}
+
+test "a rewrapped quotation is removed with its introduction, and the note says where it is" {
+  letters = printed([
+    mail("Mom", 1, questions),
+    mail("Ann", 2, """
+      Yes to both.
+
+      On 1 March 2004, Mom wrote:
+      > Did you find the
+      > photographs in the attic? Is the piano still
+      > in tune after all these years?
+      """),
+  ])
+
+  expect letters.map(letter => letter.body) == [questions, "Yes to both."]
+  expect letters[1].note == "[Source: inbox, message 2. It quotes letter 1.]"
+}
+
+test "inline answers keep their questions, and the rest of the quotation goes" {
+  expect reply_to_questions("""
+    Mom wrote:
+    > Did you find the photographs in the attic?
+    All but one.
+    > Is the piano still in tune after all these years?
+    """)
+    == "Mom wrote:\n\n> Did you find the photographs in the attic?\n\nAll but one."
+}
+
+test "a reply under a whole letter keeps only its questions" {
+  letter =
+    "Dear Ann,\n\nThe snow is up to the sills, and we have seen nobody all week.\n\n{questions}"
+  expect bodies([mail("Mom", 1, letter), mail("Ann", 2, "{quoted(letter)}\n\nYes.")])[1]
+    == "[Quotation: see letter 1.]\n\n{quoted(questions).replace("\n> \n", "\n\n")}\n\nYes."
+}
+
+test "a quoted paragraph with one word changed is kept" {
+  expect reply_to_questions("Yes.\n\n{quoted(questions.replace("Did you", "Did we"))}")
+    == "Yes.\n\n+ Did we find the photographs in the attic?\n\n[Quotation: see letter 1.]"
+}
+
+test "answers that are typed into an unmarked quotation are printed once, with their questions" {
+  header = "-----Original Message-----\nFrom: Mom"
+  answered = "See below.\n\n{header}\n\n{questions.replace("?", "?\n\nYES")}"
+  letters = bodies([
+    mail("Mom", 1, questions),
+    mail("Ann", 2, answered),
+    mail("Mom", 3, "Good.\n\n{quoted(answered)}"),
+    mail("Bob", 4, answered),
+  ])
+
+  expect letters[1] == """
+    See below.
+
+    -----Original Message-----
+
+    From: Mom
+
+    > Did you find the photographs in the attic?
+
+    + YES
+
+    > Is the piano still in tune after all these years?
+
+    + YES
+    """
+
+  expect letters[2] == "Good." and letters[3] == letters[1]
+}
+
+test "a forward with no comment points to the letter" {
+  expect reply_to_questions(quoted(questions)) == "[Quotation: see letter 1.]"
+}
+
+test "an introduction that names someone else is kept" {
+  expect reply_to_questions("Look.\n\nJoe wrote:\n{quoted(questions)}")
+    == "Look.\n\nJoe wrote:\n\n[Quotation: see letter 1.]"
+}
+
+test "writing the same words again doesn't make them a quotation" {
+  expect reply_to_questions(questions) == questions
+}
