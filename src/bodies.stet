@@ -10,6 +10,7 @@ pub data Body {
   paragraphs: List<Paragraph> = [],
   quoted: List<Size> = [],  // the numbers of the letters that it quotes
   has_additions: Bool = false,
+  introductions: List<Text> = [],  // how a rescued letter was introduced
 }
 
 // `numbers` has the number of each voice that's a letter.
@@ -20,7 +21,9 @@ pub fn body_of(edition: Edition, letter: Size, numbers: Map<Size, Size>) -> Body
 
   var body = Body {}, left_out = List<Size>()
   for at in inside {
-    if shown.has(at) {
+    if passages[at].voice == letter and passages[at].role is :introduction {
+      body.introductions.push(passages[at].text.words().list().join(" "))
+    } else if shown.has(at) {
       body.mark_gap(printed_in(edition, left_out, numbers))
       left_out.clear()
       body.add(edition, letter, at)

@@ -8,8 +8,9 @@ import ./transcript { Transcript }
 
 pub type Standing =
   | message         // It's printed as a letter.
+  | rescued         // It's a quotation that's printed as a letter.
   | repeats(Match)  // It's a quotation of a printed letter.
-  | unmatched       // It stays in the letter that quotes it.
+  | wordless        // It's a quotation with no writing of its own.
 
 pub type Edition {
   pub readonly ledger: Ledger,
@@ -23,7 +24,7 @@ pub fn Edition.new(archive: [Filed]) -> Edition {
 
   var edition = Edition.undecided(transcript), sources = Sources()
   edition.print_messages(archive, edit sources)
-  edition.match_quotations(archive, sources)
+  edition.match_or_rescue(archive, edit sources)
   edition.remove_repetitions(sources)
   edition.remove_introductions()
   edition
@@ -35,7 +36,7 @@ fn Edition.undecided(take transcript: Transcript) -> Edition {
     if passage.role is :writing { writing[passage.voice].push(at) }
   }
 
-  standings = List.filled(transcript.voices.size, Standing.unmatched)
+  standings = List.filled(transcript.voices.size, Standing.wordless)
   Edition { ledger: Ledger(transcript), standings, writing }
 }
 
@@ -53,11 +54,24 @@ fn Edition.print(edit self, voice: Size, id: Text?, identity: Identity, edit sou
   sources.add(voice, @ledger.voices[voice].message, id, identity, @ledger.passages, @writing[voice])
 }
 
-fn Edition.match_quotations(edit self, archive: [Filed], sources: Sources) {
-  for voice in 0..@standings.size {
-    if @ledger.voices[voice].level == 0 or @writing[voice].is_empty() { continue }
-    if sources.identify(@quotation(archive, voice)) is some(found) {
+// The fullest copy of a lost letter goes first, so that it's the one that's rescued, and the others
+// repeat it.
+fn Edition.match_or_rescue(edit self, archive: [Filed], edit sources: Sources) {
+  var quotations = List<Size>()
+  for voice, quoted in @ledger.voices {
+    if quoted.level > 0 and not @writing[voice].is_empty() { quotations.push(voice) }
+  }
+
+  sizes = List.filled_by(@standings.size, voice => @word_count(voice))
+  quotations.sort_by(voice => (-sizes[voice], @ledger.voices[voice].label.date.is_empty()))
+  for voice in quotations {
+    quotation = @quotation(archive, voice)
+    if sources.identify(quotation) is some(found) {
       @standings[voice] = :repeats(found)
+    } else {
+      identity = copy quotation.identity
+      @standings[voice] = :rescued
+      @print(voice, none, identity, edit sources)
     }
   }
 }
@@ -92,9 +106,11 @@ fn Edition.remove_repetitions(edit self, sources: Sources) {
       key = (found.voice, @ledger.passages[at].words)
       added = if is_carried_along { additions.get(key) } else { none }
       place = places[index] else added.map(first => whole_passage(first))
-      if place is some(printed) and @ledger.remove(at, printed) { continue }
-      @ledger.pin(at)
-      additions[key] = at
+      if place is not some(printed) or not @ledger.remove(at, printed) { @ledger.pin(at) }
+    }
+
+    for at in @writing[voice] {
+      if @ledger.is_printed(at) { additions[(found.voice, @ledger.passages[at].words)] = at }
     }
   }
 }
@@ -105,7 +121,8 @@ fn Edition.remove_introductions(edit self) {
   for at in 0..@ledger.passages.size {
     if @ledger.passages[at].role is not :introduction { continue }
     match @standings[@ledger.passages[at].voice] {
-      :repeats(found) if not found.is_disputed => @ledger.supersede(at)
+      :rescued => @ledger.pin(at)
+      :repeats(found) if not (found.is_disputed or found.tells_more) => @ledger.supersede(at)
       else => @print_once(at, edit firsts)
     }
   }
@@ -122,7 +139,7 @@ fn Edition.parent(self, voice: Size) -> Size {
   @ledger.voices[voice].parent else panic("a quotation is quoted by another voice")
 }
 
-pub fn Edition.is_letter(self, voice: Size) -> Bool { @standings[voice] is :message }
+pub fn Edition.is_letter(self, voice: Size) -> Bool { @standings[voice] is :message | :rescued }
 
 // Returns the voice of the letter in which this voice's passages are printed, if they aren't
 // removed.
@@ -132,16 +149,23 @@ pub fn Edition.home(self, voice: Size) -> Size {
   home
 }
 
+// Returns the voice of the message that this voice is in.
+pub fn Edition.carrier(self, voice: Size) -> Size {
+  @ledger.voices.partition_point(each => each.message < @ledger.voices[voice].message)
+}
+
 // A shorter letter than this takes less room to repeat than to look up.
 const long_letter_words = 25
 
 // Says whether a quotation is all of a long letter, and not lines that someone picked out.
 pub fn Edition.is_long_and_whole(self, voice: Size) -> Bool {
-  :repeats(found) = @standings[voice] else return false
+  original = if @standings[voice] is :repeats(found) { found.voice } else { voice }
+
+  // One paragraph of a lost letter was probably picked out.
+  if @standings[original] is :rescued and @writing[original].size == 1 { return false }
   size = @word_count(voice)
-  size >= long_letter_words
-    and size >= @word_count(found.voice)
-    and @writing[voice].all(at => not @ledger.is_printed(at))
+  is_unchanged = voice == original or @writing[voice].all(at => not @ledger.is_printed(at))
+  size >= long_letter_words and size >= @word_count(original) and is_unchanged
 }
 
 fn Edition.word_count(self, voice: Size) -> Int {

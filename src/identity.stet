@@ -13,11 +13,7 @@ pub type Identity {
 }
 
 pub fn Identity.of_message(message: Message) -> Identity {
-  identity(
-    message.sender,
-    message.sent?.day else dates.written_in(message.date_header),
-    message.subject,
-  )
+  identity(message.sender, message.sent?.day, message.subject)
 }
 
 // A quotation shares the topic of the message that it's in, unless it has its own subject.
@@ -60,3 +56,9 @@ pub fn Identity.contradicts(self, other: Identity) -> Bool {
   // A family shares its surname, so one name has to have all of the other.
   not (@name.all(word => other.name.has(word)) or other.name.all(word => @name.has(word)))
 }
+
+pub fn Identity.tells_more_than(self, other: Identity) -> Bool {
+  (@day is not none and other.day is none) or (@has_writer() and not other.has_writer())
+}
+
+fn Identity.has_writer(self) -> Bool { not (@address.is_empty() and @name.is_empty()) }

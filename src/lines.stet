@@ -34,16 +34,31 @@ pub fn words_of(text: Str) -> Text {
   words
 }
 
+const stops = ascii_set(",.;:!?")
+
+// Closing punctuation is compared as a word of its own, since a quotation may be cut off before it.
 fn end_word(edit words: Text, edit word: Text) {
   if word.bytes.any(byte => byte != '>') {
-    words.push(' ')
-    words.add(word)
+    bare = word.trim_end_chars(stops)
+    for part in [bare, word[bare.size..]] {
+      if part.is_empty() { continue }
+      words.push(' ')
+      words.add(part)
+    }
   }
 
   word.clear()
 }
 
-pub fn word_count(words: Str) -> Int { words.bytes.count(byte => byte == ' ') }
+// Leaves out the punctuation.
+pub fn word_count(words: Str) -> Int {
+  var count = 0
+  for at in 1..words.size {
+    if words[at - 1] == ' ' and not stops.has(words[at]) { count += 1 }
+  }
+
+  count
+}
 
 // The last two are a zero-width space and a byte-order mark.
 fn is_gap(c: Char) -> Bool { c.is_space() or c is '\u{200b}' | '\u{feff}' }

@@ -8,7 +8,7 @@ test line_of {
 test words_of {
   "It’s  a\n“long”\u{a0}way" => " It's a \"long\" way"
   "to > the >> farm"         => " to the farm"
-  "Not, not. a->b"           => " Not, not. a->b"
+  "Not, not. a->b"           => " Not , not . a->b"
   " "                        => ""
 }
 

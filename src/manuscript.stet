@@ -11,6 +11,7 @@ const longest_line = 80
 const weekdays = ["Monday", "Tuesday", "Wednesday", "Thursday", "Friday", "Saturday", "Sunday"]
 
 pub data Heading {
+  is_rescued: Bool,
   day: time.Date?,
   date_as_written: Text,  // This is shown if the day is unknown.
   sender: Text,
@@ -24,15 +25,22 @@ pub data Paragraph { margin: Text, text: Text }
 pub data Letter { heading: Heading, paragraphs: List<Paragraph>, notes: List<Text> }
 
 pub fn typeset(letters: [Letter]) -> Text {
-  var page = "FAMILY LETTERS\n\n{letters.size.with_noun("letter", "letters")}.\n"
+  var page = "FAMILY LETTERS\n\n{letters.size.with_noun("letter", "letters")}"
+  rescued = letters.count(letter => letter.heading.is_rescued)
+  if rescued > 0 {
+    page.add(", including {rescued.with_commas()} rescued from quotations")
+  }
+
+  page.add(".\n")
   for index, letter in letters { add_letter(edit page, index + 1, letter) }
   page
 }
 
 fn add_letter(edit page: Text, number: Int, letter: Letter) {
   heading = letter.heading
+  label = if heading.is_rescued { " (RESCUED)" } else { "" }
   page.add("\n{"=".repeat(page_width)}\n")
-  add_line(edit page, "Letter {number}: {heading.date_text()}")
+  add_line(edit page, "Letter {number}{label}: {heading.date_text()}")
   add_line(
     edit page,
     "From: {if heading.sender.is_empty() { "(unknown)" } else { heading.sender }}",

@@ -19,8 +19,12 @@ pub data Quotation {
   paragraphs: List<Str>,
 }
 
-// `is_disputed` means that the words are the same, but the writer or the date isn't.
-pub data Match { source: Size, voice: Size, is_disputed: Bool }
+pub data Match {
+  source: Size,
+  voice: Size,
+  is_disputed: Bool,  // The words are the same, but the writer or the date isn't.
+  tells_more: Bool,   // The quotation has a writer or a date that the letter lacks.
+}
 
 // A printed letter. A line feed in `words` stands where something else interrupts its writing.
 type Source {
@@ -74,7 +78,12 @@ pub fn Sources.add(
 pub fn Sources.identify(self, quotation: Quotation) -> Match? {
   source =
     try (@exact_source(quotation) else @altered_source(quotation) else @scattered_source(quotation))
-  Match { source, voice: @sources[source].voice, is_disputed: @sources[source].disputes(quotation) }
+  Match {
+    source,
+    voice: @sources[source].voice,
+    is_disputed: @sources[source].disputes(quotation),
+    tells_more: quotation.identity.tells_more_than(@sources[source].identity),
+  }
 }
 
 fn Sources.exact_source(self, quotation: Quotation) -> Size? {

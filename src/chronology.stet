@@ -1,0 +1,62 @@
+// Puts rescued letters in order among the messages. A position is only for sorting, and never
+// becomes a letter's date.
+import time { Date }
+import ./archive { Filed }
+import ./dates
+import ./edition { Edition }
+
+// A letter goes just before the message at `slot` in the archive. `day` orders the ones that share
+// a slot.
+type Position { slot: Size, day: Date? }
+
+// Returns the voices that are letters.
+pub fn letters_in_order(archive: [Filed], edition: Edition) -> List<Size> {
+  voices = edition.ledger.voices
+  var first_quoted_in = Map<Size, Size>()
+  for at, standing in edition.standings {
+    if standing is :repeats(found) {
+      _ = first_quoted_in.get_or_insert(found.voice, voices[at].message)
+    }
+  }
+
+  var positions = List<Position>(), letters = List<Size>()
+  for at, voice in voices {
+    original = if edition.standings[at] is :repeats(found) { voices[found.voice] } else { voice }
+    if voice.parent is some(parent) and original.level > 0 {
+      reply = match first_quoted_in.get(at) {
+        some(message) if message < positions[parent].slot => message_position(archive, message)
+        else => positions[parent]
+      }
+
+      positions.push(quoted_position(archive, dates.written_in(voice.label.date), reply))
+    } else {
+      positions.push(message_position(archive, original.message))
+    }
+
+    if edition.is_letter(at) { letters.push(at) }
+  }
+
+  // The deeper that a letter is quoted, the earlier it was written.
+  letters.sort_by(at => {
+    Position { slot, day } = positions[at]
+    (slot, voices[at].level == 0, day?.day_number() else Int.max_value(), -voices[at].level)
+  })
+
+  letters
+}
+
+fn message_position(archive: [Filed], message: Size) -> Position {
+  Position { slot: message, day: archive[message].message.sent?.day }
+}
+
+// A quoted letter goes at the end of its own day, unless the reply to it was written by then.
+fn quoted_position(archive: [Filed], written: Date?, reply: Position) -> Position {
+  day = written else return reply
+
+  // Across time zones, a reply can have the previous day's date.
+  if reply.day is some(replied) and -1 <= time.days_between(day, replied) <= 0 { return reply }
+  slot = archive.partition_point(
+    filed => filed.message.sent is some(sent) and not sent.day.is_after(day)
+  )
+  Position { slot, day }
+}

@@ -1,0 +1,83 @@
+import ./samples { bodies, mail, printed }
+
+const news = "The baby came at four this morning.\n\nWe are calling her Rose, after your mother."
+
+const quoted_news =
+  "> The baby came at four this morning.\n>\n> We are calling her Rose, after your mother."
+
+test "a letter that's only in a reply is rescued, labeled and put at its own date" {
+  letters = printed([
+    mail("Bob", 2, "Any word?"),
+    mail("Bob", 5, "Still nothing?"),
+    mail(
+      "Mom",
+      9,
+      "Wonderful!\n\nOn Wed, Mar 3, 2004 at 9:05 AM, Ann <a@x.org> wrote:\n{quoted_news}",
+    ),
+  ])
+
+  expect letters.map(letter => letter.body) == ["Any word?", news, "Still nothing?", "Wonderful!"]
+  expect letters[1].heading == "Letter 2 (RESCUED): Wednesday, 3 March 2004\nFrom: Ann <a@x.org>"
+  expect letters[1].note
+    == "[Source: rescued from a quotation in letter 4 (inbox, message 9). "
+      + "The original wasn't found, so this may be only part of it. "
+      + "It was introduced as \"On Wed, Mar 3, 2004 at 9:05 AM, Ann <a@x.org> wrote:\".]"
+  expect letters[3].note == "[Source: inbox, message 9. It quotes letter 2.]"
+}
+
+fn rescued_title(introduction: Str) -> Text {
+  printed([
+    mail("Bob", 2, "Any word?"),
+    mail("Mom", 9, "Oh!\n\n{introduction}\n{quoted_news}"),
+  ])[1].title
+}
+
+test rescued_title {
+  ""                             => "Letter 2 (RESCUED): Undated"
+  "Ann wrote:"                   => "Letter 2 (RESCUED): Undated"
+  "On Monday, Ann wrote:"        => "Letter 2 (RESCUED): Date uncertain (\"Monday\")"
+  "On 3/4/2004, Ann wrote:"      => "Letter 2 (RESCUED): Date uncertain (\"3/4/2004\")"
+  "On March 3, Ann wrote:"       => "Letter 2 (RESCUED): Date uncertain (\"March 3\")"
+  "On 9 March 2004, Ann wrote:"  => "Letter 2 (RESCUED): Tuesday, 9 March 2004"
+  "On 10 March 2004, Ann wrote:" => "Letter 2 (RESCUED): Wednesday, 10 March 2004"
+}
+
+test "the fullest copy is rescued once, and goes before the first letter that quotes it" {
+  expect bodies([
+    mail("Bob", 2, "> calling her Rose\nA fine name."),
+    mail("Mom", 3, "Oh!\n\n{quoted_news}"),
+    mail("Joe", 4, "Hooray.\n\n{quoted_news}"),
+  ]) == [news, "> calling her Rose\n\nA fine name.", "Oh!", "Hooray."]
+}
+
+test "a lost conversation is rescued oldest first, with its own inline answers" {
+  expect bodies([
+    mail("Mom", 3, "Good.\n\nAnn wrote:\n> Bob wrote:\n>> When?\n> Today.\n>> Where?\n> Here."),
+  ]) == ["When?\n\nWhere?", "Bob wrote:\n\n> When?\n\nToday.\n\n> Where?\n\nHere.", "Good."]
+}
+
+test "a forwarded letter takes its heading from its own headers" {
+  forward =
+    "--- Forwarded message ---\nFrom: Ann\nDate: 1 May 1999\nTo: Mom\nSubject: A girl\n\n{news}"
+  expect printed([mail("Mom", 3, forward)]).map(letter => letter.heading)[0]
+    == "Letter 1 (RESCUED): Saturday, 1 May 1999\nFrom: Ann\nTo: Mom\nSubject: A girl"
+}
+
+test "a short lost letter isn't mistaken for someone else's same words" {
+  expect bodies([
+    mail("Bob", 1, "Happy birthday!"),
+    mail("Ann", 2, "Thanks.\n\nJoe wrote:\n> Happy birthday!"),
+  ]) == ["Happy birthday!", "Happy birthday!", "Thanks."]
+}
+
+test "a date that only a shorter copy gives isn't thrown away" {
+  expect bodies([
+    mail("Mom", 3, "Oh!\n\n{quoted_news}"),
+    mail("Joe", 4, "Hooray.\n\nOn 2 March 2004, Ann wrote:\n> The baby came"),
+  ])[2] == "Hooray.\n\nOn 2 March 2004, Ann wrote:\n\n[Quotation: see letter 1.]"
+}
+
+test "a quoted letter that's all subject line isn't lost" {
+  header = "From: Ann\nSent: 1 March 2004\nSubject: It's a girl!"
+  expect bodies([mail("Mom", 3, "Oh!\n\n{header}")]) == ["Oh!\n\n{header}"]
+}
