@@ -1,6 +1,7 @@
 // Lays out the text of one letter: its own writing, and the quoted lines that stay with it.
 import ./answers { Part }
 import ./edition { Edition }
+import ./lines { is_divider }
 import ./manuscript { Paragraph }
 
 // Deeper quotations than this get no more marks, so that there's room for their words.
@@ -8,7 +9,8 @@ const most_marks = 3
 
 pub data Body {
   paragraphs: List<Paragraph> = [],
-  quoted: List<Size> = [],  // the numbers of the letters that it quotes
+  quoted: List<Size> = [],      // the numbers of the letters that it quotes
+  signatures: List<Size> = [],  // the numbers of the ones that it had
   has_additions: Bool = false,
   introductions: List<Text> = [],  // how a rescued letter was introduced
 }
@@ -23,6 +25,10 @@ pub fn body_of(edition: Edition, letter: Size, numbers: Map<Size, Size>) -> Body
   for at in inside {
     if passages[at].voice == letter and passages[at].role is :introduction {
       body.introductions.push(passages[at].text.words().list().join(" "))
+    } else if passages[at].voice == letter and passages[at].role is :signature {
+      body.signatures.push_unique(
+        1 + edition.signatures.partition_point(each => each < edition.original(at))
+      )
     } else if shown.has(at) {
       body.mark_gap(printed_in(edition, left_out, numbers))
       left_out.clear()
@@ -64,14 +70,16 @@ fn passages_inside(edition: Edition, letter: Size) -> List<Size> {
 // introductions that say whose those are.
 fn shown_passages(edition: Edition, letter: Size, inside: [Size]) -> Set<Size> {
   passages = edition.ledger.passages
-  var shown = Set.of(
-    inside.filter(
-      at => edition.ledger.is_printed(at) and edition.home(passages[at].voice) == letter
-    )
-  )
+  var shown = Set.of(inside.filter(at => {
+    passages[at].role is not :signature
+      and edition.ledger.is_printed(at)
+      and edition.home(passages[at].voice) == letter
+  }))
 
   writing = inside.filter(at => passages[at].role is :writing)
-  for index, is_answered in answers.answered(parts_of(edition, writing, shown)) {
+  for index, is_answered in answers.answered(
+    parts_of(edition, without_footer(edition, writing, shown), shown)
+  ) {
     if is_answered { shown.add(writing[index]) }
   }
 
@@ -80,6 +88,18 @@ fn shown_passages(edition: Edition, letter: Size, inside: [Size]) -> Set<Size> {
     inside.filter(at => passages[at].role is :introduction and speakers.has(passages[at].voice))
   )
   shown
+}
+
+// A footer under the last quotation isn't an answer to it, even if it never recurs.
+fn without_footer(edition: Edition, writing: [Size], new: Set<Size>) -> [Size] {
+  last_quoted = writing.find_last_where(at => not new.has(at)) else return writing
+  for index in last_quoted + 1..writing.size {
+    if is_divider(edition.ledger.passages[writing[index]].text.cut('\n').0) {
+      return writing[..index]
+    }
+  }
+
+  writing
 }
 
 fn parts_of(edition: Edition, writing: [Size], new: Set<Size>) -> List<Part> {
@@ -105,8 +125,7 @@ fn printed_in(edition: Edition, quoted: [Size], numbers: Map<Size, Size>) -> Lis
   var found = Set<Size>()
   for at in quoted {
     if ledger.voices[ledger.passages[at].voice].level != outermost { continue }
-    original = if ledger.fates[at] is :removed(place) { place.start } else { at }
-    found.add(numbers[edition.home(ledger.passages[original].voice)])
+    found.add(numbers[edition.home(ledger.passages[edition.original(at)].voice)])
   }
 
   found.keys().sorted()
@@ -116,7 +135,7 @@ fn Body.mark_gap(edit self, letters: [Size]) {
   if letters.is_empty() { return }
   @paragraphs.push(Paragraph {
     margin: "",
-    text: "[Quotation: see {manuscript.letter_list(letters)}.]",
+    text: "[Quotation: see {manuscript.numbered("letter", letters)}.]",
   })
 }
 

@@ -3,6 +3,7 @@ import ./archive { Filed }
 import ./identity { Identity }
 import ./ledger { Ledger, Place }
 import ./lines { lines_of, word_count }
+import ./signatures
 import ./sources { Match, Quotation, Sources }
 import ./transcript { Transcript }
 
@@ -15,18 +16,21 @@ pub type Standing =
 pub type Edition {
   pub readonly ledger: Ledger,
   pub readonly standings: List<Standing>,
-  writing: List<List<Size>>,  // each voice's paragraphs
+  pub readonly signatures: List<Size> = [],  // the passages that are printed at the end, in order
+  writing: List<List<Size>>,                 // each voice's paragraphs
 }
 
 pub fn Edition.new(archive: [Filed]) -> Edition {
   var transcript = Transcript {}
   for at, filed in archive { transcript.add_message(at, lines_of(filed.message.body)) }
+  transcript.passages = signatures.mark(take transcript.passages)
 
   var edition = Edition.undecided(transcript), sources = Sources()
   edition.print_messages(archive, edit sources)
   edition.match_or_rescue(archive, edit sources)
   edition.remove_repetitions(sources)
   edition.remove_introductions()
+  edition.remove_signatures()
   edition
 }
 
@@ -128,6 +132,16 @@ fn Edition.remove_introductions(edit self) {
   }
 }
 
+// A signature is printed once, at the end of the manuscript.
+fn Edition.remove_signatures(edit self) {
+  var firsts = Map<Text, Size>()
+  for at in 0..@ledger.passages.size {
+    if @ledger.passages[at].role is not :signature { continue }
+    @print_once(at, edit firsts)
+    if @ledger.is_printed(at) { @signatures.push(at) }
+  }
+}
+
 fn Edition.print_once(edit self, at: Size, edit firsts: Map<Text, Size>) {
   first = firsts.get_or_insert(@ledger.passages[at].words, at)
   if not @ledger.remove(at, whole_passage(first)) { @ledger.pin(at) }
@@ -147,6 +161,11 @@ pub fn Edition.home(self, voice: Size) -> Size {
   var home = voice
   while not @is_letter(home) { home = @parent(home) }
   home
+}
+
+// Returns the passage in which this one's words are printed.
+pub fn Edition.original(self, at: Size) -> Size {
+  if @ledger.fates[at] is :removed(place) { place.start } else { at }
 }
 
 // Returns the voice of the message that this voice is in.

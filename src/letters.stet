@@ -6,15 +6,15 @@ import ./dates
 import ./edition { Edition }
 import ./introductions { Label }
 import ./mailboxes { Damage }
-import ./manuscript { Heading, Letter }
+import ./manuscript { Heading, Letter, Manuscript }
 
-pub fn untangle(archive: [Filed]) -> List<Letter> {
+pub fn untangle(archive: [Filed]) -> Manuscript {
   edition = Edition(archive)
   order = chronology.letters_in_order(archive, edition)
   var numbers = Map<Size, Size>()
   for at, voice in order { numbers[voice] = at + 1 }
 
-  order.map(letter => {
+  letters = order.map(letter => {
     voice = edition.ledger.voices[letter]
     filed = archive[voice.message]
     body = bodies.body_of(edition, letter, numbers)
@@ -27,6 +27,8 @@ pub fn untangle(archive: [Filed]) -> List<Letter> {
 
     Letter { heading, notes: notes + editing_notes(body), paragraphs: body.paragraphs }
   })
+
+  Manuscript { letters, signatures: edition.signatures.map(at => edition.ledger.passages[at].text) }
 }
 
 // Nothing here comes from the message that carried the letter, and least of all the date.
@@ -66,7 +68,11 @@ fn places_of(filed: Filed) -> Text { filed.places.join("; also ") }
 fn editing_notes(body: Body) -> List<Text> {
   var notes = List<Text>()
   if not body.quoted.is_empty() {
-    notes.push("It quotes {manuscript.letter_list(body.quoted)}.")
+    notes.push("It quotes {manuscript.numbered("letter", body.quoted)}.")
+  }
+
+  if not body.signatures.is_empty() {
+    notes.push("Left out: {manuscript.numbered("signature", body.signatures)}.")
   }
 
   if body.has_additions {

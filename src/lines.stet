@@ -70,3 +70,11 @@ fn straightened(c: Char) -> Char {
     else => c
   }
 }
+
+const rule_marks = ascii_set("_-=*~")
+
+// The "--" that conventionally begins a signature, or the rule above a mail service's footer.
+pub fn is_divider(text: Str) -> Bool {
+  line = text.trim()
+  line == "--" or (line.size >= 10 and line.bytes.all(byte => rule_marks.has(byte)))
+}

@@ -24,7 +24,10 @@ pub data Paragraph { margin: Text, text: Text }
 
 pub data Letter { heading: Heading, paragraphs: List<Paragraph>, notes: List<Text> }
 
-pub fn typeset(letters: [Letter]) -> Text {
+pub data Manuscript { letters: List<Letter>, signatures: List<Text> }
+
+pub fn typeset(manuscript: Manuscript) -> Text {
+  letters = manuscript.letters
   var page = "FAMILY LETTERS\n\n{letters.size.with_noun("letter", "letters")}"
   rescued = letters.count(letter => letter.heading.is_rescued)
   if rescued > 0 {
@@ -33,7 +36,16 @@ pub fn typeset(letters: [Letter]) -> Text {
 
   page.add(".\n")
   for index, letter in letters { add_letter(edit page, index + 1, letter) }
+  if not manuscript.signatures.is_empty() { add_signatures(edit page, manuscript.signatures) }
   page
+}
+
+fn add_signatures(edit page: Text, signatures: [Text]) {
+  page.add("\n{"=".repeat(page_width)}\nRecurring signatures, left out of the letters\n")
+  for index, text in signatures {
+    page.add("\n[Signature {index + 1}]")
+    add_paragraph(edit page, Paragraph { margin: "", text })
+  }
 }
 
 fn add_letter(edit page: Text, number: Int, letter: Letter) {
@@ -65,12 +77,12 @@ fn long_date(day: time.Date) -> Text {
 }
 
 // Returns "letter 3", or "letters 3, 5 and 8".
-pub fn letter_list(numbers: [Size]) -> Text {
+pub fn numbered(noun: Str, numbers: [Size]) -> Text {
   require not numbers.is_empty()
 
   last = numbers.size - 1
-  if last == 0 { return "letter {numbers[0]}" }
-  "letters {numbers[..last].map(number => "{number}").join(", ")} and {numbers[last]}"
+  if last == 0 { return "{noun} {numbers[0]}" }
+  "{noun}s {numbers[..last].map(number => "{number}").join(", ")} and {numbers[last]}"
 }
 
 fn add_paragraph(edit page: Text, paragraph: Paragraph) {

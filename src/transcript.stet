@@ -1,6 +1,6 @@
 // Works out who is speaking in each paragraph of each message.
 import ./introductions { Form, Introduction, Label }
-import ./lines { Line, words_of }
+import ./lines { Line, is_divider, words_of }
 
 // A message's own writer, or one letter that's quoted in it. Voices are numbered as they begin, so
 // the ones that are quoted inside a voice come straight after it.
@@ -11,7 +11,7 @@ pub data Voice {
   label: Label = Label {},
 }
 
-pub type Role = writing | introduction
+pub type Role = writing | introduction | signature
 
 // A paragraph, or the introduction to its voice. `words` is the text as `words_of` gives it.
 pub data Passage { voice: Size, role: Role, text: Text, words: Text }
@@ -133,15 +133,23 @@ fn depth_below(lines: [Line], introduction: Introduction) -> Size? {
   lines[introduction.line_count..].first_where(line => not line.is_blank())?.depth
 }
 
+// A divider begins a paragraph, and stays with what's under it even across blank lines.
 fn paragraph_at(lines: [Line]) -> [Line] {
+  var has_words = not is_divider(lines[0].text)
   for at in 1..lines.size {
-    is_break = lines[at].is_blank() or lines[at].depth != lines[0].depth
+    line = lines[at]
+    if line.is_blank() and not has_words { continue }
+    is_break = line.is_blank() or line.depth != lines[0].depth or is_divider(line.text)
     if is_break or introduction_at(lines[at..], is_under_banner: false) is not none {
       return lines[..at]
     }
+
+    has_words = true
   }
 
   lines
 }
 
-fn joined(lines: [Line]) -> Text { lines.map(line => line.text[..]).join("\n") }
+fn joined(lines: [Line]) -> Text {
+  lines.filter_map(line => if line.is_blank() { none } else { line.text[..] }).join("\n")
+}

@@ -57,6 +57,7 @@ test "above unmarked lines, only a mail program's attribution begins a quotation
 
 table Piece   | text: Str {
   prose       | "Some words."
+  divider     | "--"
   blank       | ""
   attribution | "On 3 March 2004 at 9:05, Mom wrote:"
   banner      | "-----Original Message-----"

@@ -1,0 +1,74 @@
+import ./samples { bodies, mail, manuscript_of, printed }
+
+// Returns what's left of an ending that this many letters have.
+fn left_of(ending: Str, letters: Int) -> Text {
+  messages =
+    List.filled_by(letters, at => mail("Mom", at + 1, "It snowed on day {at} again.\n{ending}"))
+  bodies(messages)[0].trim_prefix("It snowed on day 0 again.").trim()
+}
+
+test left_of {
+  "Love, Mom\n-- \nMargaret Hale\n\nBloom where you are planted.", 2 => "Love, Mom"
+  "-- \nMargaret Hale", 1                                 => "--\nMargaret Hale"
+  "Mom\nSent from my iPad", 2                             => "Mom"
+  "\n__________\n\nDo you Yahoo!? It is free.", 2         => ""
+  "\nLove,\nMom\nMargaret Hale\n12 Elm St.", 3            => "Love,\nMom"
+  "\nMargaret Hale\n555-123-4567\n\nSent from my iPad", 3 => ""
+  "\nMargaret Hale\n555-123-4567", 2                      => "Margaret Hale\n555-123-4567"
+  "\nAll my love,\nMom\n\n~ Life is short, eat dessert first! ~", 3 => "All my love,\nMom"
+}
+
+test "personal endings stay, however often they recur" {
+  ending = each(
+    "Love,\nMom",
+    "Mom",
+    "Take care,\nUncle Bob",
+    "I miss you every day.",
+    "Call me on 555-123-4567",
+    "Our new address:\n\n12 Elm St.\nSpringfield",
+    "Love, Mom\n\nP.S. Wear a hat",
+    "Margaret Hale\n555-123-4567\n\nThat is where to write.",
+  )
+
+  expect left_of("\n{ending}", 5) == ending
+}
+
+test "a signature is printed once at the end, and each letter's note names it" {
+  messages = [
+    mail("Mom", 1, "It snowed.\n-- \nMargaret Hale"),
+    mail("Mom", 2, "It thawed.\n-- \nMargaret Hale\n\nP.S. It froze."),
+    mail("Ann", 3, "Brr.\n\n> It snowed.\n> --\n> Margaret\n> Hale"),
+  ]
+
+  expect bodies(messages) == ["It snowed.", "It thawed.\n\nP.S. It froze.", "Brr."]
+  expect printed(messages)[1].note == "[Source: inbox, message 2. Left out: signature 1.]"
+  expect manuscript_of(messages).ends_with("of the letters\n\n[Signature 1]\n--\nMargaret Hale\n")
+}
+
+test "being quoted doesn't make a signature recur" {
+  letter = "It snowed.\n\n--\nMargaret Hale"
+  expect bodies([
+    mail("Mom", 1, letter),
+    mail("Ann", 2, "Brr.\n> It snowed.\n> --\n> Margaret Hale"),
+  ]) == [letter, "Brr."]
+}
+
+test "signatures are removed from rescued letters too" {
+  expect bodies([
+    mail("Mom", 1, "Oh.\n> I passed.\n>\n> Sent from my phone"),
+    mail("Mom", 2, "Ah.\n> I failed.\n>\n> Sent from my phone"),
+  ]) == ["I passed.", "Oh.", "I failed.", "Ah."]
+}
+
+test "a footer under a quotation isn't an answer" {
+  expect bodies([
+    mail("Mom", 1, "Coming?"),
+    mail("Ann", 2, "Yes.\n> Coming?\n\n__________\nWin a car!"),
+  ])[1] == "Yes.\n\n[Quotation: see letter 1.]\n\n__________\nWin a car!"
+}
+
+test "an answer stays, even if it's the same as a signature" {
+  signed = List.filled_by(3, at => mail("Mom", at + 1, "Day {at} was cold.\n\n555-123-4567"))
+  expect bodies(signed + [mail("Mom", 9, "> Your number?\n555-123-4567")]).last()
+    == "> Your number?\n\n555-123-4567"
+}
