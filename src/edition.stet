@@ -3,6 +3,7 @@ import ./archive { Filed }
 import ./identity { Identity }
 import ./ledger { Ledger, Place }
 import ./lines { lines_of, word_count }
+import ./rewrapping { EarlierWriting }
 import ./signatures
 import ./sources { Match, Quotation, Sources }
 import ./transcript { Transcript }
@@ -21,17 +22,30 @@ pub type Edition {
 }
 
 pub fn Edition.new(archive: [Filed]) -> Edition {
-  var transcript = Transcript {}
-  for at, filed in archive { transcript.add_message(at, lines_of(filed.message.body)) }
-  transcript.passages = signatures.mark(take transcript.passages)
-
-  var edition = Edition.undecided(transcript), sources = Sources()
+  var edition = Edition.undecided(transcribe(archive)), sources = Sources()
   edition.print_messages(archive, edit sources)
   edition.match_or_rescue(archive, edit sources)
   edition.remove_repetitions(sources)
   edition.remove_introductions()
   edition.remove_signatures()
   edition
+}
+
+fn transcribe(archive: [Filed]) -> Transcript {
+  var transcript = Transcript {}, earlier = EarlierWriting()
+  for at, filed in archive {
+    writer = transcript.voices.size
+    first = transcript.passages.size
+    transcript.add_message(at, earlier.mend(lines_of(filed.message.body)))
+    earlier.add(transcript.passages[first..].filter_map(passage => if passage.voice == writer {
+      passage.words[..]
+    } else {
+      none
+    }))
+  }
+
+  transcript.passages = signatures.mark(take transcript.passages)
+  transcript
 }
 
 fn Edition.undecided(take transcript: Transcript) -> Edition {

@@ -1,0 +1,49 @@
+import ./samples { bodies, mail }
+
+const lake = """
+  We drove out to the lake on Sunday, and the ice was thick enough to walk
+  on, though your father would not try it until the dog had gone out and
+  come back with a stick that some boy had thrown clear across from Ohio.
+  """
+
+const broken = """
+  > We drove out to the lake on Sunday, and the ice was thick enough to
+  walk
+  > on, though your father would not try it until the dog had gone out
+  and
+  > come back with a stick that some boy had thrown clear across from
+  Ohio.
+  """
+
+fn reply_to(letter: Str, reply: Str) -> Text {
+  bodies([mail("Mom", 1, letter), mail("Ann", 2, reply)])[1]
+}
+
+test "overflow goes with its quotation, at any depth" {
+  expect reply_to(lake, "Brave dog.\n\n{broken}") == "Brave dog."
+  expect bodies([
+    mail("Mom", 1, lake),
+    mail("Ann", 2, "Brave dog.\n\n{broken}"),
+    mail("Bob", 3, "Very.\n\n> Brave dog.\n>\n> {broken.replace("\n", "\n> ")}"),
+  ])[2] == "Very."
+}
+
+test "a quotation may have a mark on only its first line" {
+  expect reply_to(lake, "Brave dog.\n\n> {lake}") == "Brave dog."
+}
+
+test "an answer isn't overflow, even if the original goes on with the same word" {
+  question = "Will you be coming home for the whole of Easter week this year?"
+  expect reply_to("{question} Yes or no?", "> {question}\nYes\n> Yes or no?")
+    == "> {question}\n\nYes"
+}
+
+test "a lost letter that's broken all through is mended" {
+  expect bodies([mail("Ann", 2, "Brave dog.\n\n{broken.replace("\nOhio.", " Ohio.")}")])
+    == [lake, "Brave dog."]
+}
+
+test "one short line under a lost letter's is an answer" {
+  question = "can you bring the big pot and the folding chairs when you come"
+  expect bodies([mail("Ann", 2, "> {question}\nsure\n> and the dog")])[1] == "> {question}\n\nsure"
+}
