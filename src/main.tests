@@ -1,0 +1,160 @@
+// These check the rules in NOTES.md on the finished manuscript, for generated mailboxes. They
+// compare words in their own plain way, and call none of the code that matches them.
+import ./mailboxes { Message }
+import ./samples { mail, manuscript_of, printed }
+
+fn plain_words(text: Str) -> Text {
+  " {text.words().filter(word => word != ">" and word != "+").join(" ")} "
+}
+
+// With so few lines to choose from, they often repeat, overlap and end letters.
+table Scrap   | text: Str {
+  blank       | ""
+  yes         | "Yes"
+  question    | "Will you come home for the whole of the Easter week this year or not?"
+  almost      | "Will you come home for the whole of the Easter week next year or not?"
+  first_half  | "Will you come home for the whole of the Easter week this year"
+  second_half | "or not?"
+  sign_off    | "Love, Mom"
+  divider     | "--"
+  telephone   | "Hale 555-123-4567"
+  device      | "Sent from my phone"
+  attribution | "On 1 March 2004 at 9:05, Mom wrote:"
+  banner      | "-----Original Message-----"
+}
+
+type Depth = Int where 0 <= it <= 2
+type Jumble = List<(Depth, Scrap)>
+type Jumbles = List<Jumble> where it.size <= 8
+
+test "however mail is jumbled, every line but an introduction is still printed" (jumbles: Jumbles) {
+  messages = List.filled_by(jumbles.size, at => {
+    mail(
+      "Mom",
+      at + 1,
+      jumbles[at].map(((depth, scrap)) => "> ".repeat(depth) + scrap.text).join("\n"),
+    )
+  })
+
+  words = plain_words(manuscript_of(messages))
+  for jumble in jumbles {
+    for (_, scrap) in jumble {
+      if scrap is not :blank | :attribution | :banner {
+        expect words.contains(plain_words(scrap.text))
+      }
+    }
+  }
+
+  letters = printed(messages)
+  expect letters.all(
+    letter => letter.note.starts_with("[Source: ") and letter.note.contains("inbox, message ")
+  )
+  expect letters.count(letter => not letter.title.contains("RESCUED")) == messages.size
+}
+
+type Writer = ann | bob | mom
+type Style = fresh | above | outlook | inline
+type Width = Int where 30 <= it <= 76
+data Turn { writer: Writer, style: Style, replies_to: u8, width: Width, is_lost: Bool }
+type Turns = List<Turn> where it.size <= 10
+
+fn question(number: Int) -> Text {
+  "Did you see crow{number} sit on fence{number} by the barn{number} at dusk?"
+}
+
+fn story(number: Int) -> Text {
+  "We took cart{number} down to mill{number} and came back with flour{number} today."
+}
+
+fn answer(number: Int) -> Text { "Only once, said owl{number}." }
+
+// Wraps a body afresh, as some mail programs do when they quote it.
+fn quoted(body: Str, width: Int) -> Text {
+  var lines = List<Text>()
+  for line in body.lines() {
+    text = line.trim_start_chars(ascii_set("> "))
+    marks = "> {line[..line.size - text.size]}"
+    var row = ""
+    for word in text.words() {
+      if row.size + word.size > width and not text.has(':') {
+        lines.push(marks + row)
+        row = ""
+      }
+
+      row.add("{word} ")
+    }
+
+    lines.push(marks + row)
+  }
+
+  lines.join("\n")
+}
+
+fn target_of(turns: [Turn], at: Size) -> Size? {
+  if at == 0 or turns[at].style is :fresh { none } else { Int(turns[at].replies_to) % at }
+}
+
+fn correspondence(turns: [Turn]) -> List<Message> {
+  var messages = List<Message>()
+  for at, turn in turns {
+    var body = "{question(at)}\n\n{story(at)}\n\n-- \nThe Hales, Springfield"
+    if target_of(turns, at) is some(target) {
+      earlier = messages[target]
+      attribution = "On {target + 1} March 2004, {earlier.sender} wrote:"
+      headers = "From: {earlier.sender}\nSent: {target + 1} March 2004\nSubject: News"
+      body = match turn.style {
+        :outlook => "{body}\n\n-----Original Message-----\n{headers}\n\n{earlier.body}"
+        :inline => [
+          attribution,
+          quoted(question(target), turn.width),
+          answer(at),
+          quoted(story(target), turn.width),
+          "",
+          body,
+        ].join("\n")
+        else => "{body}\n\n{attribution}\n{quoted(earlier.body, turn.width)}"
+      }
+    }
+
+    messages.push(mail(turn.writer.name, at + 1, body))
+  }
+
+  messages
+}
+
+// Says whether a message's writing is in the mailbox, in itself or in a reply.
+fn survives(messages: [Message], turns: [Turn], at: Size) -> Bool {
+  any other in 0..turns.size {
+    not turns[other].is_lost and plain_words(messages[other].body).contains(" crow{at} ")
+  }
+}
+
+test "a correspondence comes out as each surviving letter, once and in order" (turns: Turns) {
+  messages = correspondence(turns)
+  var kept = List<Message>(), surviving = List<Size>()
+  for at, turn in turns {
+    if not turn.is_lost { kept.push(messages[at]) }
+    if survives(messages, turns, at) { surviving.push(at) }
+  }
+
+  letters = printed(kept)
+  expect letters.size == surviving.size
+  for index, at in surviving {
+    letter = letters[index]
+    expect letter.title.contains("RESCUED") == turns[at].is_lost
+    expect letter.title.ends_with(", {at + 1} March 2004")
+    expect letter.heading.contains("From: {turns[at].writer.name} ")
+
+    // A lost letter's answer survives only if a reply quoted it.
+    var expected = "{question(at)} {story(at)}"
+    if turns[at].style is :inline
+        and target_of(turns, at) is some(target)
+        and kept.any(message => message.body.contains("owl{at}.")) {
+      attribution = "On {target + 1} March 2004, {messages[target].sender} wrote:"
+      expected = "{attribution} {question(target)} {answer(at)} {story(target)} {expected}"
+    }
+
+    expect plain_words(letter.body.replace("--\nThe Hales, Springfield", ""))
+      == plain_words(expected)
+  }
+}
