@@ -109,4 +109,5 @@ fn source_notes(filed: Filed) -> List<Text> {
 table damage_note(damage: Damage) -> Str {
   :guessed_characters => "Some characters had no known encoding, and may be wrong."
   :broken_structure   => "The message is damaged, and may be incomplete."
+  :undecoded          => "The message couldn't be decoded, so it's printed as it was stored."
 }

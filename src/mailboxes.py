@@ -3,6 +3,7 @@ import codecs
 import email
 import email.errors
 import email.header
+import email.parser
 import email.utils
 import mailbox
 import os
@@ -69,9 +70,17 @@ def maildir_messages(path):
 
 def decode_message(place, raw):
     damage, attachments = set(), []
-    message = email.message_from_bytes(raw)
+    try:
+        message = email.message_from_bytes(raw)
+        body = body_text(message, attachments, damage)
+    except (RecursionError, TypeError, ValueError, LookupError, AssertionError):
+        # Python's parsers raise these on some malformed mail. One such message mustn't cost the rest.
+        head, *rest = re.split(rb"\n\r?\n", raw, maxsplit=1)
+        message = email.parser.BytesHeaderParser().parsebytes(head)
+        body = decode_text(b"".join(rest), None, damage)
+        damage.add(Damage.undecoded)
+
     headers = decode_headers(message, damage)
-    body = body_text(message, attachments, damage)
     return Message(
         place=place,
         id=next(iter(MESSAGE_ID.findall(headers.get("message-id", ""))), ""),

@@ -6,7 +6,7 @@ import time
 // What a Date header says: the day on the writer's own calendar, and the moment for sorting.
 pub data Sent { day: time.Date, moment: Moment }
 
-pub type Damage = guessed_characters | broken_structure
+pub type Damage = guessed_characters | broken_structure | undecoded
 
 pub data Message {
   place: Text,  // "message 3" in an mbox file, or a file's name in a Maildir

@@ -67,3 +67,14 @@ test "an attached message reads as a forwarded one" {
 
     """
 }
+
+test "a message that makes the parser raise an error is kept as it was stored" {
+  expect messages_in(grants.readable("testdata/malformed.mbox")) == [
+    Message {
+      place: "message 1",
+      subject: "Odd parameters",
+      body: "Still here.\n",
+      damage: [:undecoded],
+    },
+  ]
+}
