@@ -81,3 +81,9 @@ test "a quoted letter that's all subject line isn't lost" {
   header = "From: Ann\nSent: 1 March 2004\nSubject: It's a girl!"
   expect bodies([mail("Mom", 3, "Oh!\n\n{header}")]) == ["Oh!\n\n{header}"]
 }
+
+test "a few words aren't traced to a letter that shared their subject long before" {
+  between = List.filled_by(100, at => mail("Bob", 2, "Note {at}."))
+  letters = printed([mail("Bob", 1, "Yes.")] + between + [mail("Ann", 3, "Good.\n> Yes.")])
+  expect letters[101].title == "Letter 102 (RESCUED): Undated"
+}

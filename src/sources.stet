@@ -10,6 +10,10 @@ import ./transcript { Passage }
 // Fewer words than this, such as "Yes, I would love to.", could be the same by chance.
 const distinctive_words = 8
 
+// A subject such as "Hello", or none, may be used for years. Only this many of its letters on each
+// side of a quotation are taken to be the same conversation.
+const nearby_letters = 100
+
 // The writing of one voice, with the words of each paragraph.
 pub data Quotation {
   identity: Identity,
@@ -69,7 +73,8 @@ pub fn Sources.add(
 
   source = @sources.size
   @phrases.add(source, words)
-  @by_topic.get_or_insert(identity.topic, []).push(source)
+  edit on_topic = @by_topic.get_or_insert(identity.topic, [])
+  on_topic.insert(on_topic.partition_point(at => @sources[at].message <= message), source)
   if id is some(known) { @by_id[known] = source }
   @sources.push(Source { voice, message, id, identity, words, paragraphs })
 }
@@ -122,7 +127,11 @@ fn Sources.scattered_source(self, quotation: Quotation) -> Size? {
 
 fn Sources.conversation(self, quotation: Quotation) -> List<Size> {
   referenced = quotation.carrier.references.filter_map(id => @by_id.get(id))
-  referenced + (@by_topic.get(quotation.identity.topic) else [])
+  on_topic = @by_topic.get(quotation.identity.topic) else return referenced
+  now = on_topic.partition_point(at => @sources[at].message < quotation.message)
+  referenced
+    + on_topic[..now].last_items(nearby_letters)
+    + on_topic[now..].first_items(nearby_letters)
 }
 
 // Prefers the letter that's being replied to, and then the latest one before the quotation.
