@@ -87,3 +87,22 @@ test "a few words aren't traced to a letter that shared their subject long befor
   letters = printed([mail("Bob", 1, "Yes.")] + between + [mail("Ann", 3, "Good.\n> Yes.")])
   expect letters[101].title == "Letter 102 (RESCUED): Undated"
 }
+
+test "a lost letter isn't taken for a short one with the same greeting and ending" {
+  letters = printed([
+    mail("Mom", 1, "Dear Ann,\n\nSee you.\n\nLove, Mom"),
+    mail("Ann", 2, "Oh!\n\nMom wrote:\n> Dear Ann,\n>\n> The dog is home.\n>\n> Love, Mom"),
+  ])
+
+  expect letters.map(letter => letter.title.contains("RESCUED")) == [false, true, false]
+}
+
+test "a lost letter isn't taken for one on another subject that ends in the same way" {
+  blessing = "May the road rise to meet you, and the wind be always at your back."
+  letters = printed([
+    mail("Mom", 1, "Safe trip. {blessing}", subject: "Paris"),
+    mail("Ann", 2, "Thanks!\n\nMom wrote:\n> Good luck. {blessing}", subject: "Re: Exams"),
+  ])
+
+  expect letters.map(letter => letter.title.contains("RESCUED")) == [false, true, false]
+}

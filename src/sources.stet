@@ -108,7 +108,7 @@ fn Sources.altered_source(self, quotation: Quotation) -> Size? {
   if closest is some(overlap)
       and overlap.shared * 2 >= overlap.total
       and overlap.shared + phrases.phrase_words > distinctive_words
-      and not @sources[overlap.text].disputes(quotation) {
+      and @sources[overlap.text].is_related(quotation) {
     return overlap.text
   }
 
@@ -216,13 +216,15 @@ fn Source.find_among_changes(self, words: Str, next: Size) -> Size? {
   )?.start
 }
 
-// A letter of a word or two, such as "Thanks!", turns up in too many others to count.
+// A letter of a word or two, such as "Thanks!", turns up in too many others to count. So do the
+// greeting and ending that make up most of a short one.
 fn Source.is_mostly_in(self, words: Str) -> Bool {
   found = @paragraphs
     .map(each => @words[each.start..each.end])
     .filter(own => find_words(words, own) is not none)
   count = found.sum(own => word_count(own))
-  count > 2 and count * 2 >= word_count(@words)
+  if found.size == @paragraphs.size { return count > 2 }
+  count * 2 >= word_count(@words) and found.any(own => word_count(own) >= distinctive_words)
 }
 
 fn Source.place(self, offset: Size, size: Size) -> Place {
