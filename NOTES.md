@@ -15,3 +15,37 @@
 5. No date is invented.
 6. Every letter has a source note that says where to find it in the mailbox.
 7. The mailbox is never changed.
+
+## Other rules
+**Mail**
+- A message that's in several places, with the same headers and text, is printed once.
+- Plain text is preferred to HTML. Attachments are named and not printed, but an attached message is
+  treated as forwarded.
+- A message that's damaged or can't be decoded is still printed, and its note says so.
+- Lines of over 80 characters are wrapped, and control characters are replaced.
+
+**Dates**
+- A message's date is the day in its own Date header, where a two-digit year is read by Python's
+  rule (69 to 99 are in the 1900s). Messages are sorted by the moment of sending, and undated ones go last.
+- A rescued letter's date needs a four-digit year. With none, the letter goes just before the first
+  one that quotes it, and its heading shows whatever was written.
+
+**Quotations**
+- A quotation is marked by `>`, by HTML's blockquote, or by a mail program's English introduction.
+  Anything else is the sender's own writing.
+- A quotation with no `>` runs to the end of the message, so whatever is typed into a lost letter's
+  unmarked copy is printed as part of that letter.
+- Words are the same only if their case and punctuation are. Spacing, stray `>` marks and the style
+  of quotation marks don't count. A paragraph is removed whole or not at all.
+- A quotation of under eight words, or an altered one, has to be from the same conversation, with
+  nothing to say that the writer or the day differs. Otherwise it's rescued.
+- The fullest copy of a lost letter is the one that's rescued.
+- An introduction stays if quoted lines stay under it, if it has no letter under it, or if it gives
+  a writer or a date that the matching letter doesn't.
+- A reply that's all under a whole letter of 25 words or more keeps only that letter's questions.
+- A line that lost its `>` in rewrapping rejoins its quotation if the original shows that it
+  belongs. With no original, it does only if that happens in mid-sentence twice in the message.
+
+**Signatures**
+- An ending is a signature if two letters have it and it begins with `--`, a rule or "Sent from my",
+  or if three have it and it's an address block or follows the sign-off. A postscript isn't one.
