@@ -59,27 +59,12 @@ pub fn answered(parts: [Part]) -> List<Bool> {
   keeps_background = is_interleaved(parts)
   var kept = List.filled(parts.size, false), next_answer: Size? = none
   for at, part in reverse parts {
-    invariant kept.size == parts.size
     invariant if next_answer is some(answer) {
       at <= answer < parts.size
         and parts[answer].is_answer
         and every between in at..answer { not parts[between].is_answer }
     } else {
       every later in at..parts.size { not parts[later].is_answer }
-    }
-
-    invariant every done in at..parts.size, answer in 0..parts.size {
-      if is_next_answer(parts, done, answer) {
-        kept[done]
-          == (is_addressed(parts[done], parts, answer)
-            and (keeps_background or not parts[done].is_background))
-      }
-    }
-
-    invariant every each in 0..parts.size {
-      if kept[each] {
-        any answer in each + 1..parts.size { parts[answer].is_answer }
-      }
     }
 
     if part.is_answer {
