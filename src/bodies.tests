@@ -1,9 +1,7 @@
-import ./samples { bodies, mail, printed }
+import ./samples { bodies, mail, printed, quoted }
 
 const questions =
   "Did you find the photographs in the attic?\n\nIs the piano still in tune after all these years?"
-
-fn quoted(text: Str) -> Text { text.lines().map(line => "> {line}").join("\n") }
 
 fn reply_to_questions(reply: Str) -> Text {
   bodies([mail("Mom", 1, questions), mail("Ann", 2, reply)])[1]

@@ -17,6 +17,8 @@ pub fn mail(sender: Str, day: Int, body: Str, subject: Str = "News") -> Message 
   }
 }
 
+pub fn quoted(text: Str) -> Text { text.lines().map(line => "> {line}").join("\n") }
+
 pub fn manuscript_of(messages: List<Message>) -> Text {
   var archive = Archive.new()
   archive.add("inbox", messages)

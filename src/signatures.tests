@@ -1,4 +1,5 @@
-import ./samples { bodies, mail, manuscript_of, printed }
+import ./mailboxes { Message }
+import ./samples { Printed, bodies, mail, manuscript_of, printed, quoted }
 
 // Returns what's left of an ending that this many letters have.
 fn left_of(ending: Str, letters: Int) -> Text {
@@ -71,4 +72,66 @@ test "an answer stays, even if it's the same as a signature" {
   signed = List.filled_by(3, at => mail("Mom", at + 1, "Day {at} was cold.\n\n555-123-4567"))
   expect bodies(signed + [mail("Mom", 9, "> Your number?\n555-123-4567")]).last()
     == "> Your number?\n\n555-123-4567"
+}
+
+const selling =
+  "We have finally agreed to sell the house on Alder Street, and the\nagent comes on Monday."
+
+const packing = "Tell me which weekend you can come and help us pack the china."
+const iphone = "Sent from my iPhone"
+const mom_wrote = "On Mar 3, 2004, at 10:00 AM, Mom <mom@example.org> wrote:"
+
+// Returns Ann's reply to Mom's letter about the house, which is the third letter.
+fn reply_about_house(paragraphs: [Text], is_lost: Bool = false) -> Printed {
+  var messages: List<Message> = [
+    mail("Mom", 1, "The pond is frozen.\n\n{iphone}", subject: "Ice"),
+    mail("Mom", 2, "It snowed again.\n\n{iphone}", subject: "Snow"),
+    mail("Ann", 4, paragraphs.join("\n\n")),
+  ]
+
+  if not is_lost {
+    messages.push(mail("Mom", 3, "{selling}\n\n{packing}\n\n{iphone}"))
+  }
+
+  printed(messages)[3]
+}
+
+test "an answer with only a quoted signature below it keeps its lines" {
+  answered = [mom_wrote, quoted(selling), quoted(packing), "The second one."].join("\n\n")
+  reply = reply_about_house([answered, quoted(iphone)], is_lost: each(false, true))
+  expect reply.body == answered
+  expect reply.note == "[Source: inbox, message 4. It quotes letter 3.]"
+}
+
+test "a quoted signature stays if it's answered between quoted lines" {
+  signature = "--\nMargaret Hale 555-123-4567"
+  reply = [
+    mom_wrote,
+    "> Call me soon.",
+    "I will.",
+    quoted(signature),
+    "Is that number new?",
+    "> P.S. Bring your own boxes.",
+    "I have plenty.",
+  ].join("\n\n")
+  messages: List<Message> = [
+    mail("Mom", 2, "It snowed again.\n\n{signature}", subject: "Snow"),
+    mail("Mom", 3, "Call me soon.\n\n{signature}\n\nP.S. Bring your own boxes."),
+    mail("Ann", 4, reply),
+  ]
+
+  expect bodies(messages)[2] == reply
+  expect printed(messages)[2].note == "[Source: inbox, message 4. It quotes letter 2.]"
+  expect manuscript_of(messages).ends_with("of the letters\n\n[Signature 1]\n{signature}\n")
+}
+
+test "a quoted signature is left out above the last answer, and at the foot of a reply" {
+  whole = "{mom_wrote}\n{quoted("{selling}\n\n{packing}\n\n{iphone}")}"
+  expect reply_about_house([whole, "The second one."]).body
+    == "[Quotation: see letter 3.]\n\nThe second one."
+  expect reply_about_house(["The second one.", whole]).body == "The second one."
+
+  above = [mom_wrote, quoted(selling), "At last!", quoted(packing)].join("\n\n")
+  expect reply_about_house([above, quoted(iphone), "The second one."]).body
+    == "{above}\n\nThe second one."
 }
