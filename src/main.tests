@@ -158,3 +158,73 @@ test "a correspondence comes out as each surviving letter, once and in order" (t
       == plain_words(expected)
   }
 }
+
+const long_news = "We have finally agreed to sell the house on Alder Street.\n"
+  + "The agent comes on Monday, and she wants the attic and\nthe cellar cleared by then."
+
+const delimited = "--\nMargaret Hale\n555-123-4567"
+const device = "Sent from my phone"
+const postscript = "P.S. Bring your own boxes."
+
+table Ending | text: Str {
+  advertised | device
+  signed     | delimited
+  both       | "{delimited}\n\n{device}"
+  continued  | "{delimited}\n\n{postscript}"
+}
+
+// Mom's ending recurs, since two other letters have it. The reply is the last letter.
+fn answered_letter(letter: Str, ending: Str, reply: Str, is_lost: Bool) -> List<Message> {
+  var messages: List<Message> = [
+    mail("Mom", 1, "The pond is frozen.\n\n{ending}", subject: "Ice"),
+    mail("Mom", 2, "It snowed again.\n\n{ending}", subject: "Snow"),
+    mail("Ann", 4, reply),
+  ]
+
+  if not is_lost { messages.push(mail("Mom", 3, letter)) }
+  messages
+}
+
+// `has_answer[at]` says whether Ann writes above paragraph `at`, or for the last, below them all.
+test "wherever a signed letter is answered, just the answered paragraphs stay" (
+  ending: Ending,
+  has_answer: [Bool; 5],
+  is_lost: Bool,
+) {
+  letter = "{long_news}\n\n{question(0)}\n\n{ending.text}"
+  paragraphs = letter.split_text("\n\n").list()
+  end = paragraphs.size
+  is_signature = paragraphs.map(text => text == delimited or text == device)
+
+  var written = List<Text>(), expected = List<Text>()
+  for at in 0..=end {
+    if has_answer[at] {
+      written.push(answer(at))
+      expected.push(answer(at))
+    }
+
+    if at == end { break }
+    written.push(samples.quoted(paragraphs[at]))
+    next_answer = at + 1 + (has_answer[at + 1..end + 1].find(true) else continue)
+    stays = if is_signature[at] {
+      next_answer < end and not is_signature[at..next_answer].has(false)
+    } else {
+      has_answer[1..end].has(true) or paragraphs[at].has('?')
+    }
+
+    if stays { expected.push(samples.quoted(paragraphs[at])) }
+  }
+
+  messages = answered_letter(letter, ending.text, written.join("\n\n"), is_lost)
+  reply = printed(messages)[3]
+  expect reply.body.split_text("\n\n")
+      .filter(text => text != "[Quotation: see letter 3.]")
+      .join("\n\n")
+    == expected.join("\n\n")
+  expect reply.note == "[Source: inbox, message 4. It quotes letter 3.]"
+
+  appendix = manuscript_of(messages).cut_text("Recurring signatures").1 else ""
+  for signature in [delimited, device] {
+    expect appendix.count(signature) == ending.text.count(signature)
+  }
+}
