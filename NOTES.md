@@ -10,7 +10,8 @@
 ## Rules that must always hold
 1. Quoted text is removed only when the same words are printed elsewhere in the manuscript.
 2. What someone wrote in their own message stays in their letter, apart from a recurring signature.
-3. An answer written between quoted lines keeps the lines it answers.
+3. An answer written between quoted lines keeps the lines it answers in the finished manuscript,
+   whether or not any of those lines is a recurring signature.
 4. A letter that survives only inside someone's reply is printed, and is labeled as rescued.
 5. No date is invented.
 6. Every letter has a source note that says where to find it in the mailbox.
@@ -49,3 +50,10 @@
 **Signatures**
 - An ending is a signature if two letters have it and it begins with `--`, a rule or "Sent from my",
   or if three have it and it's an address block or follows the sign-off. A postscript isn't one.
+- A quoted signature counts as quoted lines, so an answer with only a signature below it is between
+  quoted lines.
+- A quoted signature stays, with its `>` marks and all its paragraphs, when an answer is right under
+  it and more quoted lines follow. Anywhere else it's left out, with no mark. Either way it's listed
+  once at the end, and the reply's source note doesn't mention it.
+- A footer that begins with `--` or a rule isn't an answer, if it's under the last quoted line or
+  among the signatures that end a quotation.

@@ -26,7 +26,7 @@ can't read one or save the manuscript, and with 2 for a wrong command line. Ten 
 | `> Do you want the piano?` | These are quoted lines that the letter answers. |
 | `+ YES` | This was inside a quotation, but isn't in the quoted letter. Someone typed it in or changed it. |
 | `[Quotation: see letter 2.]` | Quoted text was taken out here, and is printed there. |
-| `Left out: signature 1` | The signature is printed once, at the end of the manuscript. |
+| `Left out: signature 1` | The signature is listed once, at the end of the manuscript. |
 
 NOTES.md has the finer rules.
 
@@ -41,7 +41,9 @@ network. Everything else is in Stet.
   introduce a quotation, such as "Ann wrote:", are the one exception.
 - A paragraph that's taken to be the sender's own writing is never marked for removal.
 - An answer between quoted paragraphs keeps all that's quoted, since the previous answer, from the
-  letter just above it and from the letter that it replies to (src/answers.stet).
+  letter just above it and from the letter that it replies to (src/answers.stet). The quoted
+  paragraph below it may be a signature. A quoted signature is itself kept only if it's right above
+  such an answer, and then it always is.
 - A date is read from an introduction only if its day, month and year stand together there, and have
   one reading (src/dates.stet). A rescued letter's heading has that date or none.
 

@@ -1,9 +1,12 @@
 // In a sketch, A is an answer, q is quoted by its writer, b is background that's quoted the same
-// way, and o is an older letter inside those. The result has a dash for each one that isn't kept.
+// way, and o is an older letter inside those. s is the quoted letter's signature, and z is the
+// older one's. The result has a dash for each one that isn't kept.
 fn kept_in(sketch: Str) -> Text {
   parts = sketch.bytes.map(mark => match mark {
     'A' => Part { voice: 0, is_answer: true }
     'o' => Part { voice: 2, quoted_by: 1, is_answer: false }
+    's' => Part { voice: 1, quoted_by: 0, is_answer: false, is_signature: true }
+    'z' => Part { voice: 2, quoted_by: 1, is_answer: false, is_signature: true }
     else => Part { voice: 1, quoted_by: 0, is_answer: false, is_background: mark == 'b' }
   })
 
@@ -23,4 +26,13 @@ test kept_in {
   "oqAq"    => "-qA-"
   "qoAq"    => "qoA-"
   ""        => ""
+  "bbAs"    => "bbA-"
+  "bssAq"   => "bssA-"
+  "bsbAq"   => "b-bA-"
+  "sAsA"    => "sA-A"
+  "bqsA"    => "-q-A"
+  "qosA"    => "qo-A"
+  "qozsAq"  => "qo-sA-"
+  "oqzAq"   => "oqzA-"
+  "oqzA"    => "-q-A"
 }

@@ -76,35 +76,46 @@ fn shown_passages(edition: Edition, letter: Size, inside: [Size]) -> Set<Size> {
       and edition.home(passages[at].voice) == letter
   }))
 
-  writing = inside.filter(at => passages[at].role is :writing)
-  for index, is_answered in answers.answered(
-    parts_of(edition, without_footer(edition, writing, shown), shown)
-  ) {
-    if is_answered { shown.add(writing[index]) }
+  // A quoted signature counts as quoted lines, and the letter's own doesn't count as an answer.
+  paragraphs = inside.filter(at => match passages[at].role {
+    :writing => true
+    :signature => passages[at].voice != letter
+    :introduction => false
+  })
+
+  parts = parts_of(edition, without_footer(edition, letter, paragraphs, shown), shown)
+  for index, is_answered in answers.answered(parts) {
+    if is_answered { shown.add(paragraphs[index]) }
   }
 
-  speakers = Set.of(writing.filter(at => shown.has(at)).map(at => passages[at].voice))
+  speakers = Set.of(paragraphs.filter(at => shown.has(at)).map(at => passages[at].voice))
   shown.extend(
     inside.filter(at => passages[at].role is :introduction and speakers.has(passages[at].voice))
   )
   shown
 }
 
-// A footer under the last quotation isn't an answer to it, even if it never recurs.
-fn without_footer(edition: Edition, writing: [Size], new: Set<Size>) -> [Size] {
-  last_quoted = writing.find_last_where(at => not new.has(at)) else return writing
-  for index in last_quoted + 1..writing.size {
-    if is_divider(edition.ledger.passages[writing[index]].text.cut('\n').0) {
-      return writing[..index]
+// A footer under the last quotation isn't an answer to it, even if it never recurs. Nor is one
+// that's among the signatures at that quotation's end.
+fn without_footer(edition: Edition, letter: Size, paragraphs: [Size], new: Set<Size>) -> [Size] {
+  var end = paragraphs.size, has_signature_below = false
+  for index, at in reverse paragraphs {
+    passage = edition.ledger.passages[at]
+    if passage.role is :signature {
+      has_signature_below = true
+    } else if not new.has(at) or (passage.voice == letter and has_signature_below) {
+      break
+    } else if is_divider(passage.text.cut('\n').0) {
+      end = index
     }
   }
 
-  writing
+  paragraphs[..end]
 }
 
-fn parts_of(edition: Edition, writing: [Size], new: Set<Size>) -> List<Part> {
+fn parts_of(edition: Edition, paragraphs: [Size], new: Set<Size>) -> List<Part> {
   var is_whole = Map<Size, Bool>()
-  writing.map(at => {
+  paragraphs.map(at => {
     passage = edition.ledger.passages[at]
     voice = passage.voice
     Part {
@@ -113,6 +124,8 @@ fn parts_of(edition: Edition, writing: [Size], new: Set<Size>) -> List<Part> {
       is_answer: new.has(at),
       is_background: not passage.words.has('?')
         and is_whole.get_or_insert_by(voice, () => edition.is_long_and_whole(voice)),
+      is_signature: passage.role is :signature,
+      is_introduced: edition.ledger.passages.get(at - 1)?.role is some(:introduction),
     }
   })
 }
@@ -144,7 +157,7 @@ fn Body.add(edit self, edition: Edition, letter: Size, at: Size) {
   passage = edition.ledger.passages[at]
   depth = voices[passage.voice].level - voices[letter].level
   is_introduction = passage.role is :introduction
-  is_addition = not is_introduction
+  is_addition = passage.role is :writing
     and edition.standings[passage.voice] is :repeats(_)
     and edition.ledger.is_printed(at)
   margin = if is_addition {

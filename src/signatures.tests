@@ -135,3 +135,38 @@ test "a quoted signature is left out above the last answer, and at the foot of a
   expect reply_about_house([above, quoted(iphone), "The second one."]).body
     == "{above}\n\nThe second one."
 }
+
+test "an answered signature has > marks, even if it's the copy that's listed at the end" {
+  reply = "> {iphone}\n\nSince when?\n\n> P.S. It froze."
+  letters = printed([
+    mail("Ann", 1, "> It thawed.\n> --\n{reply}"),
+    mail("Mom", 2, "It thawed.\n--\n{iphone}\n\nP.S. It froze."),
+    mail("Mom", 3, "It snowed.\n--\n{iphone}"),
+  ])
+
+  expect letters[0].body == "> It thawed.\n\n> --\n> {iphone}\n\nSince when?"
+  expect letters[0].note == "[Source: inbox, message 1. It quotes letter 2.]"
+}
+
+test "an answer inside a rescued letter keeps the signature above it, with its introduction" {
+  lost = "Mom wrote:\n\n> {iphone}\n\nSince when?"
+  expect reply_about_house(["Ha.", "Bob wrote:", quoted("{lost}\n\n> {iphone}")]).body == lost
+}
+
+test "an answer under a rule keeps its lines above a quoted signature" {
+  answered = [quoted(selling), quoted(packing), "----------\nThe second one."].join("\n\n")
+  expect reply_about_house([answered, quoted(iphone)]).body == answered
+}
+
+test "a footer among a quotation's signatures isn't an answer" {
+  footer = "__________\nWin a car!"
+  expect reply_about_house(["Yes.", quoted("{selling}\n\n{packing}\n\n{footer}\n\n{iphone}")]).body
+    == "Yes.\n\n[Quotation: see letter 3.]\n\n+ __________\n+ Win a car!"
+}
+
+test "a change to the next quoted letter isn't an answer to the signature above it" {
+  older = "{selling.replace("We have", "We")}\n\n{packing}"
+  reply = reply_about_house(["Yes.", quoted("{packing}\n\n{iphone}"), mom_wrote, quoted(older)])
+
+  expect reply.body.contains("\n+ We finally") and not reply.body.contains(iphone)
+}
