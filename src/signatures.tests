@@ -170,3 +170,19 @@ test "a change to the next quoted letter isn't an answer to the signature above 
 
   expect reply.body.contains("\n+ We finally") and not reply.body.contains(iphone)
 }
+
+// Mom's signature is `above` and then `below`, and Ann writes between them.
+fn reply_inside_signature(above: Str, below: Str) -> Text {
+  bodies([
+    mail("Mom", 1, "It snowed again.\n\n{above}\n{below}", subject: "Snow"),
+    mail("Mom", 2, "{packing}\n\n{above}\n{below}"),
+    mail("Ann", 3, "{quoted("{packing}\n\n{above}")}\n\nIs that number new?\n\n{quoted(below)}"),
+  ])[2]
+}
+
+test "an answer in the middle of a signature keeps its lines" {
+  expect reply_inside_signature("--\nHale 555-123-4567", "\nBloom where you are planted.")
+    == "> {packing}\n\n> --\n> Hale 555-123-4567\n\nIs that number new?\n\n+ Bloom where you are planted."
+  expect reply_inside_signature("--\nHale 555-123-4567", "12 Elm St.")
+    == "> {packing}\n\n+ --\n+ Hale 555-123-4567\n\nIs that number new?\n\n+ 12 Elm St."
+}
