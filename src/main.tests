@@ -228,3 +228,28 @@ test "wherever a signed letter is answered, just the answered paragraphs stay" (
     expect appendix.count(signature) == ending.text.count(signature)
   }
 }
+
+// An answer may cut a signature in two, and its pieces may not be recognized. So this asks only
+// that nothing answered is lost.
+test "an answer between any two lines of a signed letter keeps the lines above it" (
+  ending: Ending,
+  has_answer: [Bool; 16],
+  is_lost: Bool,
+) {
+  letter = "{long_news}\n\n{question(0)}\n\n{ending.text}"
+  lines = letter.lines()
+  var reply = "", above = List<Text>(), expected = List<Text>()
+  for at, line in lines {
+    if has_answer[at] and not above.is_empty() and not line.is_empty() {
+      reply.add("\n{answer(at)}\n\n")
+      expected.push("{above.join(" ")} {answer(at)}")
+      above.clear()
+    }
+
+    reply.add("> {line}\n")
+    if not line.is_empty() { above.push(line) }
+  }
+
+  words = plain_words(printed(answered_letter(letter, ending.text, reply, is_lost))[3].body)
+  for stretch in expected { expect words.contains(plain_words(stretch)) }
+}
