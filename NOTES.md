@@ -41,6 +41,8 @@
 - A quotation of under eight words, or an altered one, has to be from the same conversation, with
   nothing to say that the writer or the day differs. Otherwise it's rescued.
 - The fullest copy of a lost letter is the one that's rescued.
+- A paragraph marked `+` counts as an answer, unless it's where a quotation resumes under an answer.
+  There it counts as quoted lines.
 - An introduction stays if quoted lines stay under it, if it has no letter under it, or if it gives
   a writer or a date that the matching letter doesn't.
 - A reply that's all under a whole letter of 25 words or more keeps only that letter's questions.

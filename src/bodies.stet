@@ -83,7 +83,8 @@ fn shown_passages(edition: Edition, letter: Size, inside: [Size]) -> Set<Size> {
     :introduction => false
   })
 
-  parts = parts_of(edition, without_footer(edition, letter, paragraphs, shown), shown)
+  new = new_writing(edition, letter, paragraphs, shown)
+  parts = parts_of(edition, without_footer(edition, letter, paragraphs, new), new)
   for index, is_answered in answers.answered(parts) {
     if is_answered { shown.add(paragraphs[index]) }
   }
@@ -93,6 +94,25 @@ fn shown_passages(edition: Edition, letter: Size, inside: [Size]) -> Set<Size> {
     inside.filter(at => passages[at].role is :introduction and speakers.has(passages[at].voice))
   )
   shown
+}
+
+// Returns the paragraphs that could be answers. Where a quotation resumes under the letter's own
+// writing, it's quoted lines even if they're printed nowhere else, as half a signature is.
+fn new_writing(
+  edition: Edition,
+  letter: Size,
+  paragraphs: [Size],
+  printed: Set<Size>,
+) -> Set<Size> {
+  var new = Set<Size>(), has_quoted = false, is_interrupted = false
+  for at in paragraphs {
+    is_own = edition.ledger.passages[at].voice == letter
+    if printed.has(at) and (is_own or not is_interrupted) { new.add(at) }
+    is_interrupted = is_own and has_quoted
+    has_quoted = has_quoted or not is_own
+  }
+
+  new
 }
 
 // A footer under the last quotation isn't an answer to it, even if it never recurs. Nor is one
