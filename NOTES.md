@@ -1,11 +1,12 @@
 # Notes
 
 ## Open questions
-- **Which lines does an inline answer answer?** A program can't tell, so the answer keeps all that's
-  quoted from that letter since the answer before it. That repeats more than a person would.
-- **Is "Love, Mom" a signature?** It's taken as part of the letter, however often it recurs.
-- **Is "On Monday, Ann wrote:" quoted text?** It's taken as the mail program's label. It's left out
-  with its quotation, since the heading of the letter that it names says the same.
+- **Is a changed paragraph under a quoted signature an answer to it?** A program can't tell it from
+  an answer that was typed into the quotation, so it's taken as one. The signature then stays if
+  quoted lines follow, even when the rest of the reply is all above or all below the quotation.
+- **Should a piece of a quoted signature be treated as a signature?** An answer may cut a signature
+  in two, or part an address block from its letter. A piece that doesn't look like a signature by
+  itself is printed and marked `+`, so nothing is lost.
 
 ## Rules that must always hold
 1. Quoted text is removed only when the same words are printed elsewhere in the manuscript.
@@ -41,8 +42,12 @@
 - A quotation of under eight words, or an altered one, has to be from the same conversation, with
   nothing to say that the writer or the day differs. Otherwise it's rescued.
 - The fullest copy of a lost letter is the one that's rescued.
+- An answer keeps the whole quoted stretch above it: all that's quoted from that letter since the
+  answer before it.
 - A paragraph marked `+` counts as an answer, unless it's where a quotation resumes under an answer.
   There it counts as quoted lines.
+- An introduction such as "On Monday, Ann wrote:" is the mail program's label, and isn't quoted text.
+  It's left out with its quotation.
 - An introduction stays if quoted lines stay under it, if it has no letter under it, or if it gives
   a writer or a date that the matching letter doesn't.
 - A reply that's all under a whole letter of 25 words or more keeps only that letter's questions.
@@ -52,6 +57,7 @@
 **Signatures**
 - An ending is a signature if two letters have it and it begins with `--`, a rule or "Sent from my",
   or if three have it and it's an address block or follows the sign-off. A postscript isn't one.
+- A sign-off such as "Love, Mom" is part of the letter, however often it recurs.
 - A quoted signature counts as quoted lines, so an answer with only a signature below it is between
   quoted lines.
 - A quoted signature stays, with its `>` marks and all its paragraphs, when an answer is right under

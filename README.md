@@ -41,9 +41,10 @@ network. Everything else is in Stet.
   introduce a quotation, such as "Ann wrote:", are the one exception.
 - A paragraph that's taken to be the sender's own writing is never marked for removal.
 - An answer between quoted paragraphs keeps all that's quoted, since the previous answer, from the
-  letter just above it and from the letter that it replies to (src/answers.stet). The quoted
-  paragraph below it may be a signature. A quoted signature is itself kept only if it's right above
-  such an answer, and then it always is.
+  letter just above it and from the letter that it replies to, apart from signatures
+  (src/answers.stet). That holds even if the only quoted paragraph below it is a signature.
+- An answer keeps a quoted signature just when it's right under that signature, and more quoted
+  paragraphs follow.
 - A date is read from an introduction only if its day, month and year stand together there, and have
   one reading (src/dates.stet). A rescued letter's heading has that date or none.
 
@@ -52,8 +53,8 @@ network. Everything else is in Stet.
   quotations, introductions, answers and signatures apart.
 - Finding the letter that's quoted, deciding what to rescue, and putting letters in order.
 - That the finished text has all that's marked for printing, with its labels and source notes.
-  src/main.tests checks whole manuscripts on generated mailboxes, and test/twenty_years.py checks
-  one of ten thousand letters.
+  src/main.tests checks whole manuscripts on generated mailboxes, including answers beside quoted
+  signatures, and test/twenty_years.py checks one of ten thousand letters.
 
 **Checked at run time**
 - The program can write only the file that `--out` names, and refuses if that's a mailbox or is
