@@ -27,8 +27,9 @@
 - Lines of over 80 characters are wrapped, and control characters are replaced.
 
 **Dates**
-- A message's date is the day in its own Date header, where a two-digit year is read by Python's
-  rule (69 to 99 are in the 1900s). Messages are sorted by the moment of sending, and undated ones go last.
+- A message's date is the day in its own Date header, which has to give a day, a month, a year and a
+  time. A two-digit year counts only if it comes before the time, and 69 to 99 are in the 1900s.
+- Messages are sorted by the moment of sending, and undated ones go last.
 - A rescued letter's date needs a four-digit year. With none, the letter goes just before the first
   one that quotes it, and its heading shows whatever was written.
 

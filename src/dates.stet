@@ -1,4 +1,4 @@
-// Reads the date in a quotation's introduction, without guessing at any part of it.
+// Reads the dates in introductions and Date headers, without guessing at any part of them.
 import time { Date }
 
 type Token =
@@ -16,6 +16,32 @@ const numeric_separators = ascii_set("/-.")
 pub fn written_in(text: Str) -> Date? {
   tokens = text.split_in(separators).filter(word => not word.is_empty()).map(word => token(word))
   first_date(tokens)
+}
+
+// Says whether a Date header spells out this day, month and year. The year is next after the other
+// two, or else has all four digits and follows the time, as in "Wed Mar 3 10:00:00 EST 2004".
+pub fn is_in_header(header: Str, date: Date) -> Bool {
+  words = header.split_in(separators).flat_map(word => header_words(word))
+  any at in 0..words.size - 2 {
+    (is_day_and_month(words[at], words[at + 1], date)
+        or is_day_and_month(words[at + 1], words[at], date))
+      and (is_short_year(words[at + 2], date) or words[at + 2..].first_items(3).has("{date.year}"))
+  }
+}
+
+// Splits 03-Mar-04 into three words, but leaves a time zone's sign on it.
+fn header_words(word: Str) -> List<Str> {
+  if word.is_empty() { return [] }
+  parts = word.split('-').list()
+  if parts.size == 3 { parts } else { [word] }
+}
+
+fn is_day_and_month(day: Str, month: Str, date: Date) -> Bool {
+  number_token(day) == :day(date.day) and month_named(month) == date.month
+}
+
+fn is_short_year(word: Str, date: Date) -> Bool {
+  1969 <= date.year <= 2068 and word == (date.year % 100).zero_pad(2)
 }
 
 pub fn month_named(word: Str) -> Int? {

@@ -145,7 +145,7 @@ def decode_text(data, charset, damage):
 
 
 def parse_date(header):
-    """Returns None unless the header names a real day. The time that a server received it is no substitute."""
+    """Proposes a day, which archive.stet checks against the header. The time of receipt is no substitute."""
     try:
         fields = email.utils.parsedate_tz(header)
         # Programs with the year-2000 bug wrote years such as 100.

@@ -12,6 +12,7 @@ pub fn mail(sender: Str, day: Int, body: Str, subject: Str = "News") -> Message 
     place: "message {day}",
     sender: "{sender} <{sender.lower_ascii()}@example.org>",
     subject,
+    date_header: "{day} Mar 2004 12:00:00 +0000",
     sent: Sent { day: date, moment: date.start_of_day() + 12h },
     body,
   }
