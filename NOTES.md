@@ -32,6 +32,7 @@
 - Messages are sorted by the moment of sending, and undated ones go last.
 - A rescued letter's date needs a four-digit year. With none, the letter goes just before the first
   one that quotes it, and its heading shows whatever was written.
+- A month between two numbers goes with the first as its day, so "3 Mar 04 2130" has no such year.
 
 **Quotations**
 - A quotation is marked by `>`, by HTML's blockquote, or by a mail program's English introduction.

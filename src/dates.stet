@@ -83,12 +83,21 @@ spec fn reads_as(tokens: [Token], at: Int, date: Date) -> Bool {
 }
 
 fn first_date(tokens: [Token]) -> Date? {
-  // **No date is invented.** Its day, month and year all stand together in the text.
+  // **No date is invented.** Its day, month and year all stand together in the text, they can't be
+  // read as another date, and its month isn't between two numbers that could each be the day.
   claim if result is some(date) {
-    any at in 0..tokens.size { reads_as(tokens, at, date) }
+    any at in 0..tokens.size {
+      reads_as(tokens, at, date)
+        and (every other: Date {
+          if reads_as(tokens, at, other) { other == date }
+        })
+        and not (tokens[at] is :month(_) and tokens.get(at - 1) is some(:day(_)))
+    }
   }
 
   for at in 0..tokens.size {
+    // "3 Mar 04 2130" has a short year and a time, and isn't 4 March 2130.
+    if tokens[at] is :month(_) and tokens.get(at - 1) is some(:day(_)) { continue }
     if date_at(tokens, at) is some(date) { return date }
   }
 
