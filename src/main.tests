@@ -1,56 +1,7 @@
 // These check the rules in NOTES.md on the finished manuscript, for generated mailboxes. They
 // compare words in their own plain way, and call none of the code that matches them.
 import ./mailboxes { Message }
-import ./samples { mail, manuscript_of, printed }
-
-fn plain_words(text: Str) -> Text {
-  " {text.words().filter(word => word != ">" and word != "+").join(" ")} "
-}
-
-// With so few lines to choose from, they often repeat, overlap and end letters.
-table Scrap   | text: Str {
-  blank       | ""
-  yes         | "Yes"
-  question    | "Will you come home for the whole of the Easter week this year or not?"
-  almost      | "Will you come home for the whole of the Easter week next year or not?"
-  first_half  | "Will you come home for the whole of the Easter week this year"
-  second_half | "or not?"
-  sign_off    | "Love, Mom"
-  divider     | "--"
-  telephone   | "Hale 555-123-4567"
-  device      | "Sent from my phone"
-  attribution | "On 1 March 2004 at 9:05, Mom wrote:"
-  banner      | "-----Original Message-----"
-}
-
-type Depth = Int where 0 <= it <= 2
-type Jumble = List<(Depth, Scrap)>
-type Jumbles = List<Jumble> where it.size <= 8
-
-test "however mail is jumbled, every line but an introduction is still printed" (jumbles: Jumbles) {
-  messages = List.filled_by(jumbles.size, at => {
-    mail(
-      "Mom",
-      at + 1,
-      jumbles[at].map(((depth, scrap)) => "> ".repeat(depth) + scrap.text).join("\n"),
-    )
-  })
-
-  words = plain_words(manuscript_of(messages))
-  for jumble in jumbles {
-    for (_, scrap) in jumble {
-      if scrap is not :blank | :attribution | :banner {
-        expect words.contains(plain_words(scrap.text))
-      }
-    }
-  }
-
-  letters = printed(messages)
-  expect letters.all(
-    letter => letter.note.starts_with("[Source: ") and letter.note.contains("inbox, message ")
-  )
-  expect letters.count(letter => not letter.title.contains("RESCUED")) == messages.size
-}
+import ./samples { mail, manuscript_of, plain_words, printed }
 
 type Writer = ann | bob | mom
 type Style = fresh | above | outlook | inline

@@ -20,6 +20,11 @@ pub fn mail(sender: Str, day: Int, body: Str, subject: Str = "News") -> Message 
 
 pub fn quoted(text: Str) -> Text { text.lines().map(line => "> {line}").join("\n") }
 
+// Leaves out the margins, and has a space on each side of every word.
+pub fn plain_words(text: Str) -> Text {
+  " {text.words().filter(word => word != ">" and word != "+").join(" ")} "
+}
+
 pub fn manuscript_of(messages: List<Message>) -> Text {
   var archive = Archive.new()
   archive.add("inbox", messages)
