@@ -56,6 +56,13 @@ test "a lost conversation is rescued oldest first, with its own inline answers" 
   ]) == ["When?\n\nWhere?", "Bob wrote:\n\n> When?\n\nToday.\n\n> Where?\n\nHere.", "Good."]
 }
 
+test "a lost reply that begins with its own quotation isn't printed as the next writer's" {
+  lost = "> -----Original Message-----\n> From: Bob\n>> When?\n> Today."
+  letters = printed([mail("Mom", 3, "Good.\n\n{lost}")])
+  expect letters.map(letter => letter.body)
+    == ["When?", "-----Original Message-----\n\nFrom: Bob\n\n> When?\n\nToday.", "Good."]
+}
+
 test "a forwarded letter takes its heading from its own headers" {
   forward =
     "--- Forwarded message ---\nFrom: Ann\nDate: 1 May 1999\nTo: Mom\nSubject: A girl\n\n{news}"

@@ -70,6 +70,10 @@ fn OpenVoice.is_described_by(self, form: Form) -> Bool {
   }
 }
 
+fn is_last_marked(open: [OpenVoice]) -> Bool {
+  open[open.size - 1].depth > open[open.size - 2].depth
+}
+
 // Returns the position in `open` of the voice whose lines have this depth.
 fn Transcript.speaker_at(edit self, edit open: List<OpenVoice>, depth: Size) -> Size {
   while open[open.size - 1].depth < depth { @open_voice(edit open, open[open.size - 1].depth + 1) }
@@ -90,16 +94,24 @@ fn Transcript.introduce(
   lines: [Line],
 ) {
   depth = lines[0].depth
-  is_same_voice =
-    speaker > 0 and speaker == open.size - 1 and open[speaker].is_described_by(introduction.form)
+  is_same_voice = speaker > 0
+    and speaker == open.size - 1
+    and open[speaker].is_described_by(introduction.form)
+    // Inside a marked quotation, an introduction to deeper marks is that letter's own, and the
+    // letter may go on under them.
+    and not (is_last_marked(open)
+      and not open[speaker].awaits_headers()
+      and introduces_deeper_marks(lines, introduction))
   if not is_same_voice {
     open.truncate(speaker + 1)
     @open_voice(edit open, depth)
   }
 
-  // Marks below a forwarded letter's headers are that letter's own.
+  // Marks below a forwarded letter's headers are that letter's own, as are any below marked
+  // headers.
+  is_marked = is_last_marked(open)
   edit quoted = open[open.size - 1]
-  has_own_marks = introduction.form is :headers and quoted.forms.has(:forward_banner)
+  has_own_marks = is_marked or (introduction.form is :headers and quoted.forms.has(:forward_banner))
   if depth_below(lines, introduction) is some(below) and below > depth and not has_own_marks {
     quoted.depth = depth + 1
   }
@@ -127,6 +139,17 @@ fn introduction_at(lines: [Line], is_under_banner: Bool) -> Introduction? {
   } else {
     none
   }
+}
+
+// Looks past the headers that go with a reply's banner.
+fn introduces_deeper_marks(lines: [Line], introduction: Introduction) -> Bool {
+  rest = lines[introduction.line_count..]
+  next = rest.find_where(line => not line.is_blank()) else return false
+  if rest[next].depth != lines[0].depth { return rest[next].depth > lines[0].depth }
+  introduction.form is :reply_banner
+    and introductions.at_start(rest[next..], is_under_banner: true) is some(headers)
+    and headers.form is :headers
+    and introduces_deeper_marks(rest[next..], headers)
 }
 
 fn depth_below(lines: [Line], introduction: Introduction) -> Size? {

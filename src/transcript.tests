@@ -50,6 +50,21 @@ test "a forwarded letter may begin with a quotation of its own" {
   expect speakers("--- Forwarded message ---\nFrom: Mom\n\n> a\n\nb") == ["2/2 : a", "1/1 Mom: b"]
 }
 
+test "a quoted letter may begin by introducing another, and go on under it" {
+  introduction = each(
+    "> -----Original Message-----\n> From: Bob",
+    "> From: Bob\n> Sent: 3 March 2004\n> Subject: Hi",
+    "> Begin forwarded message:\n>> From: Bob",
+  )
+
+  expect speakers("{introduction}\n>> a\n> b") == ["2/2 Bob: a", "1/1 : b"]
+  expect speakers("Ann wrote:\n{introduction}\n>> a\n> b") == ["2/2 Bob: a", "1/1 Ann: b"]
+}
+
+test "a letter with marked headers may begin with a quotation of its own" {
+  expect speakers("-----Original Message-----\n> From: Mom\n>> a\n> b") == ["2/2 : a", "1/1 Mom: b"]
+}
+
 test "above unmarked lines, only a mail program's attribution begins a quotation" {
   expect speakers("On 3/1/04 9:05 PM, Mom wrote:\n\na") == ["1/1 Mom: a"]
   expect speakers("Grandpa wrote:\n\na") == ["0/0 : Grandpa wrote:", "0/0 : a"]
@@ -75,4 +90,15 @@ test "every line is in one passage, in order" (pieces: List<(Depth, Piece)>) {
     transcribed(pieces.map(((depth, piece)) => ">".repeat(depth) + piece.text).join("\n"))
   expect transcript.passages.map(passage => passage.text).join("\n")
     == pieces.filter(each => each.1 is not :blank).map(each => each.1.text).join("\n")
+}
+
+test "a line is never given to a voice that has fewer marks" (pieces: List<(Depth, Piece)>) {
+  transcript =
+    transcribed(pieces.map(((depth, piece)) => ">".repeat(depth) + piece.text).join("\n"))
+  depths = pieces.filter(each => each.1 is not :blank).map(each => each.0)
+  var line = 0
+  for passage in transcript.passages {
+    expect transcript.voices[passage.voice].level >= depths[line]
+    line += passage.text.lines().size
+  }
 }
