@@ -50,6 +50,8 @@
   There it counts as quoted lines.
 - An introduction such as "On Monday, Ann wrote:" is the mail program's label, and isn't quoted text.
   It's left out with its quotation.
+- A line isn't an introduction if a sentence runs into its name, as in "Not me. Ann wrote:". It's
+  printed as writing.
 - An introduction stays if quoted lines stay under it, if it has no letter under it, or if it gives
   a writer or a date that the matching letter doesn't.
 - A reply that's all under a whole letter of 25 words or more keeps only that letter's questions.

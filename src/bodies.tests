@@ -87,3 +87,9 @@ test "an introduction that names someone else is kept" {
 test "writing the same words again doesn't make them a quotation" {
   expect reply_to_questions(questions) == questions
 }
+
+test "writing that runs into an introduction stays in its letter" {
+  own = each("On 9 May we sail.\n", "On 9 May 2004.\n", "Not me. ", "YES! ")
+  reply = reply_to_questions("{own}Mom <mom@example.org> wrote:\n{quoted(questions)}")
+  expect reply.starts_with(own.trim())
+}

@@ -89,8 +89,11 @@ fn attribution(lines: [Line]) -> Introduction? {
   text = wrapped.map(line => line.text.trim()).join(" ").replace("< ", "<")
   label = try attribution_label(text.trim_start_chars(banner_trim))
 
-  // The last line of someone's own writing mustn't be taken for the start of one.
-  if last > 0 and not (has_digit(label.date) and has_digit(lines[0].text)) { return none }
+  // The last line of someone's own writing, such as "On 9 May at the station", mustn't be taken for
+  // the start of one. A mail program puts a time or a comma there.
+  first = lines[0].text
+  is_automatic = has_digit(label.date) and has_digit(first) and (first.has(':') or first.has(','))
+  if last > 0 and not is_automatic { return none }
   Introduction { form: :attribution, label, line_count: last + 1 }
 }
 
@@ -140,12 +143,29 @@ fn date_word_count(words: [Str]) -> Size {
 
 const name_particles = ["and", "&", "de", "van", "von", "der"]
 
+const titles = [
+  "mr", "mrs", "ms", "dr", "prof", "rev", "fr", "st", "jr", "sr", "capt", "lt", "col", "sgt",
+]
+
+const pronouns = ["we", "you", "they", "it"]
+
 // Tells a name from the end of someone's sentence, as in "after the war your father wrote:".
 fn is_name(words: [Str]) -> Bool {
   if words.is_empty() or words.size > 8 { return false }
+  leading = words[..words.size - 1]
+  if leading.any(word => ends_a_sentence(word) or word == "I" or pronouns.has(word.lower_ascii())) {
+    return false
+  }
+
   words.size == 1 or words[words.size - 1].has('@') or words.all(word => {
     name_particles.has(word) or not word.first_chars(1).chars.any(c => unicode.is_lower(c))
   })
+}
+
+// A title doesn't, and nor do initials such as "J." or "J.R.".
+fn ends_a_sentence(word: Str) -> Bool {
+  stem = word.strip_suffix(".") else return word.ends_with("!") or word.ends_with("?")
+  not titles.has(stem.lower_ascii()) and (stem.cut_last('.').1 else stem).char_count() != 1
 }
 
 fn has_digit(text: Str) -> Bool { text.bytes.any(byte => byte.is_digit()) }

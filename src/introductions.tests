@@ -19,6 +19,16 @@ test "attributions" {
   expect found("--- Bob and Ann <a@x.org> wrote:") == "1|Bob and Ann <a@x.org>|||"
 }
 
+test "a name may have titles, initials or a few words in lower case" {
+  name = each(
+    "Mrs. A.J. Hale",
+    "John F. Hale Jr. <a@x.org>",
+    "the Hale family <a@x.org>",
+    "ann hale <a@x.org>",
+  )
+  expect found("On 3 March 2004, {name} wrote:") == "1|{name}|3 March 2004||"
+}
+
 test "someone's own words aren't taken for an introduction" {
   expect found(
     each(
@@ -27,6 +37,11 @@ test "someone's own words aren't taken for an introduction" {
       "On Monday\nOn 3 March 2004, Ann wrote:",
       "On Monday. Love, Bob\nAnn <a@x.org> wrote:",
       "Love,\nBob\nAnn wrote:",
+      "On 9 May, we sail\nAnn <a@x.org> wrote:",
+      "On 9 May at the old station\nAnn <a@x.org> wrote:",
+      "On 9 May 2004.\nAnn <a@x.org> wrote:",
+      "Not me. Ann <a@x.org> wrote:",
+      "YES! Ann wrote:",
       "From: Ann\nTo: Everyone\nDate: Saturday at 3",
       "__________",
     )
