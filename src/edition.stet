@@ -44,7 +44,7 @@ fn transcribe(archive: [Filed]) -> Transcript {
     }))
   }
 
-  transcript.passages = signatures.mark(take transcript.passages)
+  transcript.passages = signatures.mark(transcript.voices, take transcript.passages)
   transcript
 }
 

@@ -1,21 +1,33 @@
 // Finds the signatures that recur at the ends of letters, and gives each a passage of its own.
 import unicode
 import ./lines { is_divider, words_of }
-import ./transcript { Passage }
+import ./phrases { find_words }
+import ./transcript { Passage, Voice }
 
 // A signature is looked for in this many paragraphs at the end, and is at most this many lines of
 // each.
 const most_paragraphs = 6
 const most_lines = 12
 
-// Two endings are of different letters if this many bytes before them differ. So a letter's
-// ending doesn't recur just by being quoted.
+// Two endings are of the same letter unless this many bytes before them differ.
 const context_bytes = 60
 
-// The lines from `line` to the end of a passage, which are a signature if they end enough letters.
-type Candidate { passage: Size, line: Size, words: Text, context: Text, letters_needed: Int }
+// No ending needs more letters than this to be a signature.
+const most_letters_needed = 3
 
-pub fn mark(take passages: List<Passage>) -> List<Passage> {
+// The lines from `line` to the end of a passage, which are a signature if they end enough letters.
+// They're in the paragraphs `start..end`, which one voice wrote in a row.
+type Candidate {
+  passage: Size,
+  line: Size,
+  start: Size,
+  end: Size,
+  words: Text,
+  context: Text,
+  letters_needed: Int,
+}
+
+pub fn mark(voices: [Voice], take passages: List<Passage>) -> List<Passage> {
   var candidates = List<Candidate>(), start: Size = 0
   for end in 1..=passages.size {
     if passages.get(end) is some(next)
@@ -28,15 +40,28 @@ pub fn mark(take passages: List<Passage>) -> List<Passage> {
     start = end
   }
 
-  var contexts = Map<Text, Set<Text>>()
-  for candidate in candidates {
-    contexts.get_or_insert(candidate.words, Set()).add(candidate.context)
+  // A quotation is compared with the messages, and with the fuller quotations.
+  var letters = Map<Text, List<Size>>()
+  by_fullness = List.filled_by(candidates.size, at => Size(at)).sorted_by(at => {
+    candidate = candidates[at]
+    (
+      candidate.is_quoted(voices, passages),
+      -passages[candidate.start..candidate.end].sum(each => each.words.size),
+    )
+  })
+
+  for at in by_fullness {
+    edit known = letters.get_or_insert(candidates[at].words, [])
+    if known.size < most_letters_needed
+        and not known.any(other => candidates[at].may_repeat(candidates[other], voices, passages)) {
+      known.push(at)
+    }
   }
 
   // A passage's longest candidate comes first.
   var first_lines = Map<Size, Size>()
   for candidate in candidates {
-    if contexts[candidate.words].size >= candidate.letters_needed {
+    if letters[candidate.words].size >= candidate.letters_needed {
       _ = first_lines.get_or_insert(candidate.passage, candidate.line)
     }
   }
@@ -51,6 +76,18 @@ pub fn mark(take passages: List<Passage>) -> List<Passage> {
   }
 
   marked
+}
+
+fn Candidate.is_quoted(self, voices: [Voice], passages: [Passage]) -> Bool {
+  voices[passages[@passage].voice].level > 0
+}
+
+// An ending doesn't recur just by being quoted, even with only some of the lines above it.
+fn Candidate.may_repeat(self, other: Candidate, voices: [Voice], passages: [Passage]) -> Bool {
+  if @context == other.context { return true }
+  if not @is_quoted(voices, passages) { return false }
+  letter = passages[other.start..other.end].map(each => each.words[..]).join("")
+  passages[@start..@passage + 1].all(each => find_words(letter, each.words) is not none)
 }
 
 fn split(passage: Passage, line: Size) -> List<Passage> {
@@ -94,6 +131,8 @@ fn candidates_in(passages: [Passage], start: Size, end: Size) -> List<Candidate>
       candidates.push(Candidate {
         passage,
         line,
+        start,
+        end,
         words,
         context: before.last_bytes(context_bytes),
         letters_needed,

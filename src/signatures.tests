@@ -54,6 +54,35 @@ test "being quoted doesn't make a signature recur" {
   ]) == [letter, "Brr."]
 }
 
+test "nor does being quoted in part, or with answers between its lines" (
+  is_quoted: [Bool; 3],
+  is_answered: [Bool; 4],
+) {
+  paragraphs = [
+    "Dear Ann,",
+    "Here is the cake.",
+    "It keeps a week.",
+    "----------\nBeat three eggs.",
+  ]
+  var reply = ""
+  for at, paragraph in paragraphs {
+    if is_quoted.get(at) != false { reply.add("{quoted(paragraph)}\n\n") }
+    if is_answered[at] { reply.add("Answer {at}.\n\n") }
+  }
+
+  letter = paragraphs.join("\n\n")
+  messages = [mail("Mom", 1, letter), mail("Ann", 2, reply)]
+  expect bodies(messages)[0] == letter
+  expect not manuscript_of(messages).contains("Recurring signatures")
+}
+
+test "a signature recurs if one of its two letters is lost" {
+  expect bodies([
+    mail("Mom", 1, "It snowed.\n--\nMargaret Hale"),
+    mail("Ann", 2, "Good.\n> It thawed.\n> --\n> Margaret Hale"),
+  ]) == ["It snowed.", "It thawed.", "Good."]
+}
+
 test "signatures are removed from rescued letters too" {
   expect bodies([
     mail("Mom", 1, "Oh.\n> I passed.\n>\n> Sent from my phone"),
