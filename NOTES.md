@@ -43,7 +43,8 @@
   of quotation marks don't count. A paragraph is removed whole or not at all.
 - A quotation of under eight words, or an altered one, has to be from the same conversation, with
   nothing to say that the writer or the day differs. Otherwise it's rescued.
-- The fullest copy of a lost letter is the one that's rescued.
+- The fullest copy of a lost letter is the one that's rescued: the one with the most words of its
+  own, and then with the most answers under their lines.
 - An answer keeps the whole quoted stretch above it: all that's quoted from that letter since the
   answer before it.
 - A paragraph marked `+` counts as an answer, unless it's where a quotation resumes under an answer.

@@ -73,7 +73,7 @@ fn Edition.print(edit self, voice: Size, id: Text?, identity: Identity, edit sou
 }
 
 // The fullest copy of a lost letter goes first, so that it's the one that's rescued, and the others
-// repeat it.
+// repeat it. Of two with as many words, that's the one that still has the lines that it answers.
 fn Edition.match_or_rescue(edit self, archive: [Filed], edit sources: Sources) {
   var quotations = List<Size>()
   for voice, quoted in @ledger.voices {
@@ -81,7 +81,9 @@ fn Edition.match_or_rescue(edit self, archive: [Filed], edit sources: Sources) {
   }
 
   sizes = List.filled_by(@standings.size, voice => @word_count(voice))
-  quotations.sort_by(voice => (-sizes[voice], @ledger.voices[voice].label.date.is_empty()))
+  quotations.sort_by(
+    voice => (-sizes[voice], -@answer_count(voice), @ledger.voices[voice].label.date.is_empty())
+  )
   for voice in quotations {
     quotation = @quotation(archive, voice)
     if sources.identify(quotation) is some(found) {
@@ -92,6 +94,11 @@ fn Edition.match_or_rescue(edit self, archive: [Filed], edit sources: Sources) {
       @print(voice, none, identity, edit sources)
     }
   }
+}
+
+// Counts the paragraphs that are right under something that this voice quotes.
+fn Edition.answer_count(self, voice: Size) -> Int {
+  @writing[voice].count(at => @ledger.passages.get(at - 1) is some(above) and above.voice > voice)
 }
 
 fn Edition.quotation(self, archive: [Filed], voice: Size) -> Quotation {

@@ -50,6 +50,15 @@ test "the fullest copy is rescued once, and goes before the first letter that qu
   ]) == [news, "> calling her Rose\n\nA fine name.", "Oh!", "Hooray."]
 }
 
+test "a lost letter's answers keep their lines, though another copy has only the answers" {
+  (first, second) = each((2, 3), (3, 2))
+  expect bodies([
+    mail("Mom", 1, "When?\n\nWhere?"),
+    mail("Bob", first, "Good.\n\nAnn wrote:\n> Today.\n>\n> Here."),
+    mail("Joe", second, "Fine.\n\nAnn wrote:\n>> When?\n> Today.\n>> Where?\n> Here."),
+  ])[1] == "> When?\n\nToday.\n\n> Where?\n\nHere."
+}
+
 test "a lost conversation is rescued oldest first, with its own inline answers" {
   expect bodies([
     mail("Mom", 3, "Good.\n\nAnn wrote:\n> Bob wrote:\n>> When?\n> Today.\n>> Where?\n> Here."),
