@@ -6,7 +6,7 @@ import ./lines { lines_of, word_count }
 import ./rewrapping { EarlierWriting }
 import ./signatures
 import ./sources { Match, Quotation, Sources }
-import ./transcript { Transcript }
+import ./transcript { Transcript, Voice }
 
 pub type Standing =
   | message         // It's printed as a letter.
@@ -20,8 +20,36 @@ pub type Edition {
   pub readonly signatures: List<Size> = [],  // the passages that are printed at the end, in order
   writing: List<List<Size>>,                 // each voice's paragraphs
 }
+  claim @standings.size == @ledger.voices.size and @writing.size == @ledger.voices.size
+
+  // Every message is a letter, and a quotation never passes for one.
+  claim every voice, standing in @standings {
+    (standing is :message) == (@ledger.voices[voice].level == 0)
+  }
+
+  claim every at, passage in @ledger.passages {
+    passage.voice < @standings.size
+      and if passage.role is :writing { @writing[passage.voice].has(at) }
+  }
+
+  // None of a rescued letter's writing is removed.
+  claim every at, passage in @ledger.passages {
+    if passage.role is :writing and @standings[passage.voice] is :rescued {
+      @ledger.fates[at] is :pinned
+    }
+  }
+
+  claim every method { @ledger.voices == old @ledger.voices }
+
+spec fn has_every_writer(voices: [Voice], message_count: Int) -> Bool {
+  every message in 0..message_count {
+    any voice in voices { voice.level == 0 and voice.message == message }
+  }
+}
 
 pub fn Edition.new(archive: [Filed]) -> Edition {
+  claim has_every_writer(result.ledger.voices, archive.size)
+
   var edition = Edition.undecided(transcribe(archive)), sources = Sources()
   edition.print_messages(archive, edit sources)
   edition.match_or_rescue(archive, edit sources)
@@ -32,7 +60,9 @@ pub fn Edition.new(archive: [Filed]) -> Edition {
 }
 
 fn transcribe(archive: [Filed]) -> Transcript {
-  var transcript = Transcript {}, earlier = EarlierWriting()
+  claim has_every_writer(result.voices, archive.size)
+
+  var transcript = Transcript(), earlier = EarlierWriting()
   for at, filed in archive {
     writer = transcript.voices.size
     first = transcript.passages.size
@@ -49,12 +79,16 @@ fn transcribe(archive: [Filed]) -> Transcript {
 }
 
 fn Edition.undecided(take transcript: Transcript) -> Edition {
+  claim result.ledger.voices == (old transcript).voices
+
   var writing = List.filled_by(transcript.voices.size, _ => List<Size>())
   for at, passage in transcript.passages {
-    if passage.role is :writing { writing[passage.voice].push(at) }
+    edit paragraphs = writing[passage.voice]
+    if passage.role is :writing { paragraphs.push(at) }
   }
 
-  standings = List.filled(transcript.voices.size, Standing.wordless)
+  standings =
+    transcript.voices.map(voice => if voice.level == 0 { Standing.message } else { :wordless })
   Edition { ledger: Ledger(transcript), standings, writing }
 }
 
@@ -62,12 +96,14 @@ fn Edition.print_messages(edit self, archive: [Filed], edit sources: Sources) {
   for voice in 0..@standings.size {
     if @ledger.voices[voice].level > 0 { continue }
     message = archive[@ledger.voices[voice].message].message
-    @standings[voice] = :message
     @print(voice, message.id, Identity.of_message(message), edit sources)
   }
 }
 
 fn Edition.print(edit self, voice: Size, id: Text?, identity: Identity, edit sources: Sources) {
+  claim @standings == old @standings and @writing == old @writing
+  claim every at in @writing[voice] { @ledger.fates[at] is :pinned }
+
   for at in @writing[voice] { @ledger.pin(at) }
   sources.add(voice, @ledger.voices[voice].message, id, identity, @ledger.passages, @writing[voice])
 }
@@ -85,13 +121,18 @@ fn Edition.match_or_rescue(edit self, archive: [Filed], edit sources: Sources) {
     voice => (-sizes[voice], -@answer_count(voice), @ledger.voices[voice].label.date.is_empty())
   )
   for voice in quotations {
+    invariant @ledger.voices == old @ledger.voices
+    invariant every each in quotations {
+      each < @ledger.voices.size and @ledger.voices[each].level > 0
+    }
+
     quotation = @quotation(archive, voice)
     if sources.identify(quotation) is some(found) {
       @standings[voice] = :repeats(found)
     } else {
       identity = copy quotation.identity
-      @standings[voice] = :rescued
       @print(voice, none, identity, edit sources)
+      @standings[voice] = :rescued
     }
   }
 }

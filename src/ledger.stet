@@ -1,6 +1,6 @@
 // Records what's left out of the manuscript. A passage is printed unless the ledger removes it, and
 // the ledger has to be shown the same words in print first. So a mistake in matching loses nothing.
-import ./transcript { Passage, Transcript, Voice }
+import ./transcript { Passage, Transcript, Voice, is_nested }
 
 // Where some words begin, in bytes, among the words of the passages `start..end`.
 pub data Place { start: Size, end: Size, offset: Size }
@@ -16,7 +16,7 @@ pub type Ledger {
   pub readonly passages: List<Passage>,
   pub readonly fates: List<Fate>,
 }
-  claim @fates.size == @passages.size
+  claim @fates.size == @passages.size and is_nested(@voices)
 
   // **Text is removed only when the same words are printed elsewhere.**
   claim every at, fate in @fates {
@@ -38,6 +38,13 @@ pub type Ledger {
     }
   }
 
+  // What's pinned stays pinned.
+  claim every method {
+    @voices == old @voices and @passages == old @passages and every at, fate in old @fates {
+      if fate is :pinned { @fates[at] is :pinned }
+    }
+  }
+
 // The words are all there, in order and together, and the last isn't the start of a longer one.
 spec fn has_words_at(passages: [Passage], place: Place, words: [u8]) -> Bool {
   if not (place.start <= place.end <= passages.size) { return false }
@@ -49,9 +56,8 @@ spec fn has_words_at(passages: [Passage], place: Place, words: [u8]) -> Bool {
 }
 
 pub fn Ledger.new(take transcript: Transcript) -> Ledger {
-  Transcript { voices, passages } = take transcript
-  fates = List.filled(passages.size, Fate.undecided)
-  Ledger { voices, passages, fates }
+  fates = List.filled(transcript.passages.size, Fate.undecided)
+  Ledger { voices: transcript.voices, passages: take transcript.passages, fates }
 }
 
 pub fn Ledger.is_printed(self, at: Size) -> Bool {

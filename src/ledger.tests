@@ -2,7 +2,7 @@ import ./lines { lines_of }
 
 // Passages 0 and 1 are an original letter, and passage 2 is all of a later message.
 fn ledger_with(later: Str) -> Ledger {
-  var transcript = Transcript {}
+  var transcript = Transcript()
   transcript.add_message(0, lines_of("We sold the\nfarmhouse.\n\nIt is gone."))
   transcript.add_message(1, lines_of(later))
   Ledger(transcript)

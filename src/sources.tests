@@ -6,7 +6,7 @@ import ./transcript { Transcript }
 const farm = "Dear Ann,\n\nWe sold the farm on Tuesday to a young couple from Ohio.\n\nNo. Not the dog.\n\nLove, Mom"
 
 fn sample() -> Sources {
-  var sources = Sources(), transcript = Transcript {}
+  var sources = Sources(), transcript = Transcript()
   for at, message in [
     mail("Mom", 1, farm),
     mail("Bob", 2, "Yes."),

@@ -11,17 +11,40 @@ pub data Voice {
   label: Label = Label {},
 }
 
+// Only a message's own writer is at level 0, and a quoted voice is one level below an earlier one.
+pub spec fn is_nested(voices: [Voice]) -> Bool {
+  every at, voice in voices {
+    if voice.parent is some(parent) {
+      parent < at
+        and voice.level == voices[parent].level + 1
+        and voice.message == voices[parent].message
+    } else {
+      voice.level == 0
+    }
+  }
+}
+
 pub type Role = writing | introduction | signature
 
-// A paragraph, or the introduction to its voice. `words` is the text as `words_of` gives it.
-pub data Passage { voice: Size, role: Role, text: Text, words: Text }
+// A paragraph, or the introduction to its voice.
+pub type Passage {
+  pub readonly voice: Size,
+  pub readonly role: Role,
+  pub readonly text: Text,
+  pub readonly words: Text,
+}
+  // The words that are compared are those of the text that's printed.
+  claim @words == words_of(@text)
 
 pub fn Passage.new(voice: Size, role: Role, take text: Text) -> Passage {
   Passage { voice, role, words: words_of(text), text }
 }
 
 // Each line that isn't blank is in one passage, and the passages are in the order of the lines.
-pub data Transcript { voices: List<Voice> = [], passages: List<Passage> = [] }
+pub type Transcript { pub readonly voices: List<Voice>, pub passages: List<Passage> }
+  claim is_nested(@voices)
+
+pub fn Transcript.new() -> Transcript { Transcript { voices: [], passages: [] } }
 
 pub fn Transcript.add_message(edit self, message: Size, lines: [Line]) {
   var open: List<OpenVoice> = [OpenVoice { voice: @voices.size, depth: 0 }]

@@ -1,7 +1,7 @@
 import ./lines { lines_of }
 
 fn transcribed(body: Str) -> Transcript {
-  var transcript = Transcript {}
+  var transcript = Transcript()
   transcript.add_message(0, lines_of(body))
   transcript
 }
