@@ -15,10 +15,10 @@ pub data Body {
   introductions: List<Text> = [],  // how a rescued letter was introduced
 }
 
-// `numbers` has the number of each voice that's a letter.
-pub fn body_of(edition: Edition, letter: Size, numbers: Map<Size, Size>) -> Body {
+// `numbers` has the number of each voice that's a letter. `inside` lists the letter's passages,
+// and those of everything that it quotes.
+pub fn body_of(edition: Edition, letter: Size, inside: [Size], numbers: Map<Size, Size>) -> Body {
   passages = edition.ledger.passages
-  inside = passages_inside(edition, letter)
   shown = shown_passages(edition, letter, inside)
 
   var body = Body {}, left_out = List<Size>()
@@ -47,23 +47,6 @@ pub fn body_of(edition: Edition, letter: Size, numbers: Map<Size, Size>) -> Body
   quotations = inside.filter(at => passages[at].role is :writing and passages[at].voice != letter)
   body.quoted = printed_in(edition, quotations, numbers).filter(number => number != numbers[letter])
   body
-}
-
-// Lists the passages of a letter, and of everything that it quotes.
-fn passages_inside(edition: Edition, letter: Size) -> List<Size> {
-  voices = edition.ledger.voices
-  passages = edition.ledger.passages
-  var end = letter + 1
-  while end < voices.size and voices[end].level > voices[letter].level { end += 1 }
-
-  message = voices[letter].message
-  var inside = List<Size>()
-  for at in passages.partition_point(each => voices[each.voice].message < message)..passages.size {
-    if passages[at].voice >= end { break }
-    if passages[at].voice >= letter { inside.push(at) }
-  }
-
-  inside
 }
 
 // These are the passages that are printed nowhere else, the ones that are answered, and the

@@ -6,7 +6,7 @@ import ./lines { lines_of, word_count }
 import ./rewrapping { EarlierWriting }
 import ./signatures
 import ./sources { Match, Quotation, Sources }
-import ./transcript { Transcript, Voice }
+import ./transcript { Transcript, Voice, is_within }
 
 pub type Standing =
   | message         // It's printed as a letter.
@@ -220,9 +220,82 @@ pub fn Edition.is_letter(self, voice: Size) -> Bool { @standings[voice] is :mess
 // Returns the voice of the letter in which this voice's passages are printed, if they aren't
 // removed.
 pub fn Edition.home(self, voice: Size) -> Size {
+  claim result == @home_of(voice)
+
   var home = voice
-  while not @is_letter(home) { home = @parent(home) }
+  while not @is_letter(home) {
+    invariant @home_of(home) == @home_of(voice)
+
+    home = @parent(home)
+  }
+
   home
+}
+
+// This is the nearest letter that the voice is in, and there always is one.
+pub spec fn Edition.home_of(self, voice: Int) -> Int {
+  decreases max(voice, 0)
+  claim if 0 <= voice < @standings.size {
+    0 <= result <= voice
+      and @standings[result] is :message | :rescued
+      and is_within(@ledger.voices, voice, result)
+  }
+
+  if @standings.get(voice) is some(:message | :rescued) { return voice }
+  parent = @ledger.voices.get(voice)?.parent else return voice
+  @home_of(parent)
+}
+
+// Says whether `inside` is the passages before `end` of a letter and of all that it quotes, in
+// order.
+pub spec fn Edition.lists(self, letter: Int, inside: [Size], end: Int) -> Bool {
+  (every i in 0..inside.size, j in 0..i { inside[j] < inside[i] })
+    and (every at in inside {
+      at < end
+        and at < @ledger.passages.size
+        and is_within(@ledger.voices, @ledger.passages[at].voice, letter)
+    })
+    and every at, passage in @ledger.passages {
+      if at < end and is_within(@ledger.voices, passage.voice, letter) { inside.has(at) }
+    }
+}
+
+// Lists, for each voice that's a letter, its passages and those of everything that it quotes.
+pub fn Edition.passages_by_letter(self) -> List<List<Size>> {
+  claim result.size == @standings.size
+  claim every letter, inside in result {
+    if @is_letter(letter) { @lists(letter, inside, @ledger.passages.size) }
+  }
+
+  var lists = List.filled_by(@standings.size, _ => List<Size>())
+  for at, passage in @ledger.passages {
+    invariant lists.size == @standings.size
+    invariant every letter, inside in lists {
+      if @is_letter(letter) { @lists(letter, inside, at) }
+    }
+
+    spec before = lists
+    var next: Size? = passage.voice
+    while next is some(voice) {
+      invariant lists.size == before.size
+      invariant every letter in 0..lists.size {
+        is_ahead = next is some(each) and is_within(@ledger.voices, each, letter)
+        is_inside = is_within(@ledger.voices, passage.voice, letter)
+        (not is_ahead or is_inside)
+          and lists[letter]
+            == if is_inside and not is_ahead and @is_letter(letter) {
+              before[letter] + [at]
+            } else {
+              before[letter]
+            }
+      }
+
+      if @is_letter(voice) { lists[voice].push(at) }
+      next = @ledger.voices[voice].parent
+    }
+  }
+
+  lists
 }
 
 // Returns the passage in which this one's words are printed.

@@ -14,10 +14,11 @@ pub fn untangle(archive: [Filed]) -> Manuscript {
   var numbers = Map<Size, Size>()
   for at, voice in order { numbers[voice] = at + 1 }
 
+  contents = edition.passages_by_letter()
   letters = order.map(letter => {
     voice = edition.ledger.voices[letter]
     filed = archive[voice.message]
-    body = bodies.body_of(edition, letter, numbers)
+    body = bodies.body_of(edition, letter, contents[letter], numbers)
     (heading, notes) = if edition.standings[letter] is :rescued {
       carrier = numbers[edition.carrier(letter)]
       (rescued_heading(voice.label), rescue_notes(filed, carrier, voice.label, body))

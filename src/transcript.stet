@@ -24,6 +24,19 @@ pub spec fn is_nested(voices: [Voice]) -> Bool {
   }
 }
 
+// Says whether a voice is `outer`, or is quoted at any depth inside it.
+pub spec fn is_within(voices: [Voice], voice: Int, outer: Int) -> Bool {
+  decreases max(voice, 0)
+  claim if result and is_nested(voices) and voice != outer {
+    0 <= outer < voice < voices.size and voices[voice].level > voices[outer].level
+  }
+
+  voice == outer
+    or (voices.get(voice)?.parent is some(parent)
+      and parent < voice
+      and is_within(voices, parent, outer))
+}
+
 pub type Role = writing | introduction | signature
 
 // A paragraph, or the introduction to its voice.
