@@ -14,6 +14,8 @@ fn Filed.new(take message: Message, take places: List<Text>) -> Filed {
   Filed { message: Message { ..message, sent: if is_confirmed { sent } else { none } }, places }
 }
 
+pub fn Filed.whereabouts(self) -> Text { @places.join("; also ") }
+
 pub type Archive { places: Map<Message, List<Text>> }
 
 pub fn Archive.new() -> Archive { Archive { places: Map() } }

@@ -3,6 +3,8 @@ import ./answers { Part }
 import ./edition { Edition }
 import ./lines { is_divider }
 import ./manuscript { Paragraph }
+import ./rules
+import ./transcript { is_within }
 
 // Deeper quotations than this get no more marks, so that there's room for their words.
 const most_marks = 3
@@ -15,19 +17,40 @@ pub data Body {
   introductions: List<Text> = [],  // how a rescued letter was introduced
 }
 
-// `numbers` has the number of each voice that's a letter. `inside` lists the letter's passages,
-// and those of everything that it quotes.
-pub fn body_of(edition: Edition, letter: Size, inside: [Size], numbers: Map<Size, Size>) -> Body {
+pub data Numbering {
+  letters: Map<Size, Size>,  // the number of each voice that's a letter
+  signatures: List<Size>,    // the passages that are printed at the end, in order
+}
+
+// `inside` lists the letter's passages, and those of everything that it quotes.
+pub fn body_of(edition: Edition, letter: Size, inside: [Size], numbering: Numbering) -> Body {
+  proved require letter < edition.standings.size and edition.is_letter(letter)
+  proved require edition.lists(letter, inside, edition.ledger.passages.size)
+  claim rules.loses_nothing(edition, letter, result.paragraphs)
+  claim rules.is_faithful(edition, letter, result.paragraphs)
+
   passages = edition.ledger.passages
+  numbers = numbering.letters
   shown = shown_passages(edition, letter, inside)
 
   var body = Body {}, left_out = List<Size>()
-  for at in inside {
+  for index, at in inside {
+    invariant rules.is_faithful(edition, letter, body.paragraphs)
+    invariant every paragraph in body.paragraphs {
+      if paragraph.passage is some(printed) { index > 0 and printed <= inside[index - 1] }
+    }
+
+    invariant every done in inside[..index] {
+      if shown.has(done) and (passages[done].voice != letter or passages[done].role is :writing) {
+        rules.has_passage(body.paragraphs, done)
+      }
+    }
+
     if passages[at].voice == letter and passages[at].role is :introduction {
       body.introductions.push(passages[at].text.words().list().join(" "))
     } else if passages[at].voice == letter and passages[at].role is :signature {
       body.signatures.push_unique(
-        1 + edition.signatures.partition_point(each => each < edition.original(at))
+        1 + numbering.signatures.partition_point(each => each < edition.original(at))
       )
     } else if shown.has(at) {
       body.mark_gap(printed_in(edition, left_out, numbers))
@@ -52,12 +75,12 @@ pub fn body_of(edition: Edition, letter: Size, inside: [Size], numbers: Map<Size
 // These are the passages that are printed nowhere else, the ones that are answered, and the
 // introductions that say whose those are.
 fn shown_passages(edition: Edition, letter: Size, inside: [Size]) -> Set<Size> {
+  claim every at in inside {
+    if rules.is_owed(edition, letter, at) { result.has(at) }
+  }
+
   passages = edition.ledger.passages
-  var shown = Set.of(inside.filter(at => {
-    passages[at].role is not :signature
-      and edition.ledger.is_printed(at)
-      and edition.home(passages[at].voice) == letter
-  }))
+  var shown = printed_only_here(edition, letter, inside)
 
   // A quoted signature counts as quoted lines, and the letter's own doesn't count as an answer.
   paragraphs = inside.filter(at => match passages[at].role {
@@ -77,6 +100,24 @@ fn shown_passages(edition: Edition, letter: Size, inside: [Size]) -> Set<Size> {
     inside.filter(at => passages[at].role is :introduction and speakers.has(passages[at].voice))
   )
   shown
+}
+
+fn printed_only_here(edition: Edition, letter: Size, inside: [Size]) -> Set<Size> {
+  claim every at: Size {
+    result.has(at) == (inside.has(at) and rules.is_owed(edition, letter, at))
+  }
+
+  var printed = Set<Size>()
+  for at in inside {
+    passage = edition.ledger.passages[at]
+    is_text =
+      passage.role is :writing or (passage.role is :introduction and passage.voice != letter)
+    if is_text and edition.ledger.is_printed(at) and edition.home(passage.voice) == letter {
+      printed.add(at)
+    }
+  }
+
+  printed
 }
 
 // Returns the paragraphs that could be answers. Where a quotation resumes under the letter's own
@@ -156,6 +197,14 @@ fn Body.mark_gap(edit self, letters: [Size]) {
 }
 
 fn Body.add(edit self, edition: Edition, letter: Size, at: Size) {
+  proved require letter < edition.standings.size and edition.is_letter(letter)
+  proved require at < edition.ledger.passages.size
+    and is_within(edition.ledger.voices, edition.ledger.passages[at].voice, letter)
+  claim @paragraphs.last() is some(added)
+    and @paragraphs == old @paragraphs + [added]
+    and added.passage == at
+    and rules.is_copy(edition, letter, at, added)
+
   voices = edition.ledger.voices
   passage = edition.ledger.passages[at]
   depth = voices[passage.voice].level - voices[letter].level
@@ -169,6 +218,6 @@ fn Body.add(edit self, edition: Edition, letter: Size, at: Size) {
     "> ".repeat(min(if is_introduction { depth - 1 } else { depth }, most_marks))
   }
 
-  @paragraphs.push(Paragraph { margin, text: passage.text })
+  @paragraphs.push(Paragraph { margin, text: passage.text, passage: at })
   @has_additions = @has_additions or is_addition
 }

@@ -11,6 +11,11 @@ type Position { slot: Size, day: Date? }
 
 // Returns the voices that are letters.
 pub fn letters_in_order(archive: [Filed], edition: Edition) -> List<Size> {
+  claim every voice in result { voice < edition.standings.size and edition.is_letter(voice) }
+  claim every voice in 0..edition.standings.size {
+    if edition.is_letter(voice) { result.count_of(voice) == 1 }
+  }
+
   voices = edition.ledger.voices
   var first_quoted_in = Map<Size, Size>()
   for at, standing in edition.standings {
@@ -21,6 +26,10 @@ pub fn letters_in_order(archive: [Filed], edition: Edition) -> List<Size> {
 
   var positions = List<Position>(), letters = List<Size>()
   for at, voice in voices {
+    invariant every each: Size {
+      letters.count_of(each) == if each < at and edition.is_letter(each) { 1 } else { 0 }
+    }
+
     original = if edition.standings[at] is :repeats(found) { voices[found.voice] } else { voice }
     if voice.parent is some(parent) and original.level > 0 {
       reply = match first_quoted_in.get(at) {

@@ -17,8 +17,7 @@ pub type Standing =
 pub type Edition {
   pub readonly ledger: Ledger,
   pub readonly standings: List<Standing>,
-  pub readonly signatures: List<Size> = [],  // the passages that are printed at the end, in order
-  writing: List<List<Size>>,                 // each voice's paragraphs
+  writing: List<List<Size>>,  // each voice's paragraphs
 }
   claim @standings.size == @ledger.voices.size and @writing.size == @ledger.voices.size
 
@@ -200,7 +199,6 @@ fn Edition.remove_signatures(edit self) {
   for at in 0..@ledger.passages.size {
     if @ledger.passages[at].role is not :signature { continue }
     @print_once(at, edit firsts)
-    if @ledger.is_printed(at) { @signatures.push(at) }
   }
 }
 

@@ -66,6 +66,19 @@ pub fn Ledger.is_printed(self, at: Size) -> Bool {
   @fates[at] is :undecided | :pinned
 }
 
+pub fn Ledger.printed_signatures(self) -> List<Size> {
+  claim every at, passage in @passages {
+    result.has(at) == (passage.role is :signature and @is_printed(at))
+  }
+
+  var printed = List<Size>()
+  for at, passage in @passages {
+    if passage.role is :signature and @is_printed(at) { printed.push(at) }
+  }
+
+  printed
+}
+
 pub fn Ledger.pin(edit self, at: Size) {
   require at < @fates.size and @fates[at] is :undecided
 

@@ -1,35 +1,103 @@
 // Makes the manuscript's letters from the archive's messages.
 import ./archive { Filed }
-import ./bodies { Body }
+import ./bodies { Body, Numbering }
 import ./chronology
 import ./dates
 import ./edition { Edition }
 import ./introductions { Label }
 import ./mailboxes { Damage }
 import ./manuscript { Heading, Letter, Manuscript }
+import ./rules
 
-pub fn untangle(archive: [Filed]) -> Manuscript {
-  edition = Edition(archive)
+pub fn untangle(archive: [Filed]) -> Manuscript { compose(archive, Edition(archive)) }
+
+fn compose(archive: [Filed], edition: Edition) -> Manuscript {
+  // **Every message and every rescued letter is in the manuscript, and keeps the rules.**
+  claim every voice in 0..edition.standings.size {
+    if edition.is_letter(voice) {
+      any letter in result.letters { rules.is_letter_of(archive, edition, voice, letter) }
+    }
+  }
+
+  // Nothing else is there, so no other letter can have an invented date or lack a source note.
+  claim every letter in result.letters {
+    any voice in 0..edition.standings.size {
+      edition.is_letter(voice) and rules.is_letter_of(archive, edition, voice, letter)
+    }
+  }
+
+  // **Whatever the ledger takes to be in print is in the manuscript.** Its own claim says that it
+  // removes text only if the same words are in such passages.
+  claim every at, passage in edition.ledger.passages {
+    if edition.ledger.is_printed(at) and passage.role is :writing {
+      any letter in result.letters { rules.has_text(letter.paragraphs, passage.text) }
+    }
+  }
+
+  claim every at, passage in edition.ledger.passages {
+    if edition.ledger.is_printed(at) and passage.role is :signature {
+      result.signatures.has(passage.text)
+    }
+  }
+
   order = chronology.letters_in_order(archive, edition)
-  var numbers = Map<Size, Size>()
-  for at, voice in order { numbers[voice] = at + 1 }
+  var numbering = Numbering { letters: Map(), signatures: edition.ledger.printed_signatures() }
+  for at, voice in order { numbering.letters[voice] = at + 1 }
 
   contents = edition.passages_by_letter()
-  letters = order.map(letter => {
-    voice = edition.ledger.voices[letter]
-    filed = archive[voice.message]
-    body = bodies.body_of(edition, letter, contents[letter], numbers)
-    (heading, notes) = if edition.standings[letter] is :rescued {
-      carrier = numbers[edition.carrier(letter)]
-      (rescued_heading(voice.label), rescue_notes(filed, carrier, voice.label, body))
-    } else {
-      (heading_of(filed), source_notes(filed))
+  var letters = List<Letter>()
+  for at, voice in order {
+    invariant letters.size == at
+    invariant every done in 0..at {
+      rules.is_letter_of(archive, edition, order[done], letters[done])
     }
 
-    Letter { heading, notes: notes + editing_notes(body), paragraphs: body.paragraphs }
-  })
+    letters.push(letter_of(archive, edition, voice, contents[voice], numbering))
+  }
 
-  Manuscript { letters, signatures: edition.signatures.map(at => edition.ledger.passages[at].text) }
+  prove every at, passage in edition.ledger.passages {
+    if edition.ledger.is_printed(at) and passage.role is :writing {
+      any letter in letters { rules.has_text(letter.paragraphs, passage.text) }
+    }
+  } by {
+    home = edition.home_of(passage.voice)
+    prove order.has(home)
+    if order.find(home) is some(index) {
+      prove rules.is_letter_of(archive, edition, home, letters[index])
+      prove rules.is_owed(edition, home, at)
+      prove rules.has_passage(letters[index].paragraphs, at)
+      prove rules.has_text(letters[index].paragraphs, passage.text)
+    }
+  }
+
+  Manuscript {
+    letters,
+    signatures: numbering.signatures.map(at => edition.ledger.passages[at].text),
+  }
+}
+
+fn letter_of(
+  archive: [Filed],
+  edition: Edition,
+  letter: Size,
+  inside: [Size],
+  numbering: Numbering,
+) -> Letter {
+  proved require letter < edition.standings.size and edition.is_letter(letter)
+  proved require edition.lists(letter, inside, edition.ledger.passages.size)
+  claim rules.is_letter_of(archive, edition, letter, result)
+
+  voice = edition.ledger.voices[letter]
+  filed = archive[voice.message]
+  body = bodies.body_of(edition, letter, inside, numbering)
+  (heading, notes) = if edition.standings[letter] is :rescued {
+    carrier = numbering.letters[edition.carrier(letter)]
+    (rescued_heading(voice.label), rescue_notes(filed, carrier, voice.label, body))
+  } else {
+    (heading_of(filed), source_notes(filed))
+  }
+
+  Letter { heading, notes: notes + editing_notes(body), paragraphs: body.paragraphs }
 }
 
 // Nothing here comes from the message that carried the letter, and least of all the date.
@@ -49,7 +117,7 @@ fn rescued_heading(label: Label) -> Heading {
 
 fn rescue_notes(filed: Filed, carrier: Size, label: Label, body: Body) -> List<Text> {
   var notes: List<Text> = [
-    "Source: rescued from a quotation in letter {carrier} ({places_of(filed)}).",
+    "Source: rescued from a quotation in letter {carrier} ({filed.whereabouts()}).",
     "The original wasn't found, so this may be only part of it.",
   ]
 
@@ -63,8 +131,6 @@ fn rescue_notes(filed: Filed, carrier: Size, label: Label, body: Body) -> List<T
 
   notes
 }
-
-fn places_of(filed: Filed) -> Text { filed.places.join("; also ") }
 
 fn editing_notes(body: Body) -> List<Text> {
   var notes = List<Text>()
@@ -97,7 +163,7 @@ fn heading_of(filed: Filed) -> Heading {
 
 fn source_notes(filed: Filed) -> List<Text> {
   message = filed.message
-  var notes: List<Text> = ["Source: {places_of(filed)}."]
+  var notes: List<Text> = ["Source: {filed.whereabouts()}."]
   if not message.id.is_empty() { notes.push("Message-ID: {message.id}.") }
   if not message.attachments.is_empty() {
     notes.push("Attached, and not printed: {message.attachments.join(", ")}.")

@@ -19,8 +19,9 @@ pub data Heading {
   subject: Text,
 }
 
-// The margin goes before each line, and is empty for the letter's own writing.
-pub data Paragraph { margin: Text, text: Text }
+// The margin goes before each line, and is empty for the letter's own writing. `passage` says
+// which one the text is from, and is none for the editor's own marks.
+pub data Paragraph { margin: Text, text: Text, passage: Size? = none }
 
 pub data Letter { heading: Heading, paragraphs: List<Paragraph>, notes: List<Text> }
 

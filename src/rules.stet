@@ -1,0 +1,86 @@
+// States the rules in NOTES.md about a finished letter, for the claims in bodies.stet and
+// letters.stet. A letter is known by its voice, and a passage by its position in the ledger.
+import ./archive { Filed }
+import ./dates
+import ./edition { Edition }
+import ./manuscript { Heading, Letter, Paragraph }
+import ./transcript { Voice, is_within }
+
+// Says whether `letter` is this voice's, and keeps all of the rules below.
+pub spec fn is_letter_of(archive: [Filed], edition: Edition, at: Int, letter: Letter) -> Bool {
+  voice = edition.ledger.voices.get(at) else return false
+  filed = archive.get(voice.message) else return false
+  has_true_heading(filed, voice, letter.heading)
+    and names_source(filed, letter.notes)
+    and loses_nothing(edition, at, letter.paragraphs)
+    and is_faithful(edition, at, letter.paragraphs)
+}
+
+// Rules 4 and 5: a letter is labeled just if it was quoted. Its date is then the one in its
+// introduction, and otherwise the one that its Date header spells out, or else it has none.
+spec fn has_true_heading(filed: Filed, voice: Voice, heading: Heading) -> Bool {
+  heading.is_rescued == (voice.level > 0)
+    and if heading.is_rescued {
+      heading.day == dates.written_in(voice.label.date)
+        and heading.date_as_written == voice.label.date
+        and heading.sender == voice.label.writer
+    } else {
+      heading.day == filed.message.sent?.day
+        and heading.date_as_written == filed.message.date_header
+        and heading.sender == filed.message.sender
+        and if heading.day is some(day) { dates.is_in_header(filed.message.date_header, day) }
+    }
+}
+
+// Rule 6: the first note lists the places of the message that the letter is, or was quoted in.
+spec fn names_source(filed: Filed, notes: [Text]) -> Bool {
+  notes.first() is some(note)
+    and note.starts_with("Source: ")
+    and note.contains(filed.whereabouts())
+}
+
+pub spec fn has_passage(paragraphs: [Paragraph], at: Int) -> Bool {
+  any paragraph in paragraphs { paragraph.passage == at }
+}
+
+pub spec fn has_text(paragraphs: [Paragraph], text: Str) -> Bool {
+  any paragraph in paragraphs { paragraph.text == text }
+}
+
+// Says whether the ledger counts on this letter to print a passage. Signatures go at the end of the
+// manuscript, and a rescued letter's own introduction goes in its note.
+pub spec fn is_owed(edition: Edition, letter: Int, at: Int) -> Bool {
+  passage = edition.ledger.passages.get(at) else return false
+  edition.ledger.fates[at] is :undecided | :pinned
+    and edition.home_of(passage.voice) == letter
+    and (passage.role is :writing or (passage.role is :introduction and passage.voice != letter))
+}
+
+// Rules 1, 2 and 4: the letter has all its own writing, and all that's printed nowhere else.
+pub spec fn loses_nothing(edition: Edition, letter: Int, paragraphs: [Paragraph]) -> Bool {
+  every at, passage in edition.ledger.passages {
+    if is_owed(edition, letter, at) or (passage.role is :writing and passage.voice == letter) {
+      has_passage(paragraphs, at)
+    }
+  }
+}
+
+// Rule 2: apart from the editor's marks, the paragraphs are this letter's passages, word for word,
+// once each and in order. Its own writing has no margin, and anyone else's has one.
+pub spec fn is_faithful(edition: Edition, letter: Int, paragraphs: [Paragraph]) -> Bool {
+  (every paragraph in paragraphs {
+    if paragraph.passage is some(at) { is_copy(edition, letter, at, paragraph) }
+  })
+    and every later in 0..paragraphs.size, earlier in 0..later {
+      if paragraphs[earlier].passage is some(first) and paragraphs[later].passage is some(second) {
+        first < second
+      }
+    }
+}
+
+pub spec fn is_copy(edition: Edition, letter: Int, at: Int, paragraph: Paragraph) -> Bool {
+  passage = edition.ledger.passages.get(at) else return false
+  paragraph.text == passage.text
+    and is_within(edition.ledger.voices, passage.voice, letter)
+    and (passage.role is :introduction or paragraph.margin.is_empty() == (passage.voice == letter))
+}
