@@ -31,7 +31,7 @@ fn is_signature_just_above(parts: [Part], at: Size, answer: Size) -> Bool {
     and parts[at..answer].all(each => each.is_signature and each.voice == parts[at].voice)
 }
 
-spec fn is_next_answer(parts: [Part], at: Int, answer: Int) -> Bool {
+pub spec fn is_next_answer(parts: [Part], at: Int, answer: Int) -> Bool {
   0 <= at < answer < parts.size
     and parts[answer].is_answer
     and every between in at..answer { not parts[between].is_answer }

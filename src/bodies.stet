@@ -1,9 +1,8 @@
 // Lays out the text of one letter: its own writing, and the quoted lines that stay with it.
-import ./answers { Part }
 import ./edition { Edition }
-import ./lines { is_divider }
 import ./manuscript { Paragraph }
 import ./rules
+import ./selection
 import ./transcript { is_within }
 
 // Deeper quotations than this get no more marks, so that there's room for their words.
@@ -28,10 +27,11 @@ pub fn body_of(edition: Edition, letter: Size, inside: [Size], numbering: Number
   proved require edition.lists(letter, inside, edition.ledger.passages.size)
   claim rules.loses_nothing(edition, letter, result.paragraphs)
   claim rules.is_faithful(edition, letter, result.paragraphs)
+  claim rules.keeps_answered_lines(edition, letter, result.paragraphs)
 
   passages = edition.ledger.passages
   numbers = numbering.letters
-  shown = shown_passages(edition, letter, inside)
+  shown = selection.shown_passages(edition, letter, inside)
 
   var body = Body {}, left_out = List<Size>()
   for index, at in inside {
@@ -70,108 +70,6 @@ pub fn body_of(edition: Edition, letter: Size, inside: [Size], numbering: Number
   quotations = inside.filter(at => passages[at].role is :writing and passages[at].voice != letter)
   body.quoted = printed_in(edition, quotations, numbers).filter(number => number != numbers[letter])
   body
-}
-
-// These are the passages that are printed nowhere else, the ones that are answered, and the
-// introductions that say whose those are.
-fn shown_passages(edition: Edition, letter: Size, inside: [Size]) -> Set<Size> {
-  claim every at in inside {
-    if rules.is_owed(edition, letter, at) { result.has(at) }
-  }
-
-  passages = edition.ledger.passages
-  var shown = printed_only_here(edition, letter, inside)
-
-  // A quoted signature counts as quoted lines, and the letter's own doesn't count as an answer.
-  paragraphs = inside.filter(at => match passages[at].role {
-    :writing => true
-    :signature => passages[at].voice != letter
-    :introduction => false
-  })
-
-  new = new_writing(edition, letter, paragraphs, shown)
-  parts = parts_of(edition, without_footer(edition, letter, paragraphs, new), new)
-  for index, is_answered in answers.answered(parts) {
-    if is_answered { shown.add(paragraphs[index]) }
-  }
-
-  speakers = Set.of(paragraphs.filter(at => shown.has(at)).map(at => passages[at].voice))
-  shown.extend(
-    inside.filter(at => passages[at].role is :introduction and speakers.has(passages[at].voice))
-  )
-  shown
-}
-
-fn printed_only_here(edition: Edition, letter: Size, inside: [Size]) -> Set<Size> {
-  claim every at: Size {
-    result.has(at) == (inside.has(at) and rules.is_owed(edition, letter, at))
-  }
-
-  var printed = Set<Size>()
-  for at in inside {
-    passage = edition.ledger.passages[at]
-    is_text =
-      passage.role is :writing or (passage.role is :introduction and passage.voice != letter)
-    if is_text and edition.ledger.is_printed(at) and edition.home(passage.voice) == letter {
-      printed.add(at)
-    }
-  }
-
-  printed
-}
-
-// Returns the paragraphs that could be answers. Where a quotation resumes under the letter's own
-// writing, it's quoted lines even if they're printed nowhere else, as half a signature is.
-fn new_writing(
-  edition: Edition,
-  letter: Size,
-  paragraphs: [Size],
-  printed: Set<Size>,
-) -> Set<Size> {
-  var new = Set<Size>(), has_quoted = false, is_interrupted = false
-  for at in paragraphs {
-    is_own = edition.ledger.passages[at].voice == letter
-    if printed.has(at) and (is_own or not is_interrupted) { new.add(at) }
-    is_interrupted = is_own and has_quoted
-    has_quoted = has_quoted or not is_own
-  }
-
-  new
-}
-
-// A footer under the last quotation isn't an answer to it, even if it never recurs. Nor is one
-// that's among the signatures at that quotation's end.
-fn without_footer(edition: Edition, letter: Size, paragraphs: [Size], new: Set<Size>) -> [Size] {
-  var end = paragraphs.size, has_signature_below = false
-  for index, at in reverse paragraphs {
-    passage = edition.ledger.passages[at]
-    if passage.role is :signature {
-      has_signature_below = true
-    } else if not new.has(at) or (passage.voice == letter and has_signature_below) {
-      break
-    } else if is_divider(passage.text.cut('\n').0) {
-      end = index
-    }
-  }
-
-  paragraphs[..end]
-}
-
-fn parts_of(edition: Edition, paragraphs: [Size], new: Set<Size>) -> List<Part> {
-  var is_whole = Map<Size, Bool>()
-  paragraphs.map(at => {
-    passage = edition.ledger.passages[at]
-    voice = passage.voice
-    Part {
-      voice,
-      quoted_by: edition.ledger.voices[voice].parent,
-      is_answer: new.has(at),
-      is_background: not passage.words.has('?')
-        and is_whole.get_or_insert_by(voice, () => edition.is_long_and_whole(voice)),
-      is_signature: passage.role is :signature,
-      is_introduced: edition.ledger.passages.get(at - 1)?.role is some(:introduction),
-    }
-  })
 }
 
 // Returns the numbers of the letters that have these passages' words. Older quotations inside them

@@ -14,6 +14,7 @@ pub spec fn is_letter_of(archive: [Filed], edition: Edition, at: Int, letter: Le
     and names_source(filed, letter.notes)
     and loses_nothing(edition, at, letter.paragraphs)
     and is_faithful(edition, at, letter.paragraphs)
+    and keeps_answered_lines(edition, at, letter.paragraphs)
 }
 
 // Rules 4 and 5: a letter is labeled just if it was quoted. Its date is then the one in its
@@ -83,4 +84,49 @@ pub spec fn is_copy(edition: Edition, letter: Int, at: Int, paragraph: Paragraph
   paragraph.text == passage.text
     and is_within(edition.ledger.voices, passage.voice, letter)
     and (passage.role is :introduction or paragraph.margin.is_empty() == (passage.voice == letter))
+}
+
+// Rule 3: an answer between quoted lines keeps the lines it answers.
+pub spec fn keeps_answered_lines(edition: Edition, letter: Int, paragraphs: [Paragraph]) -> Bool {
+  every at in 0..edition.ledger.passages.size {
+    if is_answered(edition, letter, at) { has_passage(paragraphs, at) }
+  }
+}
+
+pub spec fn is_answered(edition: Edition, letter: Int, at: Int) -> Bool {
+  any answer in 0..edition.ledger.passages.size, below in 0..edition.ledger.passages.size {
+    answers(edition, letter, at, answer, below)
+  }
+}
+
+// Says whether the letter's own paragraph at `answer` is between the quoted ones at `above` and
+// `below`, and answers the first. It answers a signature that's right above it. Back to the
+// previous answer, it also answers all the writing of the voice just above it, and of any that it
+// quotes itself.
+pub spec fn answers(edition: Edition, letter: Int, above: Int, answer: Int, below: Int) -> Bool {
+  passages = edition.ledger.passages
+  if not (0 <= above < answer < below < passages.size) { return false }
+  voice = passages[above].voice
+  passages[answer].voice == letter
+    and passages[answer].role is :writing
+    and is_quoted(edition, letter, above)
+    and is_quoted(edition, letter, below)
+    and if passages[above].role is :signature {
+      answer == above + 1
+    } else {
+      (edition.ledger.voices.get(voice)?.parent == letter
+          or (passages[answer - 1].voice == voice
+            and passages[answer - 1].role is not :introduction))
+        and every between in above + 1..answer {
+          not (passages[between].role is :writing and is_owed(edition, letter, between))
+        }
+    }
+}
+
+// A signature counts as quoted lines, and an introduction doesn't.
+pub spec fn is_quoted(edition: Edition, letter: Int, at: Int) -> Bool {
+  passage = edition.ledger.passages.get(at) else return false
+  passage.role is not :introduction
+    and passage.voice != letter
+    and is_within(edition.ledger.voices, passage.voice, letter)
 }
