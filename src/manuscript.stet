@@ -28,6 +28,15 @@ pub data Letter { heading: Heading, paragraphs: List<Paragraph>, notes: List<Tex
 pub data Manuscript { letters: List<Letter>, signatures: List<Text> }
 
 pub fn typeset(manuscript: Manuscript) -> Text {
+  // **Every letter and every signature is on the page.**
+  claim every index, letter in manuscript.letters {
+    result.contains(letter_text(index + 1, letter))
+  }
+
+  claim every index, text in manuscript.signatures {
+    result.contains(signature_text(index + 1, text))
+  }
+
   letters = manuscript.letters
   var page = "FAMILY LETTERS\n\n{letters.size.with_noun("letter", "letters")}"
   rescued = letters.count(letter => letter.heading.is_rescued)
@@ -36,36 +45,65 @@ pub fn typeset(manuscript: Manuscript) -> Text {
   }
 
   page.add(".\n")
-  for index, letter in letters { add_letter(edit page, index + 1, letter) }
-  if not manuscript.signatures.is_empty() { add_signatures(edit page, manuscript.signatures) }
+  for index, letter in letters {
+    invariant every done in 0..index { page.contains(letter_text(done + 1, letters[done])) }
+
+    page.add(letter_text(index + 1, letter))
+  }
+
+  if not manuscript.signatures.is_empty() {
+    page.add("\n{"=".repeat(page_width)}\nRecurring signatures, left out of the letters\n")
+  }
+
+  for index, text in manuscript.signatures {
+    invariant every done, letter in letters { page.contains(letter_text(done + 1, letter)) }
+    invariant every done in 0..index {
+      page.contains(signature_text(done + 1, manuscript.signatures[done]))
+    }
+
+    page.add(signature_text(index + 1, text))
+  }
+
   page
 }
 
-fn add_signatures(edit page: Text, signatures: [Text]) {
-  page.add("\n{"=".repeat(page_width)}\nRecurring signatures, left out of the letters\n")
-  for index, text in signatures {
-    page.add("\n[Signature {index + 1}]")
-    add_paragraph(edit page, Paragraph { margin: "", text })
-  }
+fn signature_text(number: Int, text: Str) -> Text {
+  claim result.ends_with(paragraph_text(Paragraph { margin: "", text }))
+
+  "\n[Signature {number}]{paragraph_text(Paragraph { margin: "", text })}"
 }
 
-fn add_letter(edit page: Text, number: Int, letter: Letter) {
-  heading = letter.heading
-  label = if heading.is_rescued { " (RESCUED)" } else { "" }
-  page.add("\n{"=".repeat(page_width)}\n")
-  add_line(edit page, "Letter {number}{label}: {heading.date_text()}")
-  add_line(
-    edit page,
-    "From: {if heading.sender.is_empty() { "(unknown)" } else { heading.sender }}",
+fn letter_text(number: Int, letter: Letter) -> Text {
+  // It has its heading, all its paragraphs in order, and then its notes.
+  claim result.contains(heading_text(number, letter.heading))
+  claim result.contains(letter.paragraphs.map(paragraph => paragraph_text(paragraph)).join(""))
+  claim result.ends_with(line_text("[{letter.notes.join(" ")}]"))
+
+  heading = heading_text(number, letter.heading)
+  body = letter.paragraphs.map(paragraph => paragraph_text(paragraph)).join("")
+  no_body = if letter.paragraphs.is_empty() { "\n[No words of its own.]\n" } else { "" }
+  notes = line_text("[{letter.notes.join(" ")}]")
+  "\n{"=".repeat(page_width)}\n{heading}{body}{no_body}\n{notes}"
+}
+
+fn heading_text(number: Int, heading: Heading) -> Text {
+  claim result.starts_with(line_text(heading.title(number)))
+
+  var text = line_text(heading.title(number))
+  text.add(
+    line_text("From: {if heading.sender.is_empty() { "(unknown)" } else { heading.sender }}")
   )
-  if not heading.recipients.is_empty() { add_line(edit page, "To: {heading.recipients}") }
-  if not heading.subject.is_empty() { add_line(edit page, "Subject: {heading.subject}") }
+  if not heading.recipients.is_empty() { text.add(line_text("To: {heading.recipients}")) }
+  if not heading.subject.is_empty() { text.add(line_text("Subject: {heading.subject}")) }
+  text
+}
 
-  for paragraph in letter.paragraphs { add_paragraph(edit page, paragraph) }
-  if letter.paragraphs.is_empty() { page.add("\n[No words of its own.]\n") }
+fn Heading.title(self, number: Int) -> Text {
+  claim result.starts_with(
+    if @is_rescued { "Letter {number} (RESCUED): " } else { "Letter {number}: " }
+  )
 
-  page.add("\n")
-  add_line(edit page, "[{letter.notes.join(" ")}]")
+  "Letter {number}{if @is_rescued { " (RESCUED)" } else { "" }}: {@date_text()}"
 }
 
 fn Heading.date_text(self) -> Text {
@@ -86,13 +124,12 @@ pub fn numbered(noun: Str, numbers: [Size]) -> Text {
   "{noun}s {numbers[..last].map(number => "{number}").join(", ")} and {numbers[last]}"
 }
 
-fn add_paragraph(edit page: Text, paragraph: Paragraph) {
-  page.add("\n")
-  for line in paragraph.text.lines() { add_line(edit page, line, paragraph.margin) }
+fn paragraph_text(paragraph: Paragraph) -> Text {
+  "\n" + paragraph.text.lines().map(line => line_text(line, paragraph.margin)).join("")
 }
 
 // Mail comes from other people, so its control characters mustn't reach a terminal.
-fn add_line(edit page: Text, line: Str, margin: Str = "") {
+fn line_text(line: Str, margin: Str = "") -> Text {
   safe = printf.replace_control_chars(line.replace("\t", "    "))
   rows: List<Text> = if safe.char_count() <= longest_line {
     [safe]
@@ -100,5 +137,5 @@ fn add_line(edit page: Text, line: Str, margin: Str = "") {
     wrapping.at_spaces(safe, F64(page_width - margin.size), word => F64(word.char_count()))
   }
 
-  for row in rows { page.add("{"{margin}{row}".trim_end()}\n") }
+  rows.map(row => "{"{margin}{row}".trim_end()}\n").join("")
 }
