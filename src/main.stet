@@ -18,6 +18,10 @@ type MailboxList = List<cli.File> where it.size > 0, "name at least one mailbox"
 
 Options is cli.Cli { mailboxes as "MAILBOX", out as "-o --out FILE" }
 
+// **The mailbox is never changed.** Saving the manuscript is the only way that a file is written.
+claim never uses files except [files.read, io.save_or_print]
+claim never uses io.save_or_print except [run]
+
 type Failure { message: Text }
 
 fn read_mailbox(mailbox: cli.File) -> List<Message> {
@@ -30,12 +34,27 @@ fn read_mailbox(mailbox: cli.File) -> List<Message> {
 }
 
 fn refuse_to_overwrite(mailbox: cli.File, out: cli.File) {
+  claim if succeeds {
+    io.is_same_file(out.path(), mailbox.path()) returned false
+      and io.is_within(out.path(), mailbox.path()) returned false
+  }
+
   if io.is_same_file(out.path(), mailbox.path()) or io.is_within(out.path(), mailbox.path()) {
     fail Failure { message: "--out would change the mailbox {mailbox.text()}" }
   }
 }
 
 fn run(options: Options) {
+  // It's saved only where --out says, and only if that isn't any of the mailboxes or inside one.
+  claim before io.save_or_print(path, _) {
+    if options.out is some(out) {
+      path == out.path()
+        and every mailbox in options.mailboxes { refuse_to_overwrite(mailbox, out) returned _ }
+    } else {
+      path is none
+    }
+  }
+
   var archive = Archive.new()
   for mailbox in options.mailboxes {
     if options.out is some(out) { refuse_to_overwrite(mailbox, out) }
