@@ -1,3 +1,4 @@
+import ./mailboxes { Message }
 import ./samples { bodies, mail, printed }
 
 const news = "The baby came at four this morning.\n\nWe are calling her Rose, after your mother."
@@ -121,4 +122,11 @@ test "a lost letter isn't taken for one on another subject that ends in the same
   ])
 
   expect letters.map(letter => letter.title.contains("RESCUED")) == [false, true, false]
+}
+
+test "a short quotation is traced by its reply's references, even under another subject or name" {
+  original = Message { ..mail("Bob", 1, "Yes.", subject: "Party"), id: "<1@example.org>" }
+  reply = mail("Ann", 2, "Good.\n\n{each("Bob", "Dad")} wrote:\n> Yes.", subject: "Cake")
+  expect bodies([original, Message { ..reply, references: [original.id] }]) == ["Yes.", "Good."]
+  expect bodies([original, reply]) == ["Yes.", "Yes.", "Good."]
 }

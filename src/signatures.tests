@@ -19,6 +19,11 @@ test left_of {
   "\nAll my love,\nMom\n\n~ Life is short, eat dessert first! ~", 3 => "All my love,\nMom"
 }
 
+test "more than twelve lines under a divider stay, however often they recur" {
+  expect left_of("--{"\nA line of verse.".repeat(11)}", 2) == ""
+  expect left_of("--{"\nA line of verse.".repeat(12)}", 5) == "--{"\nA line of verse.".repeat(12)}"
+}
+
 test "personal endings stay, however often they recur" {
   ending = each(
     "Love,\nMom",
