@@ -120,7 +120,6 @@ fn Edition.match_or_rescue(edit self, archive: [Filed], edit sources: Sources) {
     voice => (-sizes[voice], -@answer_count(voice), @ledger.voices[voice].label.date.is_empty())
   )
   for voice in quotations {
-    invariant @ledger.voices == old @ledger.voices
     invariant every each in quotations {
       each < @ledger.voices.size and @ledger.voices[each].level > 0
     }
@@ -221,11 +220,7 @@ pub fn Edition.home(self, voice: Size) -> Size {
   claim result == @home_of(voice)
 
   var home = voice
-  while not @is_letter(home) {
-    invariant @home_of(home) == @home_of(voice)
-
-    home = @parent(home)
-  }
+  while not @is_letter(home) { home = @parent(home) }
 
   home
 }
@@ -267,7 +262,6 @@ pub fn Edition.passages_by_letter(self) -> List<List<Size>> {
 
   var lists = List.filled_by(@standings.size, _ => List<Size>())
   for at, passage in @ledger.passages {
-    invariant lists.size == @standings.size
     invariant every letter, inside in lists {
       if @is_letter(letter) { @lists(letter, inside, at) }
     }
@@ -275,7 +269,7 @@ pub fn Edition.passages_by_letter(self) -> List<List<Size>> {
     spec before = lists
     var next: Size? = passage.voice
     while next is some(voice) {
-      invariant lists.size == before.size
+      // The letters that this passage is inside have it now, apart from those still ahead.
       invariant every letter in 0..lists.size {
         is_ahead = next is some(each) and is_within(@ledger.voices, each, letter)
         is_inside = is_within(@ledger.voices, passage.voice, letter)

@@ -55,6 +55,7 @@ fn compose(archive: [Filed], edition: Edition) -> Manuscript {
     letters.push(letter_of(archive, edition, voice, contents[voice], numbering))
   }
 
+  // A printed passage is in its home letter.
   prove every at, passage in edition.ledger.passages {
     if edition.ledger.is_printed(at) and passage.role is :writing {
       any letter in letters { rules.has_text(letter.paragraphs, passage.text) }
@@ -64,7 +65,6 @@ fn compose(archive: [Filed], edition: Edition) -> Manuscript {
     prove order.has(home)
     if order.find(home) is some(index) {
       prove rules.is_letter_of(archive, edition, home, letters[index])
-      prove rules.is_owed(edition, home, at)
       prove rules.has_passage(letters[index].paragraphs, at)
       prove rules.has_text(letters[index].paragraphs, passage.text)
     }

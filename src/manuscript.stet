@@ -55,14 +55,7 @@ pub fn typeset(manuscript: Manuscript) -> Text {
     page.add("\n{"=".repeat(page_width)}\nRecurring signatures, left out of the letters\n")
   }
 
-  for index, text in manuscript.signatures {
-    invariant every done, letter in letters { page.contains(letter_text(done + 1, letter)) }
-    invariant every done in 0..index {
-      page.contains(signature_text(done + 1, manuscript.signatures[done]))
-    }
-
-    page.add(signature_text(index + 1, text))
-  }
+  for index, text in manuscript.signatures { page.add(signature_text(index + 1, text)) }
 
   page
 }

@@ -18,7 +18,6 @@ pub fn shown_passages(edition: Edition, letter: Size, inside: [Size]) -> Set<Siz
   passages = edition.ledger.passages
   var shown = printed_only_here(edition, letter, inside)
   paragraphs = paragraphs_among(edition, letter, inside)
-  prove every at in paragraphs { inside.has(at) }
   shown.extend(answered_passages(edition, letter, paragraphs, shown))
 
   speakers = Set.of(paragraphs.filter(at => shown.has(at)).map(at => passages[at].voice))
@@ -44,6 +43,8 @@ fn answered_passages(
   spec passages = edition.ledger.passages
   parts = parts_of(edition, letter, paragraphs, printed)
   kept = answers.answered(parts)
+
+  // The three passages have the same order among the parts, where the claims of `answered` apply.
   prove every above in 0..passages.size, answer in 0..passages.size, below in 0..passages.size {
     if rules.answers(edition, letter, above, answer, below) and not printed.has(above) {
       any index in 0..kept.size { paragraphs[index] == above and kept[index] }
@@ -168,19 +169,6 @@ fn parts_of(edition: Edition, letter: Size, paragraphs: [Size], printed: Set<Siz
     if is_between_quotations(edition, letter, paragraphs, above, own, below) {
       any resumed in own + 1..end { not is_new[resumed] }
     }
-  } by {
-    prove not is_own(edition, letter, paragraphs[own..][below - own])
-    if paragraphs[own..].find_where(at => not is_own(edition, letter, at)) is some(distance) {
-      prove is_between_quotations(
-        edition,
-        letter,
-        paragraphs,
-        above,
-        own + distance - 1,
-        own + distance,
-      )
-      prove not is_new[own + distance] and own + distance < end
-    }
   }
 
   var parts = List<Part>(), is_whole = Map<Size, Bool>()
@@ -273,13 +261,10 @@ fn footer_start(edition: Edition, letter: Size, paragraphs: [Size], is_new: [Boo
 
   var end = paragraphs.size, has_signature_below = false
   for index, at in reverse paragraphs {
-    invariant index <= end <= paragraphs.size
     invariant every later in index..paragraphs.size { is_new[later] or has_signature_below }
     invariant every later in index + 1..paragraphs.size {
       is_new[later] or not is_own(edition, letter, paragraphs[later - 1])
     }
-
-    invariant end == paragraphs.size or is_new[end]
 
     passage = edition.ledger.passages[at]
     if passage.role is :signature {
