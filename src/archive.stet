@@ -23,7 +23,11 @@ spec fn Filed.is_of(self, message: Message) -> Bool {
   Message { ..@message, place: message.place, sent: message.sent } == message
 }
 
-pub fn Filed.whereabouts(self) -> Text { @places.join("; also ") }
+pub fn Filed.whereabouts(self) -> Text {
+  claim every place in @places { result.contains(place) }
+
+  @places.join("; also ")
+}
 
 pub type Archive { places: Map<Message, List<Text>> }
   claim every _, places in @places { not places.is_empty() }
