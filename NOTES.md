@@ -7,6 +7,12 @@
 - **Should a piece of a quoted signature be treated as a signature?** An answer may cut a signature
   in two, or part an address block from its letter. A piece that doesn't look like a signature by
   itself is printed and marked `+`, so nothing is lost.
+- **Should an introduction stay if its name has more words than the sender's?** In "Thanks Mom
+  <mom@example.org> wrote:", the first word may be the writer's own, or part of a name like "Aunt
+  Rose". With no punctuation to tell by, it's taken as the name and left out, which bends rule 2.
+- **Should the copies of a lost letter be merged?** Only the fullest is rescued. If that one dropped
+  the lines that the letter answered, and a shorter copy has them, the answers are printed without
+  them, which bends rule 3. The lines are still in their own letter.
 
 ## Rules that must always hold
 1. Quoted text is removed only when the same words are printed elsewhere in the manuscript.
@@ -32,7 +38,7 @@
 - Messages are sorted by the moment of sending, and undated ones go last.
 - A rescued letter's date needs a four-digit year. With none, the letter goes just before the first
   one that quotes it, and its heading shows whatever was written.
-- A month between two numbers goes with the first as its day, so "3 Mar 04 2130" has no such year.
+- A number just before a month's name is its day, so "3 Mar 04 2130" isn't read as 4 March 2130.
 
 **Quotations**
 - A quotation is marked by `>`, by HTML's blockquote, or by a mail program's English introduction.
@@ -52,7 +58,7 @@
 - An introduction such as "On Monday, Ann wrote:" is the mail program's label, and isn't quoted text.
   It's left out with its quotation.
 - A line isn't an introduction if a sentence runs into its name, as in "Not me. Ann wrote:". It's
-  printed as writing.
+  printed as writing. One that's wrapped needs a time or a comma in its first line.
 - An introduction stays if quoted lines stay under it, if it has no letter under it, or if it gives
   a writer or a date that the matching letter doesn't.
 - A reply that's all under a whole letter of 25 words or more keeps only that letter's questions.

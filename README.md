@@ -36,26 +36,42 @@ Python's mailbox and email modules read the mail, in a sandbox that can't write 
 network. Everything else is in Stet.
 
 **Proved**
-- A quoted paragraph or a signature is marked for removal only if its words, in the same order, are
-  in text that's marked for printing and can't be removed later (src/ledger.stet). The lines that
-  introduce a quotation, such as "Ann wrote:", are the one exception.
-- A paragraph that's taken to be the sender's own writing is never marked for removal.
-- An answer between quoted paragraphs keeps all that's quoted, since the previous answer, from the
-  letter just above it and from the letter that it replies to, apart from signatures
-  (src/answers.stet). That holds even if the only quoted paragraph below it is a signature.
-- An answer keeps a quoted signature just when it's right under that signature, and more quoted
-  paragraphs follow.
-- A date is read from an introduction only if its day, month and year stand together there, and have
-  one reading (src/dates.stet). A rescued letter's heading has that date or none.
+
+These start from the mail as it was divided into paragraphs, each with its writer, and hold however
+quotations are matched. They cover the runs that finish. src/rules.stet has their exact terms.
+- A quoted paragraph or a signature is left out only if its words, in the same order, are in a letter
+  or in the list of signatures (src/ledger.stet, src/letters.stet). The lines that introduce a
+  quotation, such as "Ann wrote:", are the one exception.
+- Every message that was read has a letter, and so does every quotation that's chosen for rescue. A
+  letter has all its own writing apart from signatures, word for word, once and in order. Apart from
+  introductions, anything that it quotes has a margin.
+- In a letter, an answer between quoted paragraphs keeps the one just above it, even if that or the
+  one below is a signature. Back to the previous answer or `+` paragraph, it also keeps all the
+  writing from the letter just above it, and from the letter that it replies to.
+- A letter is labeled as rescued just if it came from a quotation.
+- A message's letter has a date only if that passed a check against its own Date header.
+- A rescued letter has the date in its introduction, or none. A date is read there only if its day,
+  month and year stand together, and have one reading (src/dates.stet).
+- Every letter has a source note, with every place where its message, or the one quoting it, is kept.
+- The finished text has every letter's heading, paragraphs and notes, and every listed signature
+  (src/manuscript.stet). The proof stops at setting one paragraph or line.
+- The program saves only the file that `--out` names, and only after the system has said that it
+  isn't any of the mailboxes, or inside one (src/main.stet).
 
 **Only tested**
-- Decoding mail and its Date headers, splitting text into words and numbers, and telling writing,
-  quotations, introductions, answers and signatures apart.
-- Finding the letter that's quoted, deciding what to rescue, and putting letters in order.
-- That the finished text has all that's marked for printing, with its labels and source notes.
-  src/main.tests checks whole manuscripts on generated mailboxes, including answers beside quoted
-  signatures, and test/twenty_years.py checks one of ten thousand letters.
+- Decoding mail, splitting text into words and numbers, and dividing it into paragraphs.
+- Telling writing, quotations, introductions and signatures apart, and so whose a paragraph is and
+  which letter an introduction belongs to. src/jumbles.tests checks rules 1 to 6 of NOTES.md on
+  generated jumbles of lines, and counts every copy of a sender's own.
+- That the check of a Date header accepts whole dates and no others. src/archive.tests generates
+  headers, and test/date_headers.py runs some 12,000 whole and partial ones through the real Python.
+- Finding the letter that's quoted, deciding what to rescue, putting letters in order, and the letter
+  and signature numbers in notes. src/main.tests checks generated correspondences, and
+  test/twenty_years.py checks ten thousand letters.
+- That a quotation with no answer is left out, and what stays above a reply's last answer. The choice
+  is proved in src/answers.stet, but not its effect on the finished letter.
+- Wrapping lines, spelling out a heading's date, and the few calls that join the proved steps.
 
 **Checked at run time**
-- The program can write only the file that `--out` names, and refuses if that's a mailbox or is
-  inside one.
+- Python proposes each message's date, and it's dropped unless the Date header spells it out.
+- The runtime denies a write to any file but the one that `--out` names.
