@@ -27,6 +27,16 @@ pub type Ledger {
     }
   }
 
+  // Those words are all one voice's, and an introduction never stands in for writing.
+  claim every at, fate in @fates {
+    if fate is :removed(place) {
+      place.end <= @passages.size and every other in place.start..place.end {
+        @passages[other].role == @passages[at].role
+          and @passages[other].voice == @passages[place.start].voice
+      }
+    }
+  }
+
   claim every at, fate in @fates {
     if fate is :superseded { @passages[at].role is :introduction }
   }
@@ -100,6 +110,11 @@ pub fn Ledger.remove(edit self, at: Size, place: Place) -> Bool {
   passage = @passages[at]
   if passage.role is :writing and @voices.get(passage.voice)?.level == 0 { return false }
   if not @fates[place.start..place.end].all(fate => fate is :pinned) { return false }
+  printed = @passages[place.start..place.end]
+  if not printed.all(each => each.role == passage.role and each.voice == printed[0].voice) {
+    return false
+  }
+
   if not is_at(@passages, place, passage.words.bytes) { return false }
 
   @fates[at] = :removed(place)

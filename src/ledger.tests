@@ -31,3 +31,15 @@ test "words that might still be removed don't count as printed" {
   expect not ledger.remove(2, Place { start: 0, end: 1, offset: 0 })
   expect not ledger.remove(2, Place { start: 2, end: 3, offset: 0 })
 }
+
+test "words that are split between two letters don't count as printed" {
+  var transcript = Transcript()
+  for at, body in ["We sold", "the farm", "> We sold the farm"] {
+    transcript.add_message(at, lines_of(body))
+  }
+
+  var ledger = Ledger(transcript)
+  ledger.pin(0)
+  ledger.pin(1)
+  expect not ledger.remove(2, Place { start: 0, end: 2, offset: 0 })
+}
