@@ -24,6 +24,14 @@ test "headers and text are decoded, and a line that begins with From stays in it
   }
 }
 
+test "a sentence isn't taken for the start of a message, nor that for a sentence" {
+  expect messages_in(grants.readable("testdata/from_lines.mbox")).map(message => message.body) == [
+    "Take the bus to Leeds.\n\nFrom there you take the 10:15 train.\n\n"
+      + "I will meet you.\nFrom all of us\nTo: the best girl\n",
+    "I will.\n",
+  ]
+}
+
 test "a damaged message keeps its words, and an impossible date is no date" {
   message = messages_in(grants.readable("testdata/encodings.mbox"))[1]
   expect message.body == "It cost £5." and message.attachments == ["barn.jpg"]
