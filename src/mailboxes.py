@@ -1,5 +1,6 @@
 """Answers the port in mailboxes.stet. It only opens and decodes mail, and leaves the editing to Stet."""
 import codecs
+import contextlib
 import email
 import email.errors
 import email.header
@@ -13,11 +14,15 @@ from datetime import datetime, timedelta, timezone
 from plain_text import html_to_text, unflowed
 from stet import Damage, Message, Sent
 
-# An envelope line that has a time in it, or else one that's followed by a usual header.
-MESSAGE_START = re.compile(
-    rb"From \S+ +\w{3},? .*\d\d:\d\d.*\n(?:[!-9;-~]+:|\r?\n)"
-    rb"|From .*\n(?i:from|to|date|subject|received|return-path|message-id|mime-version|content-type|x-[\w-]+):"
+# The usual envelope line has one sender, and then nothing but a date.
+USUAL_ENVELOPE = re.compile(
+    rb'From (?:"[^"]*")?\S* +\w{3},? +(?:\w{3} +\d\d?|\d\d? +\w{3} +\d+) +\d\d?:\d\d(?::\d\d)?'
+    rb"(?: +(?:[-+]?\d+|\(?[A-Z]+\)?))*(?: remote from \S+)?\s*"
 )
+# A sentence could look like one of the others, so they count only above a message's headers.
+OTHER_ENVELOPE = re.compile(rb"From (?:\S*(?<!:)\s*|.*(?:@|\d:\d\d).*)")
+HEADERS = re.compile(rb"(?:[!-9;-~]+:.*\n(?:[ \t].*\n)*)*")
+MAIL_HEADER = re.compile(rb"(?im)^(?:from|received|return-path|message-id|mime-version|content-type|x-[\w-]+):")
 ESCAPED_FROM = re.compile(rb"^>(>*From )", re.MULTILINE)
 MESSAGE_ID = re.compile(r"<[^<>\s]+>")
 
@@ -30,29 +35,42 @@ def read(path):
 def mbox_messages(path):
     """Yields each message's place and bytes."""
     with open(path, "rb") as file:
-        first_line = next((line for line in file if line.strip()), None)
-    if first_line is not None and not first_line.startswith(b"From "):
-        raise ValueError("it isn't an mbox file, since it doesn't begin with a From line")
+        first_line = next((line for line in file if line.strip()), b"")
+        if first_line and not first_line.startswith(b"From "):
+            raise ValueError("it isn't an mbox file, since it doesn't begin with a From line")
 
-    box = mailbox.mbox(path, create=False)
-    try:
-        stored = (box.get_bytes(key, from_=True) for key in box.iterkeys())
-        for number, raw in enumerate(rejoined(stored), start=1):
-            yield f"message {number}", ESCAPED_FROM.sub(rb"\1", raw.partition(b"\n")[2])
-    finally:
-        box.close()
+        file.seek(-len(first_line), os.SEEK_CUR)
+        with contextlib.closing(mailbox.mbox(path, create=False)) as box:
+            for number, raw in enumerate(rejoined(mbox_pieces(box, file)), start=1):
+                yield f"message {number}", ESCAPED_FROM.sub(rb"\1", raw.partition(b"\n")[2])
+
+
+def mbox_pieces(box, file):
+    """Yields each piece that the mailbox module finds, and whatever blank line it dropped under that in `file`."""
+    for key in box.iterkeys():
+        piece = box.get_bytes(key, from_=True)
+        file.seek(len(piece), os.SEEK_CUR)
+        yield piece, file.read(1) if file.peek(1).startswith(b"\n") else b""
 
 
 def rejoined(pieces):
     """Undoes the splits that the mailbox module makes at any line of a letter that begins with "From "."""
     message = []
-    for piece in pieces:
-        if message and MESSAGE_START.match(piece):
-            yield b"\n".join(message)
+    for piece, gap in pieces:
+        if message and begins_message(piece):
+            yield b"".join(message[:-1])
             message = []
-        message.append(piece)
+        message += [piece, gap]
     if message:
-        yield b"\n".join(message)
+        yield b"".join(message[:-1])
+
+
+def begins_message(piece):
+    envelope, _, rest = piece.partition(b"\n")
+    headers = HEADERS.match(rest)[0]
+    if USUAL_ENVELOPE.fullmatch(envelope):
+        return bool(headers) or rest.startswith((b"\n", b"\r\n"))
+    return bool(OTHER_ENVELOPE.fullmatch(envelope) and MAIL_HEADER.search(headers))
 
 
 def maildir_messages(path):
