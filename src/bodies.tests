@@ -93,3 +93,17 @@ test "writing that runs into an introduction stays in its letter" {
   reply = reply_to_questions("{own}Mom <mom@example.org> wrote:\n{quoted(questions)}")
   expect reply.starts_with(own.trim())
 }
+
+test "what's typed between an attribution and its marked lines is the sender's" {
+  reply = """
+    On 1 March 2004 at 9:05, Mom wrote:
+
+    Hi Mom, answers below.
+
+    > Did you find the photographs in the attic?
+
+    All but one.
+    """
+
+  expect bodies([mail("Mom", 1, questions), mail("Ann", 2, reply)]) == [questions, reply]
+}
