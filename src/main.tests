@@ -4,7 +4,7 @@ import ./mailboxes { Message }
 import ./samples { mail, manuscript_of, plain_words, printed }
 
 type Writer = ann | bob | mom
-type Style = fresh | above | outlook | inline
+type Style = fresh | above | outlook | inline | under_attribution
 type Width = Int where 30 <= it <= 76
 data Turn { writer: Writer, style: Style, replies_to: u8, width: Width, is_lost: Bool }
 type Turns = List<Turn> where it.size <= 10
@@ -63,6 +63,8 @@ fn correspondence(turns: [Turn]) -> List<Message> {
           "",
           body,
         ].join("\n")
+        :under_attribution =>
+          "{attribution.replace(",", " at 9:05,")}\n{body}\n\n{quoted(earlier.body, turn.width)}"
         else => "{body}\n\n{attribution}\n{quoted(earlier.body, turn.width)}"
       }
     }
