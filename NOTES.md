@@ -47,6 +47,8 @@
   Anything else is the sender's own writing.
 - A quotation with no `>` runs to the end of the message, so whatever is typed into a lost letter's
   unmarked copy is printed as part of that letter.
+- If a letter opens with "On ..., Ann wrote:", and marked lines come before any other introduction,
+  those are the quotation. What's typed above them is the letter's own.
 - Words are the same only if their case and punctuation are. Spacing, stray `>` marks and the style
   of quotation marks don't count. A paragraph is removed whole or not at all.
 - A quotation of under eight words, or an altered one, has to be from the same conversation, with

@@ -71,8 +71,18 @@ fn is_writing(line: Str) -> Bool { not line.is_empty() and not is_introduction(l
 fn is_own(rows: [Row], at: Int) -> Bool {
   above = rows[..at + 1].filter(row => not row.text.is_empty())
   rows[at].depth == 0 and is_writing(rows[at].text) and not any start in 0..above.size - 1 {
-    is_introduction(above[start].text) and above[start].depth == 0 and above[start + 1].depth == 0
+    is_introduction(above[start].text)
+      and above[start].depth == 0
+      and above[start + 1].depth == 0
+      and not (start == 0 and opens_under_attribution(rows))
   }
+}
+
+// Says whether the first row is an attribution, with marked rows before the next introduction.
+fn opens_under_attribution(rows: [Row]) -> Bool {
+  filled = rows.filter(row => not row.text.is_empty())
+  next = filled[1..].first_where(row => row.depth > 0 or is_introduction(row.text))
+  filled[0].text == Scrap.attribution.text and next is some(row) and row.depth > 0
 }
 
 // Says whether a row may have lost a mark: it follows a long quoted row, as it did in an original.

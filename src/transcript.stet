@@ -138,6 +138,11 @@ fn Transcript.introduce(
     and not (is_last_marked(open)
       and not open[speaker].awaits_headers()
       and introduces_deeper_marks(lines, introduction))
+
+  // A reply may begin between its attribution and the marked lines, which are then the quotation.
+  is_typed_under = introduction.form is :attribution
+    and is_letter_opening(open, speaker)
+    and has_marks_ahead(lines[introduction.line_count..], depth)
   if not is_same_voice {
     open.truncate(speaker + 1)
     @open_voice(edit open, depth)
@@ -148,13 +153,30 @@ fn Transcript.introduce(
   is_marked = is_last_marked(open)
   edit quoted = open[open.size - 1]
   has_own_marks = is_marked or (introduction.form is :headers and quoted.forms.has(:forward_banner))
-  if depth_below(lines, introduction) is some(below) and below > depth and not has_own_marks {
-    quoted.depth = depth + 1
-  }
+  is_above_marks = depth_below(lines, introduction) is some(below) and below > depth
+  if (is_above_marks or is_typed_under) and not has_own_marks { quoted.depth = depth + 1 }
 
   quoted.forms.push(introduction.form)
   @voices[quoted.voice].label = introduction.label
   @passages.push(Passage(quoted.voice, :introduction, joined(lines[..introduction.line_count])))
+}
+
+// Says whether nothing has come yet in a message, or in a quoted letter that was introduced.
+fn is_letter_opening(open: [OpenVoice], speaker: Size) -> Bool {
+  speaker == open.size - 1
+    and not open[speaker].has_writing
+    and (speaker == 0 or not open[speaker].forms.is_empty())
+}
+
+// Says whether lines with more than `depth` marks come before any other introduction.
+fn has_marks_ahead(lines: [Line], depth: Size) -> Bool {
+  for at, line in lines {
+    if line.is_blank() { continue }
+    if line.depth != depth { return line.depth > depth }
+    if introduction_at(lines[at..], is_under_banner: false) is not none { return false }
+  }
+
+  false
 }
 
 // Returns the introduction that the lines begin with, if there's a quotation under it.
