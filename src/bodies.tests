@@ -107,3 +107,15 @@ test "what's typed between an attribution and its marked lines is the sender's" 
 
   expect bodies([mail("Mom", 1, questions), mail("Ann", 2, reply)]) == [questions, reply]
 }
+
+test "words that pass for part of an introduction aren't lost with it" {
+  (own, introduction) = each(
+    ("The baby is a girl", "* Mom <mom@example.org> wrote:"),
+    ("On Friday, 5 March 2004 the train leaves", "*\nMom <mom@example.org> wrote:"),
+    ("At 10:30", "*\nMom <mom@example.org> wrote:"),
+    ("See below", "-----Original Message-----\nFrom: Mom\nTo: Ann\n*\nSubject: News"),
+  )
+
+  reply = reply_to_questions("{introduction.replace("*", own)}\n{quoted(questions)}")
+  expect reply.contains(own)
+}

@@ -94,6 +94,13 @@ test "a date that only a shorter copy gives isn't thrown away" {
   ])[2] == "Hooray.\n\nOn 2 March 2004, Ann wrote:\n\n[Quotation: see letter 1.]"
 }
 
+test "nor is an uncertain date, when the rescued letter has none" {
+  expect bodies([
+    mail("Mom", 3, "Oh!\n\nAnn wrote:\n{quoted_news}"),
+    mail("Joe", 4, "Hooray.\n\nOn 3/2/04, Ann wrote:\n> The baby came"),
+  ])[2] == "Hooray.\n\nOn 3/2/04, Ann wrote:\n\n[Quotation: see letter 1.]"
+}
+
 test "a quoted letter that's all subject line isn't lost" {
   header = "From: Ann\nSent: 1 March 2004\nSubject: It's a girl!"
   expect bodies([mail("Mom", 3, "Oh!\n\n{header}")]) == ["Oh!\n\n{header}"]
