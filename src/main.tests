@@ -206,3 +206,56 @@ test "an answer between any two lines of a signed letter keeps the lines above i
   words = plain_words(printed(answered_letter(letter, ending.text, reply, is_lost))[3].body)
   for stretch in expected { expect words.contains(plain_words(stretch)) }
 }
+
+// These could each be part of a date, a name or an address list.
+table Word | text: Str {
+  on       | "On"
+  at       | "At"
+  weekday  | "Friday"
+  day      | "9"
+  month    | "May,"
+  time     | "10:30"
+  name     | "Rose"
+  thanks   | "Thanks"
+  plain    | "tonight"
+}
+
+type Words = List<Word> where 1 <= it.size <= 6
+
+// The sender's words go where the * is.
+table Slip      | text: Str {
+  before_name   | "* Mom <mom@example.org> wrote:"
+  before_word   | "* Mom wrote:"
+  before_domain | "* mom@example.org wrote:"
+  above_name    | "*\nMom <mom@example.org> wrote:"
+  above_date    | "*\nOn 1 March 2004, Mom wrote:"
+  among_headers | "-----Original Message-----\nFrom: Mom\nTo: Ann\n*\nSubject: News"
+}
+
+test "what's typed beside an introduction is in each letter that has it" (
+  words: Words,
+  slip: Slip,
+  has_references: Bool,
+) {
+  // "On Friday Mom wrote:" is all a label, whoever typed it.
+  is_date = words[0] is :on | :at and words[1..].all(word => word is not :name | :thanks | :plain)
+  if is_date and slip is :before_name | :before_word | :before_domain { return }
+
+  own = words.map(word => word.text).join(" ")
+  original = Message { ..mail("Mom", 1, story(0)), id: "<1@example.org>" }
+  references: List<Text> = if has_references { [original.id] } else { [] }
+  body = "{slip.text.replace("*", own)}\n{quoted(story(0), 70)}"
+  letters = printed([
+    original,
+    Message { ..mail("Ann", 2, body), references },
+    Message { ..mail("Bob", 3, body), references },
+  ])
+
+  // Among unmarked headers, it's inside the quotation, and so may be rescued with that.
+  rescued = letters.filter(letter => letter.title.contains("RESCUED")).map(letter => letter.body)
+  for sender in ["Ann", "Bob"] {
+    letter = letters.first_where(each => each.heading.contains("From: {sender}"))
+    expect letter?.body.contains(own) == true
+      or (slip is :among_headers and rescued.any(text => text.contains(own)))
+  }
+}
