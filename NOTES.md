@@ -7,9 +7,9 @@
 - **Should a piece of a quoted signature be treated as a signature?** An answer may cut a signature
   in two, or part an address block from its letter. A piece that doesn't look like a signature by
   itself is printed and marked `+`, so nothing is lost.
-- **Should an introduction stay if its name has more words than the sender's?** In "Thanks Mom
+- **Whose are the words that run into a lost letter's introduction?** In "Thanks Mom
   <mom@example.org> wrote:", the first word may be the writer's own, or part of a name like "Aunt
-  Rose". With no punctuation to tell by, it's taken as the name and left out, which bends rule 2.
+  Rose". With no original to tell by, it goes in the rescued letter's heading, which bends rule 2.
 - **Should the copies of a lost letter be merged?** Only the fullest is rescued. If that one dropped
   the lines that the letter answered, and a shorter copy has them, the answers are printed without
   them, which bends rule 3. The lines are still in their own letter.
@@ -62,9 +62,11 @@
 - An introduction such as "On Monday, Ann wrote:" is the mail program's label, and isn't quoted text.
   It's left out with its quotation.
 - A line isn't an introduction if a sentence runs into its name, as in "Not me. Ann wrote:". It's
-  printed as writing. One that's wrapped needs a time or a comma in its first line.
+  printed as writing. One that's wrapped needs a time or a comma in its first line, and a year if
+  its last line is an introduction by itself.
 - An introduction stays if quoted lines stay under it, if it has no letter under it, or if it gives
-  a writer or a date that the matching letter doesn't.
+  a writer, a word of a name or a date that the matching letter doesn't. In a reply to that very
+  message, a name of one word such as "Dad" doesn't count.
 - A reply that's all under a whole letter of 25 words or more keeps only that letter's questions.
 - A line that lost its `>` in rewrapping rejoins its quotation if the original shows that it
   belongs. With no original, it does only if that happens in mid-sentence twice in the message.

@@ -10,7 +10,7 @@ type Token =
   | other
 
 const separators = ascii_set(" \t,")
-const numeric_separators = ascii_set("/-.")
+pub const numeric_separators = ascii_set("/-.")
 
 // Returns none unless the text has a day, a month and a four-digit year with only one reading.
 pub fn written_in(text: Str) -> Date? {

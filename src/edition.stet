@@ -179,14 +179,20 @@ fn Edition.remove_repetitions(edit self, sources: Sources) {
   }
 }
 
-// An introduction that says more than a heading does is printed the first time that it appears.
+// An introduction that says more than a heading does may have someone's own words in it. So it
+// stays in each letter that has it, and isn't printed again where that letter is quoted.
 fn Edition.remove_introductions(edit self) {
   var firsts = Map<Text, Size>()
   for at in 0..@ledger.passages.size {
     if @ledger.passages[at].role is not :introduction { continue }
-    match @standings[@ledger.passages[at].voice] {
+    voice = @ledger.passages[at].voice
+    match @standings[voice] {
       :rescued => @ledger.pin(at)
       :repeats(found) if not (found.is_disputed or found.tells_more) => @ledger.supersede(at)
+      _ if @is_letter(@parent(voice)) => {
+        _ = firsts.get_or_insert(@ledger.passages[at].words, at)
+        @ledger.pin(at)
+      }
       else => @print_once(at, edit firsts)
     }
   }

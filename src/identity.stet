@@ -9,28 +9,30 @@ pub type Identity {
   address: Text,  // This and the name are empty if they're unknown.
   name: List<Text>,
   pub readonly day: time.Date?,
+  date_as_written: Text,
   pub readonly topic: Text,  // the subject, without "Re:"
 }
 
 pub fn Identity.of_message(message: Message) -> Identity {
-  identity(message.sender, message.sent?.day, message.subject)
+  identity(message.sender, message.sent?.day, message.date_header, message.subject)
 }
 
 // A quotation shares the topic of the message that it's in, unless it has its own subject.
 pub fn Identity.of_quotation(label: Label, carrier: Message) -> Identity {
   subject = if label.subject.is_empty() { carrier.subject } else { label.subject }
-  identity(label.writer, dates.written_in(label.date), subject)
+  identity(label.writer, dates.written_in(label.date), label.date, subject)
 }
 
 const address_ends = ascii_set(" <>[]():\"',")
 
-fn identity(writer: Str, day: time.Date?, subject: Str) -> Identity {
+fn identity(writer: Str, day: time.Date?, date_as_written: Str, subject: Str) -> Identity {
   folded = unicode.lower(writer)
   parts = folded.split_in(address_ends).filter(part => not part.is_empty() and part != "mailto")
   Identity {
     address: parts.last_where(part => part.has('@')) else "",
     name: parts.filter(part => not part.has('@')).map(part => copy part),
     day,
+    date_as_written,
     topic: topic_of(subject),
   }
 }
@@ -44,21 +46,30 @@ fn topic_of(subject: Str) -> Text {
 
 // Says whether these can't be the same letter, because of who wrote them or when.
 pub fn Identity.contradicts(self, other: Identity) -> Bool {
-  // A quotation's date is in the quoter's time zone, so it may be a day off.
-  if @day is some(day)
-      and other.day is some(other_day)
-      and time.days_between(day, other_day).abs() > 1 {
-    return true
-  }
-
+  if @is_another_day(other) { return true }
   if not @address.is_empty() and not other.address.is_empty() { return @address != other.address }
 
   // A family shares its surname, so one name has to have all of the other.
   not (@name.all(word => other.name.has(word)) or other.name.all(word => @name.has(word)))
 }
 
+// A quotation's date is in the quoter's time zone, so it may be a day off.
+fn Identity.is_another_day(self, other: Identity) -> Bool {
+  @day is some(day) and other.day is some(other_day) and time.days_between(day, other_day).abs() > 1
+}
+
 pub fn Identity.tells_more_than(self, other: Identity) -> Bool {
-  (@day is not none and other.day is none) or (@has_writer() and not other.has_writer())
+  @adds_a_date(other) or (@has_writer() and not other.has_writer()) or @adds_to_the_name(other)
+}
+
+fn Identity.adds_a_date(self, other: Identity) -> Bool {
+  if other.day is not none { return @is_another_day(other) }
+  not @date_as_written.is_empty() and @date_as_written != other.date_as_written
+}
+
+// In "Thanks Mom wrote:", a word of the name may be the sender's own. In "Dad wrote:" none can be.
+fn Identity.adds_to_the_name(self, other: Identity) -> Bool {
+  (@name.size > 1 or not @address.is_empty()) and @name.any(word => not other.name.has(word))
 }
 
 fn Identity.has_writer(self) -> Bool { not (@address.is_empty() and @name.is_empty()) }

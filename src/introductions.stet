@@ -1,7 +1,7 @@
 // Recognizes the lines that mail programs put above a quotation.
 import unicode
 import ./dates
-import ./lines { Line }
+import ./lines { Line, narrowest_wrap }
 
 // What an introduction says about the quoted letter, as it's written. Any of it may be empty.
 pub data Label { writer: Text = "", date: Text = "", recipients: Text = "", subject: Text = "" }
@@ -74,9 +74,18 @@ fn wrapped_addresses(lines: [Line]) -> [Line] {
   for at in 1..lines.size {
     if lines[at].is_blank() or lines[at].depth != lines[0].depth { break }
     if field_of(lines[at].text) is not none { return lines[1..at] }
+    if not could_continue(lines[at - 1].text, lines[at].text) { break }
   }
 
   lines[..0]
+}
+
+fn could_continue(addresses: Str, next: Str) -> Bool {
+  addresses.ends_with(";")
+    or addresses.ends_with(",")
+    or next != next.trim_start()
+    or next.has('@')
+    or addresses.size + 1 + next.cut(' ').0.size > narrowest_wrap
 }
 
 // A long attribution is wrapped over as many as three lines.
@@ -94,6 +103,10 @@ fn attribution(lines: [Line]) -> Introduction? {
   first = lines[0].text
   is_automatic = has_digit(label.date) and has_digit(first) and (first.has(':') or first.has(','))
   if last > 0 and not is_automatic { return none }
+
+  // If the last line is an attribution by itself, as under "At 10:30", it takes a year too.
+  stands_alone = attribution_label(wrapped[last].text.trim()) is not none
+  if last > 0 and stands_alone and not has_year(label.date) { return none }
   Introduction { form: :attribution, label, line_count: last + 1 }
 }
 
@@ -166,6 +179,15 @@ fn is_name(words: [Str]) -> Bool {
 fn ends_a_sentence(word: Str) -> Bool {
   stem = word.strip_suffix(".") else return word.ends_with("!") or word.ends_with("?")
   not titles.has(stem.lower_ascii()) and (stem.cut_last('.').1 else stem).char_count() != 1
+}
+
+// Finds 2004 or 3/1/04.
+fn has_year(date: Str) -> Bool {
+  date.words().any(word => {
+    number = word.trim_suffix(",")
+    (number.size == 4 and number.to_u64() is not none)
+      or (has_digit(number) and number.split_in(dates.numeric_separators).size == 3)
+  })
 }
 
 fn has_digit(text: Str) -> Bool { text.bytes.any(byte => byte.is_digit()) }

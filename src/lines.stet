@@ -1,5 +1,8 @@
 // Splits mail into lines and words.
 
+// No mail program wraps at fewer columns than this.
+pub const narrowest_wrap = 60
+
 // `depth` counts the > marks that came before the text.
 pub data Line { depth: Size, text: Text }
 

@@ -6,11 +6,8 @@
 //
 // Left alone, "walk" would pass for an inline answer.
 import unicode
-import ./lines { Line, word_count, words_of }
+import ./lines { Line, narrowest_wrap, word_count, words_of }
 import ./phrases { PhraseIndex, find_words }
-
-// No mail program wraps at fewer columns than this.
-const narrowest_wrap = 60
 
 // This many words at the end of a line are enough to find it in the original.
 const lead_words = 8

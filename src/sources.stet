@@ -27,7 +27,7 @@ pub data Match {
   source: Size,
   voice: Size,
   is_disputed: Bool,  // The words are the same, but the writer or the date isn't.
-  tells_more: Bool,   // The quotation has a writer or a date that the letter lacks.
+  tells_more: Bool,   // The quotation has a name or a date that the letter lacks.
 }
 
 // A printed letter. A line feed in `words` stands where something else interrupts its writing.
