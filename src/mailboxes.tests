@@ -76,6 +76,15 @@ test "an attached message reads as a forwarded one" {
     """
 }
 
+test "so does one that's beside the HTML form, or in base64" {
+  expect body_in_format(each(3, 4)) == body_in_format(2)
+}
+
+test "enriched text is a letter, and not an attachment" {
+  expect body_in_format(5)
+    == "> Any news?\n> \nWe sold the farm & the barn.\n\nMom <mom@example.org>"
+}
+
 test "a message that makes the parser raise an error is kept as it was stored" {
   expect messages_in(grants.readable("testdata/malformed.mbox")) == [
     Message {

@@ -39,3 +39,48 @@ Subject: News
 
 It's a girl!
 --b--
+
+From a@example.org Wed Mar  3 23:30:00 2004
+Content-Type: multipart/alternative; boundary=a
+
+--a
+
+Look at this.
+--a
+Content-Type: multipart/mixed; boundary=b
+
+--b
+Content-Type: text/html
+
+Look at <b>this</b>.
+--b
+Content-Type: message/rfc822
+
+From: Joe <joe@example.org>
+Subject: News
+
+It's a girl!
+--b--
+--a--
+
+From a@example.org Wed Mar  3 23:30:00 2004
+Content-Type: multipart/mixed; boundary=b
+
+--b
+
+Look at this.
+--b
+Content-Type: message/rfc822
+Content-Transfer-Encoding: base64
+
+RnJvbTogSm9lIDxqb2VAZXhhbXBsZS5vcmc+ClN1YmplY3Q6IE5ld3MKCkl0J3MgYSBnaXJsIQ==
+--b--
+
+From a@example.org Wed Mar  3 23:30:00 2004
+Content-Type: text/enriched
+
+<excerpt>Any news?</excerpt>We <color><param>red</param>sold</color> the
+farm & the barn.
+
+
+Mom <<mom@example.org>
