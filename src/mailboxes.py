@@ -1,9 +1,11 @@
 """Answers the port in mailboxes.stet. It only opens and decodes mail, and leaves the editing to Stet."""
 import codecs
+import collections
 import contextlib
 import email
 import email.errors
 import email.header
+import email.message
 import email.parser
 import email.utils
 import mailbox
@@ -11,7 +13,7 @@ import os
 import re
 from datetime import datetime, timedelta, timezone
 
-from plain_text import html_to_text, unflowed
+from plain_text import enriched_to_text, html_to_text, unflowed
 from stet import Damage, Message, Sent
 
 # The usual envelope line has one sender, and then nothing but a date.
@@ -25,6 +27,9 @@ HEADERS = re.compile(rb"(?:[!-9;-~]+:.*\n(?:[ \t].*\n)*)*")
 MAIL_HEADER = re.compile(rb"(?im)^(?:from|received|return-path|message-id|mime-version|content-type|x-[\w-]+):")
 ESCAPED_FROM = re.compile(rb"^>(>*From )", re.MULTILINE)
 MESSAGE_ID = re.compile(r"<[^<>\s]+>")
+
+# A piece of a message's text: its own writing, or a message that's attached to it.
+Section = collections.namedtuple("Section", "text is_forwarded")
 
 
 def read(path):
@@ -86,10 +91,23 @@ def maildir_messages(path):
             yield decode_text(os.fsencode(f"file {prefix}{key}"), None, set()), box.get_bytes(key)
 
 
+class Part(email.message.Message):
+    def get_content_maintype(self):
+        """Keeps the parser out of an attached message that has to be decoded first."""
+        encoding = str(self.get("content-transfer-encoding", "")).lower()
+        if self.get_content_type() == "message/rfc822" and encoding in ("base64", "quoted-printable"):
+            return "application"
+        return super().get_content_maintype()
+
+
+def parse(raw):
+    return email.message_from_bytes(raw, Part)
+
+
 def decode_message(place, raw):
     damage, attachments = set(), []
     try:
-        message = email.message_from_bytes(raw)
+        message = parse(raw)
         body = body_text(message, attachments, damage)
     except (RecursionError, TypeError, ValueError, LookupError, AssertionError):
         # Python's parsers raise these on some malformed mail. One such message mustn't cost the rest.
@@ -175,29 +193,40 @@ def parse_date(header):
         return None
 
 
-def body_text(part, attachments, damage):
-    """Returns the writing in a MIME part, with > before quoted lines, and lists its other files in attachments."""
+def body_text(message, attachments, damage):
+    """Returns a message's writing, with > before quoted lines, and lists its other files in attachments."""
+    return "\n\n".join(section.text for section in sections_of(message, attachments, damage) if section.text)
+
+
+def sections_of(part, attachments, damage):
     kind = part.get_content_type()
     is_attached = part.get_content_disposition() == "attachment"
-    if kind == "message/rfc822" and part.is_multipart():
-        text = forwarded_text(part.get_payload(0), attachments, damage)
+    if kind == "message/rfc822":
+        enclosed = part.get_payload(0) if part.is_multipart() else parse(part.get_payload(decode=True))
+        sections = [Section(forwarded_text(enclosed, attachments, damage), is_forwarded=True)]
     elif kind == "multipart/alternative" and part.is_multipart():
         # Plain text is preferred, since it's the form that replies usually quote.
         forms = sorted(part.get_payload(), key=lambda form: form.get_content_type() != "text/plain")
-        texts = [body_text(form, attachments, damage) for form in forms]
-        text = next((text for text in texts if text.strip()), "")
+        sections = first_form([sections_of(form, attachments, damage) for form in forms])
     elif part.is_multipart():
-        text = "\n\n".join(filter(None, (body_text(child, attachments, damage) for child in part.get_payload())))
-    elif kind in ("text/plain", "text/html") and not is_attached or kind.startswith("multipart/"):
+        sections = [section for child in part.get_payload() for section in sections_of(child, attachments, damage)]
+    elif kind in ("text/plain", "text/html", "text/enriched") and not is_attached or kind.startswith("multipart/"):
         # A multipart whose boundary is missing is printed as it is, rather than lost.
-        text = leaf_text(part, damage)
+        sections = [Section(leaf_text(part, damage), is_forwarded=False)]
     else:
         attachments.append(decode_header(part.get_filename() or f"unnamed {kind}", damage))
-        text = ""
+        sections = []
 
     if part.defects:
         damage.add(Damage.broken_structure)
-    return text
+    return sections
+
+
+def first_form(forms):
+    """Returns the first form that has any writing, and the messages that are attached only to the others."""
+    chosen = next((form for form in forms if any(each.text.strip() and not each.is_forwarded for each in form)), [])
+    attached = dict.fromkeys(each for form in forms for each in form if each.is_forwarded)
+    return chosen + [each for each in attached if each not in chosen]
 
 
 def leaf_text(part, damage):
@@ -205,6 +234,8 @@ def leaf_text(part, damage):
     text = re.sub(r"\r\n?", "\n", text)
     if part.get_content_type() == "text/html":
         return html_to_text(text)
+    if part.get_content_type() == "text/enriched":
+        return enriched_to_text(text)
     if str(part.get_param("format")).lower() == "flowed":
         return unflowed(text, deletes_space=str(part.get_param("delsp")).lower() == "yes")
     return text

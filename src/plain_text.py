@@ -1,4 +1,5 @@
-"""Turns HTML and format=flowed mail into plain lines, with > before those that are quoted."""
+"""Turns HTML, enriched and format=flowed mail into plain lines, with > before those that are quoted."""
+import html
 import re
 from html.parser import HTMLParser
 
@@ -22,6 +23,20 @@ def unflowed(text, deletes_space):
         is_open = words.endswith(" ") and words != "-- " and not words.isspace()
         lines[-1][1].append(words[:-1] if is_open and deletes_space else words)
     return "\n".join(marked(depth, "".join(pieces)) for depth, pieces in lines)
+
+
+def enriched_to_text(source):
+    """Reads the text/enriched of RFC 1896, which Eudora and early Apple Mail sent."""
+
+    def as_html(match):
+        token = match[0].lower()
+        if token in ("<excerpt>", "</excerpt>"):
+            return token.replace("excerpt", "blockquote")
+        if token.startswith("\n"):
+            return " " + "<br>" * (len(token) - 1)
+        return html.escape(token[0]) if token in ("<<", "<", "&") else ""
+
+    return html_to_text(re.sub(r"(?i)<<|<param>[^<]*</param>|</?[a-z0-9-]+>|[<&]|\n+", as_html, source))
 
 
 def html_to_text(source):
