@@ -59,6 +59,10 @@ test "HTML becomes plain text, with its quotations marked" {
     == "Fish & chips.\n\nLove,\nAnn\n\nA verse.\n\n> Lunch?\n> \n>> Hungry.\n>> "
 }
 
+test "Outlook's blockquote is a quotation, though it has a border on only one side" {
+  expect body_in_format(6) == "> Lunch?\n> \nYes."
+}
+
 test "plain text is preferred, and flowed lines are joined" {
   expect body_in_format(1) == "> Is it far?\nNot very.\n-- \nAnn"
 }

@@ -84,3 +84,8 @@ farm & the barn.
 
 
 Mom <<mom@example.org>
+
+From a@example.org Wed Mar  3 23:30:00 2004
+Content-Type: text/html
+
+<blockquote style='border:none;border-left:solid #CCCCCC 1.0pt'>Lunch?</blockquote>Yes.
