@@ -44,7 +44,7 @@
 
 **Quotations**
 - A quotation is marked by `>`, by HTML's blockquote, or by a mail program's English introduction.
-  Anything else is the sender's own writing.
+  Anything else is the sender's own writing, as is a blockquote whose left border is turned off.
 - A quotation with no `>` runs to the end of the message, so whatever is typed into a lost letter's
   unmarked copy is printed as part of that letter.
 - If a letter opens with "On ..., Ann wrote:", and marked lines come before any other introduction,

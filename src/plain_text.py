@@ -48,6 +48,12 @@ def html_to_text(source):
     return "\n".join(reader.lines).strip("\n")
 
 
+def is_indent(style):
+    """The indent button of a mail program makes a blockquote with no border on its left."""
+    borders = re.findall(r"border(?:-left)?: *([^ ;]*)", style.lower())
+    return borders[-1:] == ["none"]
+
+
 class HtmlReader(HTMLParser):
     def __init__(self):
         super().__init__()
@@ -81,8 +87,7 @@ class HtmlReader(HTMLParser):
         elif tag in ("td", "th"):
             self.pieces.append(" ")
         elif tag == "blockquote":
-            # The indent button of a mail program makes a blockquote with no border.
-            self.blockquotes.append(not re.search(r"border: *none", dict(attrs).get("style") or "", re.IGNORECASE))
+            self.blockquotes.append(not is_indent(dict(attrs).get("style") or ""))
 
     def handle_endtag(self, tag):
         self.break_at(tag)
