@@ -41,8 +41,12 @@ test "a damaged message keeps its words, and an impossible date is no date" {
 
 test "a Maildir is read along with its folders" {
   messages = messages_in(grants.readable("testdata/maildir"))
-  expect messages.map(message => "{message.place}: {message.subject}")
-    == ["file 2.host: Received", "file 3.host: Unread", "file .Sent/1.host: Sent"]
+  expect messages.map(message => "{message.place}: {message.subject}") == [
+    "file 2.host: Received",
+    "file 3.host: Unread",
+    "file .Sent/1.host: Sent",
+    "file Family/Ann/4.host: Filed",
+  ]
 }
 
 test "other files and folders are refused" {

@@ -1,0 +1,3 @@
+Subject: Filed
+
+Hello.
