@@ -83,12 +83,24 @@ def maildir_messages(path):
     if not all(os.path.isdir(os.path.join(path, name)) for name in ("cur", "new")):
         raise ValueError("it isn't a Maildir, since it doesn't have the folders cur and new")
 
-    top = mailbox.Maildir(path, create=False)
-    folders = [(f".{name}/", top.get_folder(name)) for name in sorted(top.list_folders())]
-    for prefix, box in [("", top), *folders]:
+    for prefix, box in maildir_folders(path, "", set()):
         # A hidden file, such as .DS_Store, isn't a message.
         for key in sorted(key for key in box.keys() if not key.startswith(".")):
             yield decode_text(os.fsencode(f"file {prefix}{key}"), None, set()), box.get_bytes(key)
+
+
+def maildir_folders(path, prefix, seen):
+    """Yields each folder of mail at or below `path`, with its name. `seen` keeps a link from leading in a circle."""
+    if os.path.realpath(path) in seen:
+        return
+    seen.add(os.path.realpath(path))
+
+    names = sorted(entry.name for entry in os.scandir(path) if entry.is_dir())
+    if "cur" in names or "new" in names:
+        yield prefix, mailbox.Maildir(path, create=False)
+        names = [name for name in names if name not in ("cur", "new", "tmp")]
+    for name in names:
+        yield from maildir_folders(os.path.join(path, name), f"{prefix}{name}/", seen)
 
 
 class Part(email.message.Message):
