@@ -19,6 +19,10 @@ cmp printed saved
 grep -qxF 'Letter 2: Wednesday, 3 March 2004' saved
 grep -qxF '[Source: sent, file 1.]' saved
 
+# A copy from Windows is the same message.
+{ cat inbox; echo; } | sed 's/$/\r/' > windows
+"$PROGRAM" inbox windows | grep -qxF '[Source: inbox, message 1; also windows, message 1.]'
+
 : > empty
 "$PROGRAM" empty | grep -qxF '0 letters.'
 
