@@ -37,9 +37,10 @@ messages = [
 ]
 
 
-def letters(mailbox):
+def letters(*mailboxes):
     """Returns the manuscript's sections, without their source notes."""
-    manuscript = subprocess.run([os.environ["PROGRAM"], mailbox], check=True, stdout=subprocess.PIPE, text=True).stdout
+    command = [os.environ["PROGRAM"], *mailboxes]
+    manuscript = subprocess.run(command, check=True, stdout=subprocess.PIPE, text=True).stdout
     return re.sub(r"\[Source: [^]]*\]", "", manuscript).split("=" * 72)
 
 
@@ -52,10 +53,11 @@ for number, (_, message) in enumerate(messages):
 expected = letters("maildir")
 assert f"\n{len(messages):,} letters." in expected[0]
 
-for escape, newline, separator in itertools.product(["", ">"], ["\n", "\r\n"], ["\n", ""]):
+for escape, newline, separator in itertools.product(["", ">"], ["\n", "\r\n"], ["\n", "", "\n\n"]):
     with open("mbox", "w", newline=newline) as mbox:
         for envelope, message in messages:
             mbox.write(envelope + "\n" + message.replace("\nFrom ", f"\n{escape}From ") + separator)
 
     for found, wanted in zip(letters("mbox")[1:], expected[1:], strict=True):
         assert found == wanted, f"the mbox file gave {found!r} for {wanted!r}"
+    assert letters("maildir", "mbox") == expected, f"copies were printed twice with {(escape, newline, separator)}"
