@@ -26,7 +26,8 @@
 
 ## Other rules
 **Mail**
-- A message that's in several places, with the same headers and text, is printed once.
+- A message that's in several places, with the same headers and text, is printed once. Line endings
+  and blank lines at its end don't count.
 - A Maildir is read with all the folders of mail inside it, at any depth.
 - In an mbox file, a line that begins with "From " starts a message only if it's a sender and a date,
   or is some other envelope line above a message's headers. Otherwise it's part of the letter.

@@ -138,7 +138,8 @@ def decode_message(place, raw):
         subject=headers.get("subject", ""),
         date_header=headers.get("date", ""),
         sent=parse_date(headers.get("date", "")),
-        body=body,
+        # Copies of a message differ in their line endings, and in the blank lines after them.
+        body=body.replace("\r\n", "\n").rstrip("\n"),
         attachments=attachments,
         damage=sorted(damage),
     )

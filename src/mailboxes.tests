@@ -20,15 +20,15 @@ test "headers and text are decoded, and a line that begins with From stays in it
       day: time.Date { year: 2004, month: 3, day: 3 },
       moment: time.parse("2004-03-04T07:30:00Z") else panic("that's a time"),
     },
-    body: "It’s near the café.\nFrom there we walked.\n\nFrom then on it rained.\n",
+    body: "It’s near the café.\nFrom there we walked.\n\nFrom then on it rained.",
   }
 }
 
 test "a sentence isn't taken for the start of a message, nor that for a sentence" {
   expect messages_in(grants.readable("testdata/from_lines.mbox")).map(message => message.body) == [
     "Take the bus to Leeds.\n\nFrom there you take the 10:15 train.\n\n"
-      + "I will meet you.\nFrom all of us\nTo: the best girl\n",
-    "I will.\n",
+      + "I will meet you.\nFrom all of us\nTo: the best girl",
+    "I will.",
   ]
 }
 
@@ -80,7 +80,6 @@ test "an attached message reads as a forwarded one" {
     > Subject: News
     >\u{20}
     > It's a girl!
-
     """
 }
 
@@ -98,7 +97,7 @@ test "a message that makes the parser raise an error is kept as it was stored" {
     Message {
       place: "message 1",
       subject: "Odd parameters",
-      body: "Still here.\n",
+      body: "Still here.",
       damage: [:undecoded],
     },
   ]
