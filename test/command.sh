@@ -40,10 +40,12 @@ refuses() {
 
 ln -s inbox link
 ln inbox twin
+ln -s sent/cur/2 unsent
 refuses 1 'would change the mailbox' inbox --out inbox
 refuses 1 'would change the mailbox' inbox --out link
 refuses 1 'would change the mailbox' inbox --out twin
 refuses 1 'would change the mailbox' inbox sent --out sent/cur/1
+refuses 1 'would change the mailbox' inbox sent --out unsent
 refuses 1 'no such file' missing --out saved
 refuses 1 "isn't an mbox file" printed --out saved
 refuses 1 "isn't a Maildir" sent/cur
