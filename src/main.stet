@@ -1,5 +1,6 @@
 // untangle MAILBOX... [--out FILE]
 import cli
+import file_details
 import grants
 import io
 import system
@@ -35,8 +36,11 @@ fn read_mailbox(mailbox: cli.File) -> List<Message> {
 
 fn refuse_to_overwrite(mailbox: cli.File, out: cli.File) {
   claim if succeeds {
-    io.is_same_file(out.path(), mailbox.path()) returned false
-      and io.is_within(out.path(), mailbox.path()) returned false
+    any saved: Path {
+      file_details.resolve_link(out.path()) returned saved
+        and io.is_same_file(saved, mailbox.path()) returned false
+        and io.is_within(saved, mailbox.path()) returned false
+    }
   }
 
   if io.is_same_file(out.path(), mailbox.path()) or io.is_within(out.path(), mailbox.path()) {
