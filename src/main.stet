@@ -43,7 +43,9 @@ fn refuse_to_overwrite(mailbox: cli.File, out: cli.File) {
     }
   }
 
-  if io.is_same_file(out.path(), mailbox.path()) or io.is_within(out.path(), mailbox.path()) {
+  // A save follows a link, even to a file that isn't there yet.
+  saved = file_details.resolve_link(out.path())
+  if io.is_same_file(saved, mailbox.path()) or io.is_within(saved, mailbox.path()) {
     fail Failure { message: "--out would change the mailbox {mailbox.text()}" }
   }
 }
