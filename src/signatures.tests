@@ -108,6 +108,19 @@ test "an answer stays, even if it's the same as a signature" {
     == "> Your number?\n\n555-123-4567"
 }
 
+const address = "Ann Hale\n12 Elm St.\nSpringfield, IL\n555-123-4567"
+
+// Returns what's printed of a letter from Ann, who has signed three others with this.
+fn signed_with(signature: Str, letter: Str) -> Text {
+  signed = List.filled_by(3, at => mail("Ann", at + 1, "Day {at} was cold.\n\n{signature}"))
+  printed(signed + [mail("Ann", 9, letter)]).last()?.body else panic("there are letters")
+}
+
+test "an address that's given as an answer isn't cut short" {
+  letter = each("> Where do I send it?\n\n{address}", "Send it here:\n{address}")
+  expect signed_with(address, letter) == letter
+}
+
 const selling =
   "We have finally agreed to sell the house on Alder Street, and the\nagent comes on Monday."
 
