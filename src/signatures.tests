@@ -121,6 +121,33 @@ test "an address that's given as an answer isn't cut short" {
   expect signed_with(address, letter) == letter
 }
 
+table Detail | text: Str {
+  name       | "Ann Hale"
+  street     | "12 Elm St."
+  town       | "Springfield, IL"
+  telephone  | "Home 555-123-4567"
+  email      | "ann@example.org"
+}
+
+type Block = List<Detail> where 1 <= it.size <= 6
+
+table Lead | text: Str {
+  nothing  | ""
+  question | "> Where do I send it?\n\n"
+  colon    | "Send it here:\n"
+  gap      | "Send it here:\n\n"
+}
+
+test "a block that's the point of a letter stays whole, and a device's line under it goes" (
+  block: Block,
+  lead: Lead,
+  has_device: Bool,
+) {
+  lines = block.map(detail => detail.text).join("\n")
+  device = if has_device { "\n{iphone}" } else { "" }
+  expect signed_with(lines + device, "{lead.text}{lines}{device}") == "{lead.text}{lines}"
+}
+
 const selling =
   "We have finally agreed to sell the house on Alder Street, and the\nagent comes on Monday."
 
