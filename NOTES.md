@@ -78,6 +78,8 @@
   or if three have it and it's an address block or follows the sign-off. A postscript isn't one.
 - A quotation doesn't count as another of those letters, if all that it has above the ending is in
   one that's counted.
+- An address block stays whole if it follows a colon, or if it's a signature that someone gives as a
+  whole letter or answer.
 - A sign-off such as "Love, Mom" is part of the letter, however often it recurs.
 - A quoted signature counts as quoted lines, so an answer with only a signature below it is between
   quoted lines.

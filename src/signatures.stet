@@ -25,7 +25,13 @@ type Candidate {
   words: Text,
   context: Text,
   letters_needed: Int,
+  kind: Kind,
 }
+
+type Kind =
+  | automatic  // It's under a divider, or is an advertisement.
+  | unmarked   // It's an address block, or follows the sign-off.
+  | alone      // With nothing before it, an address is the message, or the answer to a question.
 
 pub fn mark(voices: [Voice], take passages: List<Passage>) -> List<Passage> {
   var candidates = List<Candidate>(), start: Size = 0
@@ -52,16 +58,20 @@ pub fn mark(voices: [Voice], take passages: List<Passage>) -> List<Passage> {
 
   for at in by_fullness {
     edit known = letters.get_or_insert(candidates[at].words, [])
-    if known.size < most_letters_needed
+    if candidates[at].kind is not :alone
+        and known.size < most_letters_needed
         and not known.any(other => candidates[at].may_repeat(candidates[other], voices, passages)) {
       known.push(at)
     }
   }
 
-  // A passage's longest candidate comes first.
-  var first_lines = Map<Size, Size>()
+  // A passage's longest candidate comes first. If that one stays, so does the rest of its block.
+  var first_lines = Map<Size, Size>(), staying = Set<Size>()
   for candidate in candidates {
-    if letters[candidate.words].size >= candidate.letters_needed {
+    if letters[candidate.words].size < candidate.letters_needed { continue }
+    if candidate.kind is :alone {
+      staying.add(candidate.passage)
+    } else if candidate.kind is :automatic or not staying.has(candidate.passage) {
       _ = first_lines.get_or_insert(candidate.passage, candidate.line)
     }
   }
@@ -123,9 +133,10 @@ fn candidates_in(passages: [Passage], start: Size, end: Size) -> List<Candidate>
       // "Our new address is:" makes what follows part of the letter.
       if before.ends_with(":") { continue }
 
-      // With nothing before it, a telephone number is the message, or the answer to a question.
       is_automatic = is_delimited or is_divider(lines[line]) or is_advertisement(lines[line])
-      if before.is_empty() and not is_automatic { continue }
+      if not is_automatic and signed_at is none and is_announced(context, lines[..line]) {
+        continue
+      }
 
       words = words_of(lines[line..].join("\n"))
       candidates.push(Candidate {
@@ -136,6 +147,13 @@ fn candidates_in(passages: [Passage], start: Size, end: Size) -> List<Candidate>
         words,
         context: before.last_bytes(context_bytes),
         letters_needed,
+        kind: if is_automatic {
+          :automatic
+        } else if before.is_empty() {
+          :alone
+        } else {
+          :unmarked
+        },
       })
     }
 
@@ -144,6 +162,11 @@ fn candidates_in(passages: [Passage], start: Size, end: Size) -> List<Candidate>
   }
 
   candidates
+}
+
+// Says whether `above` are the first lines of a block that follows a colon.
+fn is_announced(context: Str, above: [Str]) -> Bool {
+  (above.last_where(line => line.ends_with(":") or is_prose(line)) else context).ends_with(":")
 }
 
 // Lists the lines at which a signature with no divider could begin, and how many letters each has
