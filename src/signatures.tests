@@ -39,6 +39,12 @@ test "personal endings stay, however often they recur" {
   expect left_of("\n{ending}", 5) == ending
 }
 
+const farewell = "Give my love to the children, and write when you can.\n\nLove always,\nMom"
+
+test "a signature recurs under a long farewell that never changes" {
+  expect left_of("\n{farewell}\n--\nMargaret Hale", 2) == farewell
+}
+
 test "a signature is printed once at the end, and each letter's note names it" {
   messages = [
     mail("Mom", 1, "It snowed.\n-- \nMargaret Hale"),
