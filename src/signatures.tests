@@ -45,6 +45,21 @@ test "a signature recurs under a long farewell that never changes" {
   expect left_of("\n{farewell}\n--\nMargaret Hale", 2) == farewell
 }
 
+type Repeats = Int where 0 <= it <= 20
+
+test "two letters make a signature, however alike they end, but one that's sent again doesn't" (
+  repeats: Repeats,
+  gap: Bool,
+) {
+  close = "{if gap { "\n" } else { "" }}{"Write soon.\n".repeat(repeats)}Mom."
+  ending = "{close}\n\n--\nMargaret Hale"
+  expect left_of(ending, 2) == close.trim()
+
+  letter = "It snowed all day and all night, and the plow never came up our road.\n{ending}"
+  resent = [letter, each("", "Sorry, here it is again.\n\n") + letter]
+  expect bodies([mail("Mom", 1, resent[0]), mail("Mom", 2, resent[1])]) == resent
+}
+
 test "a signature is printed once at the end, and each letter's note names it" {
   messages = [
     mail("Mom", 1, "It snowed.\n-- \nMargaret Hale"),
