@@ -9,7 +9,7 @@ import ./transcript { Passage, Voice }
 const most_paragraphs = 6
 const most_lines = 12
 
-// Two endings are of the same letter unless this many bytes before them differ.
+// A quoted ending is of the same letter as another unless this many bytes before them differ.
 const context_bytes = 60
 
 // No ending needs more letters than this to be a signature.
@@ -92,10 +92,18 @@ fn Candidate.is_quoted(self, voices: [Voice], passages: [Passage]) -> Bool {
   voices[passages[@passage].voice].level > 0
 }
 
-// An ending doesn't recur just by being quoted, even with only some of the lines above it.
+// An ending doesn't recur just by being sent again, or by being quoted with only some of the lines
+// above it. But two messages may close in the same words and differ further up.
 fn Candidate.may_repeat(self, other: Candidate, voices: [Voice], passages: [Passage]) -> Bool {
-  if @context == other.context { return true }
-  if not @is_quoted(voices, passages) { return false }
+  ends_alike = @context == other.context
+  if @is_quoted(voices, passages) {
+    ends_alike or @is_part_of(other, passages)
+  } else {
+    ends_alike and @is_part_of(other, passages)
+  }
+}
+
+fn Candidate.is_part_of(self, other: Candidate, passages: [Passage]) -> Bool {
   letter = passages[other.start..other.end].map(each => each.words[..]).join("")
   passages[@start..@passage + 1].all(each => find_words(letter, each.words) is not none)
 }
