@@ -121,6 +121,14 @@ test "a lost letter isn't taken for a short one with the same greeting and endin
   expect letters.map(letter => letter.title.contains("RESCUED")) == [false, true, false]
 }
 
+test "a lost letter isn't taken for a note of a few words that it happens to have" {
+  lost = "Your father fell off the ladder.\n\nHe will be fine. I love you."
+  expect bodies([
+    mail("Mom", 3, "I love you."),
+    mail("Ann", 5, "Oh!\n\nOn 4 March 2004, Mom wrote:\n{samples.quoted(lost)}"),
+  ]) == ["I love you.", lost, "Oh!"]
+}
+
 test "a lost letter isn't taken for one on another subject that ends in the same way" {
   blessing = "May the road rise to meet you, and the wind be always at your back."
   letters = printed([
