@@ -129,6 +129,32 @@ test "a lost letter isn't taken for a note of a few words that it happens to hav
   ]) == ["I love you.", lost, "Oh!"]
 }
 
+type NoteSize = Int where 1 <= it <= 7
+
+table Gap   | text: Str {
+  space     | " "
+  paragraph | "\n\n"
+}
+
+test "a short note is quoted only where the quotation begins with it, or the reply is to it" (
+  size: NoteSize,
+  before: Gap,
+  after: Gap?,
+) {
+  note = "Give my love to all the children".words().list()[..size].join(" ")
+  rest = if after is some(gap) { "{gap.text}He is home now." } else { "" }
+  text = "Your father fell today.{before.text}{note}{rest}"
+  original = Message { ..mail("Mom", 3, note), id: "<1@example.org>" }
+  reply = mail("Ann", 5, "Oh!\n\nMom wrote:\n{samples.quoted(text)}")
+  expect bodies([original, reply]) == [note, text, "Oh!"]
+
+  if size > 2 {
+    answered = mail("Ann", 5, "Mom wrote:\n{samples.quoted("{note}{before.text}I will.")}")
+    expect printed([original, answered]).size == 2
+    expect printed([original, Message { ..reply, references: [original.id] }]).size == 2
+  }
+}
+
 test "a lost letter isn't taken for one on another subject that ends in the same way" {
   blessing = "May the road rise to meet you, and the wind be always at your back."
   letters = printed([
