@@ -55,6 +55,8 @@
   of quotation marks don't count. A paragraph is removed whole or not at all.
 - A quotation of under eight words, or an altered one, has to be from the same conversation, with
   nothing to say that the writer or the day differs. Otherwise it's rescued.
+- A longer quotation is an altered copy of a note of three to seven words only if it begins with that
+  note, or is in a reply to that very message.
 - The fullest copy of a lost letter is the one that's rescued: the one with the most words of its
   own, and then with the most answers under their lines.
 - An answer keeps the whole quoted stretch above it: all that's quoted from that letter since the

@@ -115,7 +115,7 @@ fn Sources.altered_source(self, quotation: Quotation) -> Size? {
   // The answers may be longer than the letter that they're typed into.
   previous = @likeliest(quotation, @conversation(quotation))
   [previous, closest?.text].filter_map(at => at).first_where(at => {
-    @sources[at].is_related(quotation) and @sources[at].is_mostly_in(words)
+    @sources[at].is_related(quotation) and @sources[at].is_mostly_in(quotation, words)
   })
 }
 
@@ -217,13 +217,18 @@ fn Source.find_among_changes(self, words: Str, next: Size) -> Size? {
 }
 
 // A letter of a word or two, such as "Thanks!", turns up in too many others to count. So do the
-// greeting and ending that make up most of a short one.
-fn Source.is_mostly_in(self, words: Str) -> Bool {
+// greeting and ending that make up most of a short one, and a note such as "I love you.", unless
+// the quotation begins with it or is in a reply to it.
+fn Source.is_mostly_in(self, quotation: Quotation, words: Str) -> Bool {
   found = @paragraphs
     .map(each => @words[each.start..each.end])
     .filter(own => find_words(words, own) is not none)
   count = found.sum(own => word_count(own))
-  if found.size == @paragraphs.size { return count > 2 }
+  if found.size == @paragraphs.size {
+    return count >= distinctive_words
+      or (count > 2 and (find_words(words, found[0]) == 0 or @is_replied_to(quotation)))
+  }
+
   count * 2 >= word_count(@words) and found.any(own => word_count(own) >= distinctive_words)
 }
 
