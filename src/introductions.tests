@@ -29,6 +29,10 @@ test "a name may have titles, initials or a few words in lower case" {
   expect found("On 3 March 2004, {name} wrote:") == "1|{name}|3 March 2004||"
 }
 
+test "a writer may be called June" {
+  expect found("On 2004-03-14 10:00 AM, June Hale wrote:") == "1|June Hale|2004-03-14 10:00 AM||"
+}
+
 test "someone's own words aren't taken for an introduction" {
   expect found(
     each(
