@@ -33,6 +33,24 @@ test "a writer may be called June" {
   expect found("On 2004-03-14 10:00 AM, June Hale wrote:") == "1|June Hale|2004-03-14 10:00 AM||"
 }
 
+test "any date parts from any name where the mail program joined them" {
+  day = each(
+    "Monday",
+    "3 May",
+    "May 3",
+    "3rd May",
+    "Mon, May 3, 2004",
+    "May 2004",
+    "5/3/04",
+    "2004-05-03",
+    "03.05.2004",
+    "3-May-04",
+  )
+  date = day + each("", " 10:00", ", at 10:00 AM", " at 10")
+  name = each("Jan", "June Hale", "April <a@x.org>", "Marc", "Ann May")
+  expect found("On {date}, {name} wrote:") == "1|{name}|{date}||"
+}
+
 test "someone's own words aren't taken for an introduction" {
   expect found(
     each(
