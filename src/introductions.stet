@@ -145,13 +145,23 @@ fn date_word_count(words: [Str]) -> Size {
     word = spelled.trim_suffix(",").lower_ascii()
     is_weekday =
       at == 0 and word.size >= 3 and weekdays.any(day => day.starts_with(word.trim_suffix(".")))
-    is_month = not has_month and dates.month_named(word) is not none
-    is_number = has_digit(word.first_bytes(2)) and not word.has('@')
-    if not (is_weekday or is_month or is_number or time_words.has(word)) { return at }
+    is_month = not has_month and dates.month_named(word) is not none and is_by_a_number(words, at)
+    if not (is_weekday or is_month or is_number(word) or time_words.has(word)) { return at }
     has_month = has_month or is_month or word.has('/')
   }
 
   words.size
+}
+
+fn is_number(word: Str) -> Bool { has_digit(word.first_bytes(2)) and not word.has('@') }
+
+const not_in_a_day = ascii_set(",:-")
+
+// A month has its day just before it, or a day or a year just after it.
+fn is_by_a_number(words: [Str], at: Size) -> Bool {
+  before = words.get(at - 1) else ""
+  (is_number(before) and before.size <= 4 and before.find_in(not_in_a_day) is none)
+    or is_number(words.get(at + 1) else "")
 }
 
 const name_particles = ["and", "&", "de", "van", "von", "der"]
