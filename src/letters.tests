@@ -51,6 +51,13 @@ test "the fullest copy is rescued once, and goes before the first letter that qu
   ]) == [news, "> calling her Rose\n\nA fine name.", "Oh!", "Hooray."]
 }
 
+test "it goes before a lost letter that quotes it too" {
+  expect bodies([
+    mail("Bob", 2, "Quite.\n\nJoe wrote:\n> A fine name.\n>> calling her Rose"),
+    mail("Mom", 3, "Oh!\n\n{quoted_news}"),
+  ]) == [news, "A fine name.", "Quite.", "Oh!"]
+}
+
 test "a lost letter's answers keep their lines, though another copy has only the answers" {
   (first, second) = each((2, 3), (3, 2))
   expect bodies([
