@@ -112,6 +112,41 @@ test "a correspondence comes out as each surviving letter, once and in order" (t
   }
 }
 
+test "a lost letter with no date comes before every reply to it" (
+  turns: Turns,
+  is_undated: [Bool; 10],
+) {
+  messages = correspondence(turns)
+  var kept = List<Message>()
+  for at, message in messages {
+    var body = message.body
+    for quoted_at in 0..turns.size {
+      if is_undated[quoted_at] {
+        body = body.replace(" {quoted_at + 1} March 2004", " 3/4/04")
+      }
+    }
+
+    if not turns[at].is_lost { kept.push(Message { ..message, body }) }
+  }
+
+  letters = printed(kept)
+  numbers = List.filled_by(turns.size, at => {
+    letters.find_where(letter => letter.body.lines()
+      .any(line => { line.contains(" crow{at} ") and not line.starts_with(">") }))
+  })
+
+  for at in 0..turns.size {
+    target = target_of(turns, at) else continue
+    if turns[target].is_lost
+        and is_undated[target]
+        and numbers[at] is some(reply)
+        and numbers[target] is some(letter)
+        and letters[reply].note.contains("It quotes") {
+      expect letter < reply
+    }
+  }
+}
+
 const long_news = "We have finally agreed to sell the house on Alder Street.\n"
   + "The agent comes on Monday, and she wants the attic and\nthe cellar cleared by then."
 
