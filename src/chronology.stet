@@ -51,7 +51,45 @@ pub fn letters_in_order(archive: [Filed], edition: Edition) -> List<Size> {
     (slot, voices[at].level == 0, day?.day_number() else Int.max_value(), -voices[at].level)
   })
 
+  // That goes by the messages, but a lost letter may have quoted an undated one sooner.
+  undated = undated_by_quoter(edition)
+  var seen = Set<Size>(), placed = Map<Size, Size>()
+  for letter in letters { place(letter, undated, edit seen, edit placed) }
+  letters.sort_by(at => placed[at])
   letters
+}
+
+// Lists, for each letter, the rescued letters with no date that it quotes.
+fn undated_by_quoter(edition: Edition) -> Map<Size, List<Size>> {
+  voices = edition.ledger.voices
+  var undated = Map<Size, List<Size>>()
+  for at, standing in edition.standings {
+    parent = voices[at].parent else continue
+    original = if standing is :repeats(found) { found.voice } else { Size(at) }
+    if edition.standings[original] is :rescued
+        and dates.written_in(voices[original].label.date) is none {
+      undated.get_or_insert(edition.home(parent), []).push(original)
+    }
+  }
+
+  undated
+}
+
+// Adds a letter to `placed`, after any undated ones that it quotes and that aren't there yet.
+// `seen` ends the search if two lost letters each seem to quote the other.
+fn place(
+  letter: Size,
+  undated: Map<Size, List<Size>>,
+  edit seen: Set<Size>,
+  edit placed: Map<Size, Size>,
+) {
+  if seen.has(letter) { return }
+  seen.add(letter)
+  if undated.get(letter) is some(quoted) {
+    for each in quoted { place(each, undated, edit seen, edit placed) }
+  }
+
+  placed[letter] = placed.size
 }
 
 fn message_position(archive: [Filed], message: Size) -> Position {
