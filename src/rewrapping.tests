@@ -47,3 +47,18 @@ test "one short line under a lost letter's is an answer" {
   question = "can you bring the big pot and the folding chairs when you come"
   expect bodies([mail("Ann", 2, "> {question}\nsure\n> and the dog")])[1] == "> {question}\n\nsure"
 }
+
+const mom_wrote = "On Mon, Mar 1, 2004 at 12:00 PM, Mom <mom@example.org> wrote:"
+
+// Bob quotes Ann's reply, with her attribution as it's given here.
+fn third_letter(attribution: Str, quoted_as: Str) -> Text {
+  bodies([
+    mail("Mom", 1, "Do you want the piano?"),
+    mail("Ann", 2, "Yes.\n\n{attribution}\n> Do you want the piano?"),
+    mail("Bob", 3, "Good.\n\nAnn wrote:\n> Yes.\n>\n> {quoted_as}\n>> Do you want the piano?"),
+  ])[2]
+}
+
+test "an attribution overflows too" {
+  expect third_letter(mom_wrote, mom_wrote.replace(" wrote:", "\nwrote:")) == "Good."
+}
