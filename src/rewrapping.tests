@@ -62,3 +62,17 @@ fn third_letter(attribution: Str, quoted_as: Str) -> Text {
 test "an attribution overflows too" {
   expect third_letter(mom_wrote, mom_wrote.replace(" wrote:", "\nwrote:")) == "Good."
 }
+
+type Width = Int where 60 <= it <= 80
+
+test "an attribution is mended wherever it overflows" (width: Width) {
+  attribution = each(
+    mom_wrote,
+    "On Monday, March 1, 2004 at 12:00:00 PM Eastern Standard Time, Mom <mom@example.org> wrote:",
+    "In a message dated 3/1/2004 12:00:00 PM Eastern Standard Time, mom@example.org writes:",
+  )
+
+  if attribution.size + 2 <= width { return }
+  end = attribution[..width - 1].find_last(' ') else panic("it has several words")
+  expect third_letter(attribution, "{attribution[..end]}\n{attribution[end + 1..]}") == "Good."
+}
