@@ -66,10 +66,10 @@ fn transcribe(archive: [Filed]) -> Transcript {
     writer = transcript.voices.size
     first = transcript.passages.size
     transcript.add_message(at, earlier.mend(lines_of(filed.message.body)))
-    earlier.add(transcript.passages[first..].filter_map(passage => if passage.voice == writer {
-      passage.words[..]
-    } else {
-      none
+    earlier.add(transcript.passages[first..].filter_map(passage => {
+      is_new = passage.voice == writer
+        or (passage.role is :introduction and transcript.voices[passage.voice].parent == writer)
+      if is_new { passage.words[..] } else { none }
     }))
   }
 

@@ -14,7 +14,7 @@ const lead_words = 8
 
 const paragraph_end = " \n"
 
-// The writing that a quotation may come from, with `paragraph_end` after each paragraph.
+// The writing and introductions that a quotation may come from, with `paragraph_end` after each.
 pub type EarlierWriting { texts: List<Text>, phrases: PhraseIndex }
 
 pub fn EarlierWriting.new() -> EarlierWriting {
