@@ -102,6 +102,12 @@ test "nor does being quoted in part, or with answers between its lines" (
   expect not manuscript_of(messages).contains("Recurring signatures")
 }
 
+test "nor does being quoted with a change" {
+  letter = "{packing}\n\nHere is the cake.\n\n----------\nBeat three eggs."
+  reply = "Yum.\n\n{quoted(letter.replace("cake.", "cake. AT LAST"))}"
+  expect bodies([mail("Mom", 1, letter), mail("Ann", 2, reply)])[0] == letter
+}
+
 test "a signature recurs if one of its two letters is lost" {
   expect bodies([
     mail("Mom", 1, "It snowed.\n--\nMargaret Hale"),
