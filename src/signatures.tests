@@ -108,6 +108,28 @@ test "nor does being quoted with a change" {
   expect bodies([mail("Mom", 1, letter), mail("Ann", 2, reply)])[0] == letter
 }
 
+type Treatment = kept | dropped | changed | answered
+
+test "whatever is done to the rest of a quotation, one whole sentence ties it to its letter" (
+  treatments: [Treatment; 4],
+) {
+  paragraphs = ["Dear Ann,", packing, "Here is the cake.", "It keeps a week."]
+  ending = "----------\nBeat three eggs."
+  var altered = ""
+  for at, paragraph in paragraphs {
+    altered.add(match treatments[at] {
+      :answered => "{paragraph}\n\nANSWER {at}\n\n"
+      :changed if paragraph != packing => "{paragraph} CHANGE {at}\n\n"
+      :dropped if paragraph != packing => ""
+      else => "{paragraph}\n\n"
+    })
+  }
+
+  letter = "{paragraphs.join("\n\n")}\n\n{ending}"
+  reply = "Yum.\n\n{quoted(altered + ending)}"
+  expect bodies([mail("Mom", 1, letter), mail("Ann", 2, reply)])[0] == letter
+}
+
 test "a signature recurs if one of its two letters is lost" {
   expect bodies([
     mail("Mom", 1, "It snowed.\n--\nMargaret Hale"),
