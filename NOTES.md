@@ -79,7 +79,8 @@
 - An ending is a signature if two letters have it and it begins with `--`, a rule or "Sent from my",
   or if three have it and it's an address block or follows the sign-off. A postscript isn't one.
 - A quotation doesn't count as another of those letters, if all that it has above the ending is in
-  one that's counted. Nor does a letter that's sent again.
+  one that's counted, or if it ends alike or shares a paragraph of eight words with one. Nor does a
+  letter that's sent again.
 - An address block stays whole if it follows a colon, or if it's a signature that someone gives as a
   whole letter or answer.
 - A sign-off such as "Love, Mom" is part of the letter, however often it recurs.

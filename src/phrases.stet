@@ -4,6 +4,9 @@ import xxh
 
 pub const phrase_words = 4
 
+// Fewer words than this, such as "Yes, I would love to.", could be the same by chance.
+pub const distinctive_words = 8
+
 // A phrase that's in more texts than this says nothing about which one is being quoted.
 const most_texts_for_a_vote = 32
 

@@ -1,7 +1,7 @@
 // Finds the signatures that recur at the ends of letters, and gives each a passage of its own.
 import unicode
-import ./lines { is_divider, words_of }
-import ./phrases { find_words }
+import ./lines { is_divider, word_count, words_of }
+import ./phrases { distinctive_words, find_words }
 import ./transcript { Passage, Voice }
 
 // A signature is looked for in this many paragraphs at the end, and is at most this many lines of
@@ -92,20 +92,17 @@ fn Candidate.is_quoted(self, voices: [Voice], passages: [Passage]) -> Bool {
   voices[passages[@passage].voice].level > 0
 }
 
-// An ending doesn't recur just by being sent again, or by being quoted with only some of the lines
-// above it. But two messages may close in the same words and differ further up.
+// An ending doesn't recur just by being sent again, or by being quoted in part or with changes. But
+// two messages may close in the same words and differ further up.
 fn Candidate.may_repeat(self, other: Candidate, voices: [Voice], passages: [Passage]) -> Bool {
-  ends_alike = @context == other.context
-  if @is_quoted(voices, passages) {
-    ends_alike or @is_part_of(other, passages)
-  } else {
-    ends_alike and @is_part_of(other, passages)
-  }
-}
-
-fn Candidate.is_part_of(self, other: Candidate, passages: [Passage]) -> Bool {
   letter = passages[other.start..other.end].map(each => each.words[..]).join("")
-  passages[@start..@passage + 1].all(each => find_words(letter, each.words) is not none)
+  ends_alike = @context == other.context
+  is_part = passages[@start..@passage + 1].all(each => find_words(letter, each.words) is not none)
+  if not @is_quoted(voices, passages) { return ends_alike and is_part }
+
+  ends_alike or is_part or passages[@start..@passage].any(each => {
+    word_count(each.words) >= distinctive_words and find_words(letter, each.words) is not none
+  })
 }
 
 fn split(passage: Passage, line: Size) -> List<Passage> {

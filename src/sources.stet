@@ -4,11 +4,8 @@ import ./identity { Identity }
 import ./ledger { Place }
 import ./lines { word_count }
 import ./mailboxes { Message }
-import ./phrases { PhraseIndex, find_words }
+import ./phrases { PhraseIndex, distinctive_words, find_words }
 import ./transcript { Passage }
-
-// Fewer words than this, such as "Yes, I would love to.", could be the same by chance.
-const distinctive_words = 8
 
 // A subject such as "Hello", or none, may be used for years. Only this many of its letters on each
 // side of a quotation are taken to be the same conversation.
