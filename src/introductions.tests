@@ -33,6 +33,11 @@ test "a writer may be called June" {
   expect found("On 2004-03-14 10:00 AM, June Hale wrote:") == "1|June Hale|2004-03-14 10:00 AM||"
 }
 
+test "a time zone isn't part of a name" {
+  expect found("On 3 Mar 2004 10:00:00 +0100 (CET), Ann <a@x.org> wrote:")
+    == "1|Ann <a@x.org>|3 Mar 2004 10:00:00 +0100 (CET)||"
+}
+
 test "any date parts from any name where the mail program joined them" {
   day = each(
     "Monday",
