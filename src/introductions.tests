@@ -51,8 +51,17 @@ test "any date parts from any name where the mail program joined them" {
     "03.05.2004",
     "3-May-04",
   )
-  date = day + each("", " 10:00", ", at 10:00 AM", " at 10")
-  name = each("Jan", "June Hale", "April <a@x.org>", "Marc", "Ann May")
+  date = day + each(
+    "",
+    " 10:00",
+    ", at 10:00 AM",
+    " at 10",
+    " 10:00 CET",
+    " 10:00 PM AEDT",
+    " 10:00 -0800 (PST)",
+    " 10:00 GMT+01:00",
+  )
+  name = each("Jan", "June Hale", "April <a@x.org>", "Marc", "Ann May", "HALE, ANN")
   expect found("On {date}, {name} wrote:") == "1|{name}|{date}||"
 }
 
