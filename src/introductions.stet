@@ -146,7 +146,8 @@ fn date_word_count(words: [Str]) -> Size {
     is_weekday =
       at == 0 and word.size >= 3 and weekdays.any(day => day.starts_with(word.trim_suffix(".")))
     is_month = not has_month and dates.month_named(word) is not none and is_by_a_number(words, at)
-    if not (is_weekday or is_month or is_number(word) or time_words.has(word)) { return at }
+    is_time = time_words.has(word) or (at > 0 and is_zone(spelled, after: words[at - 1]))
+    if not (is_weekday or is_month or is_number(word) or is_time) { return at }
     has_month = has_month or is_month or word.has('/')
   }
 
@@ -154,6 +155,14 @@ fn date_word_count(words: [Str]) -> Size {
 }
 
 fn is_number(word: Str) -> Bool { has_digit(word.first_bytes(2)) and not word.has('@') }
+
+// A word such as "CET," or "(PST)," has the comma that ends the date.
+fn is_zone(word: Str, after: Str) -> Bool {
+  word.ends_with(",")
+    and not after.ends_with(",")
+    and word.is_ascii()
+    and word == word.upper_ascii()
+}
 
 const not_in_a_day = ascii_set(",:-")
 
