@@ -12,7 +12,26 @@
   Rose". With no original to tell by, it goes in the rescued letter's heading, which bends rule 2.
 - **Should the copies of a lost letter be merged?** Only the fullest is rescued. If that one dropped
   the lines that the letter answered, and a shorter copy has them, the answers are printed without
-  them, which bends rule 3. The lines are still in their own letter.
+  them, which bends rule 3. The lines are still in their own letter. Likewise, a paragraph that only
+  a shorter copy has is printed in that reply and marked `+`, which bends rule 4.
+- **Whose are unmarked lines between an introduction and marked ones?** They may be the quoted
+  letter's, or typed there by the sender. They're the sender's only under an attribution that opens
+  the letter. If "Hi Mom," comes first, they're rescued as Mom's, which bends rule 2. The reverse
+  happens where marked lines come right under "Original Message" headers: any unmarked answers are
+  taken for the sender's, though they may be in the quoted letter. Asking the originals would settle
+  some of these, but not for a lost letter.
+- **Should a `>` always mark a quotation?** Someone's own ">>> BRING A DISH <<<" is rescued as a
+  letter. And in an mbox file, ">From there" is read as an escaped "From there", so a quoted line
+  that begins that way, with no space after its mark, may pass for the sender's.
+- **Should a nickname keep an introduction?** "Mom <margaret@example.org>" has a word that "Margaret
+  Hale" lacks, so it stays in the reply. Leaving it out is tidier, but can lose a sender's word.
+- **Should a date be doubted for being unlikely?** "On March 3 2130" is read as the year 2130, even
+  in a reply from 2004, since the reply's clock may be the wrong one. Going the other way, a Date
+  header of "3 Mar 2004" with no time is shown as written, but counts as uncertain and goes last.
+- **Should --out refuse to replace any mailbox?** It protects only those that are named to be read,
+  so `--out *.mbox` replaces the first of them.
+- **Should two files with one name in a Maildir folder both be read?** Python's mailbox module reads
+  only one of `cur/1` and `new/1`, with no warning. They're normally copies of one message.
 
 ## Rules that must always hold
 1. Quoted text is removed only when the same words are printed elsewhere in the manuscript.
@@ -31,8 +50,8 @@
 - A Maildir is read with all the folders of mail inside it, at any depth.
 - In an mbox file, a line that begins with "From " starts a message only if it's a sender and a date,
   or is some other envelope line above a message's headers. Otherwise it's part of the letter.
-- Plain text is preferred to HTML. Attachments are named and not printed, but an attached message is
-  treated as forwarded.
+- Plain text is preferred to HTML and enriched text. Attachments are named and not printed, but an
+  attached message is treated as forwarded.
 - A message that's damaged or can't be decoded is still printed, and its note says so.
 - Lines of over 80 characters are wrapped, and control characters are replaced.
 

@@ -55,16 +55,21 @@ quotations are matched. They cover the runs that finish. src/rules.stet has thei
 - Every letter has a source note, with every place where its message, or the one quoting it, is kept.
 - The finished text has every letter's heading, paragraphs and notes, and every listed signature
   (src/manuscript.stet). The proof stops at setting one paragraph or line.
-- The program saves only the file that `--out` names, and only after the system has said that it
-  isn't any of the mailboxes, or inside one (src/main.stet).
+- The program saves only the file that `--out` names or links to, and only after the system has said
+  that it isn't any of the mailboxes being read, or inside one (src/main.stet).
 
 **Only tested**
-- Decoding mail, splitting text into words and numbers, and dividing it into paragraphs.
+- Finding every message in a mailbox, and decoding it. The scripts in test/ generate mbox files,
+  Maildirs, trees of MIME parts and blockquotes for the real Python.
+- Splitting text into words and numbers, and dividing it into paragraphs.
+- That an introduction is left out only if it says no more than a heading does. The proofs would let
+  any of them go, along with words that were mistaken for one.
 - Telling writing, quotations, introductions and signatures apart, and so whose a paragraph is and
   which letter an introduction belongs to. src/jumbles.tests checks rules 1 to 6 of NOTES.md on
   generated jumbles of lines, and counts every copy of a sender's own.
 - That the check of a Date header accepts whole dates and no others. src/archive.tests generates
   headers, and test/date_headers.py runs some 12,000 whole and partial ones through the real Python.
+- That what's moved as a signature really recurs.
 - Finding the letter that's quoted, deciding what to rescue, putting letters in order, and the letter
   and signature numbers in notes. src/main.tests checks generated correspondences, and
   test/twenty_years.py checks ten thousand letters.
