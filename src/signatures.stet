@@ -95,14 +95,16 @@ fn Candidate.is_quoted(self, voices: [Voice], passages: [Passage]) -> Bool {
 // An ending doesn't recur just by being sent again, or by being quoted in part or with changes. But
 // two messages may close in the same words and differ further up.
 fn Candidate.may_repeat(self, other: Candidate, voices: [Voice], passages: [Passage]) -> Bool {
-  letter = passages[other.start..other.end].map(each => each.words[..]).join("")
+  is_quoted = @is_quoted(voices, passages)
   ends_alike = @context == other.context
-  is_part = passages[@start..@passage + 1].all(each => find_words(letter, each.words) is not none)
-  if not @is_quoted(voices, passages) { return ends_alike and is_part }
+  if is_quoted and ends_alike { return true }
+  if not is_quoted and not ends_alike { return false }
 
-  ends_alike or is_part or passages[@start..@passage].any(each => {
-    word_count(each.words) >= distinctive_words and find_words(letter, each.words) is not none
-  })
+  letter = passages[other.start..other.end].map(each => each.words[..]).join("")
+  passages[@start..@passage + 1].all(each => find_words(letter, each.words) is not none)
+    or (is_quoted and passages[@start..@passage].any(each => {
+      word_count(each.words) >= distinctive_words and find_words(letter, each.words) is not none
+    }))
 }
 
 fn split(passage: Passage, line: Size) -> List<Passage> {
