@@ -51,5 +51,17 @@ refuses 1 "isn't an mbox file" printed --out saved
 refuses 1 "isn't a Maildir" sent/cur
 refuses 2 'MAILBOX'
 
+# `--out *.mbox` names a mailbox that isn't being read.
+cp inbox a.mbox
+cp windows b.mbox
+refuses 1 'a.mbox' --out *.mbox
+cmp a.mbox original
+
 cmp inbox original
 cmp printed saved
+
+# An earlier manuscript is replaced.
+printf 'FAMILY LETTERS\n\n0 letters.\n' > letters.txt
+"$PROGRAM" inbox sent --out letters.txt > out
+cmp printed letters.txt
+[ ! -s out ]
