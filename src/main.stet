@@ -50,6 +50,9 @@ fn refuse_to_overwrite(mailbox: cli.File, out: cli.File) {
   }
 }
 
+// These are written where they stand, even if the shell has opened them on an ordinary file.
+const streams = ["/dev/stdout", "/dev/stderr", "/dev/fd/1", "/dev/fd/2"]
+
 fn run(options: Options) {
   // It's saved only where --out says, and only if that isn't any of the mailboxes or inside one.
   claim before io.save_or_print(path, _) {
@@ -58,6 +61,20 @@ fn run(options: Options) {
         and every mailbox in options.mailboxes { refuse_to_overwrite(mailbox, out) returned _ }
     } else {
       path is none
+    }
+  }
+
+  // **Saving never replaces an ordinary file, unless it's empty or an earlier manuscript.**
+  claim before io.save_or_print(_, _) {
+    if options.out is some(out) and not streams.has(out.text()) {
+      any found: io.Stat? {
+        io.stat(out.path()) returned found
+          and if found is some(stat) and stat.kind is :file {
+            stat.size == 0 or every contents: List<u8> {
+              if io.holds(out.path().display(), contents) { contents.starts_with("FAMILY LETTERS") }
+            }
+          }
+      }
     }
   }
 
