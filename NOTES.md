@@ -28,8 +28,6 @@
 - **Should a date be doubted for being unlikely?** "On March 3 2130" is read as the year 2130, even
   in a reply from 2004, since the reply's clock may be the wrong one. Going the other way, a Date
   header of "3 Mar 2004" with no time is shown as written, but counts as uncertain and goes last.
-- **Should --out refuse to replace any mailbox?** It protects only those that are named to be read,
-  so `--out *.mbox` replaces the first of them.
 - **Should two files with one name in a Maildir folder both be read?** Python's mailbox module reads
   only one of `cur/1` and `new/1`, with no warning. They're normally copies of one message.
 
@@ -42,6 +40,7 @@
 5. No date is invented.
 6. Every letter has a source note that says where to find it in the mailbox.
 7. The mailbox is never changed.
+8. Saving never replaces an ordinary file, unless it's empty or an earlier manuscript.
 
 ## Other rules
 **Mail**
@@ -54,6 +53,10 @@
   attached message is treated as forwarded.
 - A message that's damaged or can't be decoded is still printed, and its note says so.
 - Lines of over 80 characters are wrapped, and control characters are replaced.
+
+**Saving**
+- A file is an earlier manuscript if it begins with "FAMILY LETTERS", even if it has been edited.
+- /dev/stdout and /dev/stderr count as devices, even if the shell has sent them to an ordinary file.
 
 **Dates**
 - A message's date is the day in its own Date header, which has to give a day, a month, a year and a

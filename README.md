@@ -17,6 +17,9 @@ inbox and its sent mail. Each is an mbox file or a Maildir folder. The program e
 can't read one or save the manuscript, and with 2 for a wrong command line. Ten thousand messages
 (66 MB of text) take about 12 seconds and 400 MB of memory.
 
+`--out` replaces an ordinary file only if it's empty or begins with "FAMILY LETTERS". So keep your
+own edits to a manuscript under another name.
+
 ## Reading the manuscript
 
 | You see | It means |
@@ -57,6 +60,8 @@ quotations are matched. They cover the runs that finish. src/rules.stet has thei
   (src/manuscript.stet). The proof stops at setting one paragraph or line.
 - The program saves only the file that `--out` names or links to, and only after the system has said
   that it isn't any of the mailboxes being read, or inside one (src/main.stet).
+- It saves over an ordinary file only if it found that file empty, or beginning with "FAMILY LETTERS".
+  Another program could still change the file between that look and the save.
 
 **Only tested**
 - Finding every message in a mailbox, and decoding it. The scripts in test/ generate mbox files,
@@ -75,6 +80,7 @@ quotations are matched. They cover the runs that finish. src/rules.stet has thei
   test/twenty_years.py checks ten thousand letters.
 - That a quotation with no answer is left out, and what stays above a reply's last answer. The choice
   is proved in src/answers.stet, but not its effect on the finished letter.
+- That `--out` does write new files, earlier manuscripts, devices and pipes (test/saving.py).
 - Wrapping lines, spelling out a heading's date, and the few calls that join the proved steps.
 
 **Checked at run time**

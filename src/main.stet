@@ -53,6 +53,17 @@ fn refuse_to_overwrite(mailbox: cli.File, out: cli.File) {
 // These are written where they stand, even if the shell has opened them on an ordinary file.
 const streams = ["/dev/stdout", "/dev/stderr", "/dev/fd/1", "/dev/fd/2"]
 
+fn refuse_to_replace(out: cli.File) {
+  if streams.has(out.text()) { return }
+  stat = io.stat(out.path()) else return
+  if stat.kind is not :file or stat.size == 0 { return }
+
+  start = io.open(out.path()).read_exact(0, manuscript.title.size)
+  if start is not some(bytes) or bytes != manuscript.title.bytes {
+    fail Failure { message: "--out would replace {out.text()}, which isn't an earlier manuscript" }
+  }
+}
+
 fn run(options: Options) {
   // It's saved only where --out says, and only if that isn't any of the mailboxes or inside one.
   claim before io.save_or_print(path, _) {
@@ -85,6 +96,7 @@ fn run(options: Options) {
   }
 
   text = manuscript.typeset(letters.untangle(archive.in_order()))
+  if options.out is some(out) { refuse_to_replace(out) }
   io.save_or_print(options.out?.path(), add => add(text))
 }
 

@@ -3,6 +3,9 @@ import printf
 import time
 import unicode/wrapping
 
+// Every manuscript begins with this.
+pub const title = "FAMILY LETTERS"
+
 const page_width = 72
 
 // A line of up to this many characters was probably broken by its writer, so it's left alone.
@@ -38,7 +41,7 @@ pub fn typeset(manuscript: Manuscript) -> Text {
   }
 
   letters = manuscript.letters
-  var page = "FAMILY LETTERS\n\n{letters.size.with_noun("letter", "letters")}"
+  var page = "{title}\n\n{letters.size.with_noun("letter", "letters")}"
   rescued = letters.count(letter => letter.heading.is_rescued)
   if rescued > 0 {
     page.add(", including {rescued.with_commas()} rescued from quotations")

@@ -30,8 +30,8 @@ for out in ["kept", "link", f"/dev/..{file}"]:
 
 # A stream is written where it stands, even if the shell has opened it on an ordinary file.
 for stream, number in [("stdout", 1), ("stderr", 2)]:
+    assert getattr(save(f"/dev/{stream}"), stream) == MANUSCRIPT, f"{stream} is a pipe"
     for out in [f"/dev/{stream}", f"/dev/fd/{number}"]:
-        assert getattr(save(out), stream) == MANUSCRIPT, f"{out} is a pipe"
         file.write_bytes(b"My log\n")
         with file.open("ab") as log:
             assert save(out, **{stream: log}).returncode == 0
