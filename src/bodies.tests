@@ -1,4 +1,4 @@
-import ./samples { bodies, mail, printed, quoted }
+import ./samples { bodies, farm, farm_letter, mail, margaret_wrote, printed, quoted }
 
 const questions =
   "Did you find the photographs in the attic?\n\nIs the piano still in tune after all these years?"
@@ -106,6 +106,14 @@ test "what's typed between an attribution and its marked lines is the sender's" 
     """
 
   expect bodies([mail("Mom", 1, questions), mail("Ann", 2, reply)]) == [questions, reply]
+}
+
+test "it's still the sender's when a greeting is above the attribution" {
+  news = "I am expecting a baby in October, and you are the first to know."
+  reply = mail("Ann", 4, "Hi Mom,\n\n{margaret_wrote}\n{news}\n\n{quoted(farm)}")
+  letters = printed([farm_letter(), reply])
+  expect letters.map(letter => letter.body) == [farm, "Hi Mom,\n\n{news}"]
+  expect letters[1].note == "[Source: inbox, message 4. It quotes letter 1.]"
 }
 
 test "words that pass for part of an introduction aren't lost with it" {

@@ -47,3 +47,14 @@ pub fn printed(messages: List<Message>) -> List<Printed> {
 pub fn bodies(messages: List<Message>) -> List<Text> {
   printed(messages).map(letter => letter.body)
 }
+
+// Mom's letter about the farm, which many tests reply to.
+pub const sold = "We sold the farm on Tuesday to a young couple from Ohio."
+pub const piano = "Do you want the piano? It has not been tuned since you left."
+pub const farm = "{sold}\n\n{piano}"
+pub const margaret = "Margaret Hale <mom@example.org>"
+pub const margaret_wrote = "On Wed, Mar 3, 2004 at 10:00 AM, {margaret} wrote:"
+
+pub fn farm_letter() -> Message {
+  Message { ..mail("Mom", 3, farm), sender: margaret, id: "<1@x>" }
+}
