@@ -1,3 +1,4 @@
+import ./mailboxes { Message }
 import ./samples { bodies, farm, farm_letter, mail, margaret_wrote, printed, quoted }
 
 const questions =
@@ -114,6 +115,48 @@ test "it's still the sender's when a greeting is above the attribution" {
   letters = printed([farm_letter(), reply])
   expect letters.map(letter => letter.body) == [farm, "Hi Mom,\n\n{news}"]
   expect letters[1].note == "[Source: inbox, message 4. It quotes letter 1.]"
+}
+
+table Opening | text: Str                      | is_greeting: Bool {
+  one_word    | "Mom,"                         | true
+  five_words  | "Dear Mom, Dad and Rose,"      | true
+  spaced      | "  Hi Mom,\u{a0}"              | true
+  six_words   | "Dear Mom, Dad and Aunt Rose," | false
+  no_comma    | "Hi Mom!"                      | false
+  two_lines   | "Hi Mom,\nHi Dad,"             | false
+  twice       | "Hi Mom,\n\nHi Dad,"           | false
+}
+
+// These are ways for Bob to quote a letter of Ann's that's lost.
+table Relay | introduction: Str | is_marked: Bool {
+  bare      | ""                | true
+  named     | "Ann wrote:\n"    | true
+  outlook   | "-----Original Message-----\nFrom: Ann\n\n" | false
+}
+
+test "what's typed under an attribution is the sender's just if at most a greeting is above it" {
+  opening = each(Opening.all)
+  news = "I am expecting a baby in October, and you are the first to know."
+  body = "{opening.text}{each("\n", "\n\n")}{margaret_wrote}\n{news}\n\n{quoted(farm)}"
+
+  var messages: List<Message> = if each(true, false) { [farm_letter()] } else { [] }
+  messages.push(
+    if each(true, false) {
+      mail("Ann", 4, body)
+    } else {
+      relay = each(Relay.all)
+      mail(
+        "Bob",
+        5,
+        "Well!\n\n{relay.introduction}{if relay.is_marked { quoted(body) } else { body }}",
+      )
+    }
+  )
+
+  letters = printed(messages).filter(letter => letter.body.contains(news))
+  expect letters.size == 1
+  expect letters[0].body.starts_with(opening.text) == opening.is_greeting
+  expect letters[0].heading.contains("Margaret") != opening.is_greeting
 }
 
 test "words that pass for part of an introduction aren't lost with it" {

@@ -11,6 +11,7 @@ table Scrap   | text: Str {
   almost      | "Will you come home for the whole of the Easter week next year or not?"
   first_half  | "Will you come home for the whole of the Easter week this year"
   second_half | "or not?"
+  greeting    | "Hi Mom,"
   sign_off    | "Love, Mom"
   divider     | "--"
   telephone   | "Hale 555-123-4567"
@@ -74,15 +75,17 @@ fn is_own(rows: [Row], at: Int) -> Bool {
     is_introduction(above[start].text)
       and above[start].depth == 0
       and above[start + 1].depth == 0
-      and not (start == 0 and opens_under_attribution(rows))
+      and opening_attribution(rows) != start
   }
 }
 
-// Says whether the first row is an attribution, with marked rows before the next introduction.
-fn opens_under_attribution(rows: [Row]) -> Bool {
+// Finds, among the rows that aren't blank, an attribution with at most a greeting above it, and
+// with marked rows before the next introduction.
+fn opening_attribution(rows: [Row]) -> Int? {
   filled = rows.filter(row => not row.text.is_empty())
-  next = filled[1..].first_where(row => row.depth > 0 or is_introduction(row.text))
-  filled[0].text == Scrap.attribution.text and next is some(row) and row.depth > 0
+  at = if filled[0] == Row { depth: 0, text: Scrap.greeting.text } { 1 } else { 0 }
+  next = try filled[at + 1..].first_where(row => row.depth > 0 or is_introduction(row.text))
+  if filled[at].text == Scrap.attribution.text and next.depth > 0 { at } else { none }
 }
 
 // Says whether a row may have lost a mark: it follows a long quoted row, as it did in an original.
