@@ -16,7 +16,7 @@
   a shorter copy has is printed in that reply and marked `+`, which bends rule 4.
 - **Whose are unmarked lines between an introduction and marked ones?** They may be the quoted
   letter's, or typed there by the sender. They're the sender's only under an attribution that opens
-  the letter. If "Hi Mom," comes first, they're rescued as Mom's, which bends rule 2. The reverse
+  the letter. If more than a greeting comes first, they're rescued as the quoted writer's. The reverse
   happens where marked lines come right under "Original Message" headers: any unmarked answers are
   taken for the sender's, though they may be in the quoted letter. Asking the originals would settle
   some of these, but not for a lost letter.
@@ -72,7 +72,8 @@
 - A quotation with no `>` runs to the end of the message, so whatever is typed into a lost letter's
   unmarked copy is printed as part of that letter.
 - If a letter opens with "On ..., Ann wrote:", and marked lines come before any other introduction,
-  those are the quotation. What's typed above them is the letter's own.
+  those are the quotation. What's typed above them is the letter's own. An attribution still opens
+  its letter under a greeting, which is one line of up to five words that ends in a comma.
 - Words are the same only if their case and punctuation are. Spacing, stray `>` marks and the style
   of quotation marks don't count. A paragraph is removed whole or not at all.
 - A quotation of under eight words, or an altered one, has to be from the same conversation, with

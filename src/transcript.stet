@@ -1,6 +1,6 @@
 // Works out who is speaking in each paragraph of each message.
 import ./introductions { Form, Introduction, Label }
-import ./lines { Line, is_divider, words_of }
+import ./lines { Line, is_divider, word_count, words_of }
 
 // A message's own writer, or one letter that's quoted in it. Voices are numbered as they begin, so
 // the ones that are quoted inside a voice come straight after it.
@@ -78,7 +78,9 @@ pub fn Transcript.add_message(edit self, message: Size, lines: [Line]) {
     } else {
       paragraph = paragraph_at(lines[at..])
       @passages.push(Passage(open[speaker].voice, :writing, joined(paragraph)))
-      for edit each in open[..speaker + 1] { each.has_writing = true }
+      is_greeted = open[speaker].written is :nothing and is_greeting(paragraph)
+      for edit each in open[..speaker + 1] { each.written = :more }
+      if is_greeted { open[speaker].written = :greeting }
       at += paragraph.size
     }
   }
@@ -89,16 +91,27 @@ type OpenVoice {
   voice: Size,
   depth: Size,             // the number of > marks on its lines
   forms: List<Form> = [],  // of the introductions that it has had
-  has_writing: Bool = false,
+  written: Written = :nothing,
+}
+
+// What a voice has had so far, counting all that it quotes.
+type Written = nothing | greeting | more
+
+const most_greeting_words = 5
+
+fn is_greeting(paragraph: [Line]) -> Bool {
+  [line] = paragraph else return false
+  words = words_of(line.text)
+  words.ends_with(",") and word_count(words) <= most_greeting_words
 }
 
 fn OpenVoice.awaits_headers(self) -> Bool {
-  not @has_writing and @forms.last() is some(:reply_banner | :forward_banner)
+  @written is :nothing and @forms.last() is some(:reply_banner | :forward_banner)
 }
 
 // Says whether an introduction is more of this quotation's own, and not the start of another.
 fn OpenVoice.is_described_by(self, form: Form) -> Bool {
-  if @has_writing { return false }
+  if @written is not :nothing { return false }
   match form {
     :attribution => false
     :reply_banner | :forward_banner => @forms.is_empty()
@@ -161,11 +174,14 @@ fn Transcript.introduce(
   @passages.push(Passage(quoted.voice, :introduction, joined(lines[..introduction.line_count])))
 }
 
-// Says whether nothing has come yet in a message, or in a quoted letter that was introduced.
+// Says whether a letter has had only a greeting, or nothing. In a quotation with no introduction,
+// it takes the greeting to show that this is a letter's start.
 fn is_letter_opening(open: [OpenVoice], speaker: Size) -> Bool {
-  speaker == open.size - 1
-    and not open[speaker].has_writing
-    and (speaker == 0 or not open[speaker].forms.is_empty())
+  speaker == open.size - 1 and match open[speaker].written {
+    :nothing => speaker == 0 or not open[speaker].forms.is_empty()
+    :greeting => true
+    :more => false
+  }
 }
 
 // Says whether lines with more than `depth` marks come before any other introduction.
