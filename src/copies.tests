@@ -1,5 +1,6 @@
+import arrays
 import ./mailboxes { Message }
-import ./samples { farm, farm_letter, mail, piano, printed, quoted, sold }
+import ./samples { bodies, farm, farm_letter, mail, piano, printed, quoted, sold }
 
 const ann_wrote = "On Thu, Mar 4, 2004 at 10:00 AM, Ann Hale <ann@example.org> wrote:"
 const never_liked = "I never liked that farm, to tell you the honest truth."
@@ -21,4 +22,151 @@ test "a shorter copy is rescued too, if only it has the lines that are answered"
   expect letters[2].note.ends_with(" It quotes letter 1.]")
   expect letters[3].note == "[Source: inbox, message 5. It quotes letter 2.]"
   expect letters[4].note == "[Source: inbox, message 6. It quotes letter 3.]"
+}
+
+const long_news =
+  "{sold}\n\nThey have two boys and a dog, and they mean to keep bees by the orchard."
+
+// Says which of the copies, after the fullest, are rescued with it.
+fn rescued_among(first: Str, others: [Str]) -> List<Text> {
+  var messages: List<Message> = [mail("Mom", 3, "{long_news}\n\n{piano}"), reply_with(first, 5)]
+  for at, other in others { messages.push(reply_with(other, 6 + at)) }
+  printed(messages)
+    .filter(letter => letter.title.contains("RESCUED"))[1..]
+    .map(letter => letter.body)
+}
+
+test "a copy isn't rescued for lines that it wouldn't keep" {
+  unanswered = each(
+    "{yes_please}\n\n> {piano}",
+    "{yes_please}\n\n> {piano}\n\n__________\nThe Hale family list",
+  )
+  expect rescued_among("{fullest} Write soon, all of you.", [unanswered]).is_empty()
+
+  // Under the whole of a long letter, only its questions would stay.
+  under_all = "{quoted("{long_news}\n\n{piano}")}\n\n{yes_please}"
+  expect rescued_among("> {piano}\n\n{yes_please}\n\n{all_well}", [under_all]).is_empty()
+  expect rescued_among(fullest, [under_all]).size == 1
+}
+
+test "lines that the fullest copy has, but leaves out, are still rescued with another" {
+  under_all = "{quoted("{long_news}\n\n{piano}")}\n\n{fullest}"
+  expect rescued_among(under_all, ["> {sold}\n\n{never_liked}\n\n> {piano}"])
+    == ["> {sold}\n\n{never_liked}"]
+}
+
+test "a copy isn't rescued for being cut short, or for running its paragraphs together" {
+  whole = "> {sold}\n\n{never_liked}\n\n> {piano}\n\n{yes_please}\n\n{all_well}"
+  expect rescued_among(whole, [
+    "> It has not been tuned\n> since you left.\n\nYes please, if Bob will bring it",
+    "> {sold}\n\n{never_liked}\n{yes_please}",
+  ]).is_empty()
+}
+
+test "an answer's lines may be in a copy that was rescued for words of its own" {
+  news = "Rose has lost a tooth, and she wants you to know that it did not hurt at all."
+  answered = "> {piano}\n\n{yes_please}"
+  expect rescued_among("{fullest} {all_well}", [answered, "{answered}\n\n{news}"])
+    == ["{answered}\n\n{news}"]
+}
+
+test "a reply under all of a shorter copy keeps it, as lines that were picked out" {
+  shorter = "> {piano}\n\n{yes_please}\n\n{all_well} So does the cat."
+  under = mail("Mom", 6, "{ann_wrote}\n{quoted(shorter)}\n\nGood.")
+  letters = bodies([farm_letter(), reply_with("{fullest} So does the cat.", 5), under])
+  expect letters.size == 5 and letters[4].contains("> {yes_please}")
+}
+
+// What one copy has of a question and its answer.
+type Kept = both | only_answer | only_question | neither
+
+// The date is in the copy's introduction, and `is_relayed` puts it inside another lost letter.
+data Copy { kept: [Kept; 3], is_relayed: Bool, day: ReplyDay }
+type ReplyDay = Int where 4 <= it <= 6
+type Copies = List<Copy> where it.size <= 5
+
+fn question(at: Int) -> Text {
+  "Did you see crow{at} sit on fence{at} by the barn{at} at dusk?"
+}
+
+fn answer(at: Int) -> Text {
+  "Only once, said owl{at}, when the moon{at} was over hill{at}."
+}
+
+fn Copy.text(self) -> Text {
+  var paragraphs = List<Text>()
+  for at, kept in @kept {
+    if kept is :both | :only_question { paragraphs.push("> {question(at)}") }
+    if kept is :both | :only_answer { paragraphs.push(answer(at)) }
+  }
+
+  paragraphs.join("\n\n")
+}
+
+// Lists each answer that's right under quoted lines, with those lines.
+fn exchanges_in(text: Str) -> List<(List<Text>, Text)> {
+  var exchanges = List<(List<Text>, Text)>(), lines = List<Text>()
+  for paragraph in text.split_text("\n\n") {
+    if paragraph.starts_with(">") {
+      lines.push(paragraph)
+    } else if not lines.is_empty() {
+      exchanges.push((replace(edit lines, []), paragraph))
+    }
+  }
+
+  exchanges
+}
+
+// Says whether the answer is among the letter's own paragraphs under a stretch with all the lines.
+fn shows(letter: Str, lines: [Text], answer: Str) -> Bool {
+  paragraphs = letter.split_text("\n\n").list()
+  runs = paragraphs.chunks_by(paragraph => paragraph.starts_with(">"))
+  any at in 1..runs.size {
+    runs[at].has(answer) and lines.all(line => runs[at - 1].has(line))
+  }
+}
+
+test "each answer in any copy is rescued under its lines, in no more letters than it takes" (
+  first: Copy,
+  others: Copies,
+  is_dated: Bool,
+  has_original: Bool,
+) {
+  // The fullest has every answer, and an ending that the others lack.
+  whole = Copy {
+    ..first,
+    kept: arrays.map(first.kept, kept => if kept is :both { kept } else { :only_answer }),
+  }
+
+  copies = [whole] + others
+
+  var messages = List<Message>()
+  if has_original {
+    messages.push(mail("Mom", 3, List.filled_by(3, at => question(at)).join("\n\n")))
+  }
+
+  for at, each_copy in copies {
+    text = each_copy.text() + if at == 0 { "\n\n{all_well}" } else { "" }
+    var body = "{if is_dated { ann_wrote } else { "Ann Hale wrote:" }}\n{quoted(text)}"
+    if each_copy.is_relayed { body = "Joe wrote:\n{quoted("Relay {at}.\n\n{body}")}" }
+    messages.push(mail("Bob", each_copy.day, "Reply {at}.\n\n{body}"))
+  }
+
+  rescued = printed(messages)
+    .filter(letter => letter.heading.contains("From: Ann"))
+    .map(letter => letter.body)
+  expect rescued[0].ends_with(all_well)
+
+  for each_copy in copies {
+    for (lines, answered) in exchanges_in(each_copy.text()) {
+      expect rescued.any(letter => shows(letter, lines, answered))
+    }
+  }
+
+  for at in 1..rescued.size {
+    expect rescued[at].count("owl") <= rescued[at - 1].count("owl")
+    expect exchanges_in(rescued[at]).any(((lines, answered)) => {
+      not rescued[..at].any(letter => shows(letter, lines, answered))
+    })
+  }
 }
