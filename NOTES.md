@@ -10,10 +10,6 @@
 - **Whose are the words that run into a lost letter's introduction?** In "Thanks Mom
   <mom@example.org> wrote:", the first word may be the writer's own, or part of a name like "Aunt
   Rose". With no original to tell by, it goes in the rescued letter's heading, which bends rule 2.
-- **Should the copies of a lost letter be merged?** Only the fullest is rescued. If that one dropped
-  the lines that the letter answered, and a shorter copy has them, the answers are printed without
-  them, which bends rule 3. The lines are still in their own letter. Likewise, a paragraph that only
-  a shorter copy has is printed in that reply and marked `+`, which bends rule 4.
 - **Whose are unmarked lines between an introduction and marked ones?** They may be the quoted
   letter's, or typed there by the sender. They're the sender's only under an attribution that opens
   the letter. If more than a greeting comes first, they're rescued as the quoted writer's. The reverse
@@ -41,6 +37,8 @@
 6. Every letter has a source note that says where to find it in the mailbox.
 7. The mailbox is never changed.
 8. Saving never replaces an ordinary file, unless it's empty or an earlier manuscript.
+9. If any copy of a lost letter shows an answer between quoted lines, a rescued letter shows that
+   answer under its lines.
 
 ## Other rules
 **Mail**
@@ -82,6 +80,11 @@
   note, or is in a reply to that very message.
 - The fullest copy of a lost letter is the one that's rescued: the one with the most words of its
   own, and then with the most answers under their lines.
+- Copies are never merged. A shorter one is rescued too, as its own letter, if it would keep lines
+  above an answer, and no rescued copy keeps them in the stretch above that answer. Only the lost
+  letter's own writing counts as an answer here, since anyone may have typed a `+` paragraph.
+- Rescued copies that have the same day, or none, are printed with the fuller first.
+- Otherwise a paragraph that only a shorter copy has is printed in that reply, and marked `+`.
 - An answer keeps the whole quoted stretch above it: all that's quoted from that letter since the
   answer before it.
 - A paragraph marked `+` counts as an answer, unless it's where a quotation resumes under an answer.

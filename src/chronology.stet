@@ -52,9 +52,10 @@ pub fn letters_in_order(archive: [Filed], edition: Edition) -> List<Size> {
   })
 
   // That goes by the messages, but a lost letter may have quoted an undated one sooner.
-  undated = undated_by_quoter(edition)
+  var earlier = undated_by_quoter(edition)
+  add_fuller_copies(edition, edit earlier)
   var seen = Set<Size>(), placed = Map<Size, Size>()
-  for letter in letters { place(letter, undated, edit seen, edit placed) }
+  for letter in letters { place(letter, earlier, edit seen, edit placed) }
   letters.sort_by(at => placed[at])
   letters
 }
@@ -75,18 +76,30 @@ fn undated_by_quoter(edition: Edition) -> Map<Size, List<Size>> {
   undated
 }
 
-// Adds a letter to `placed`, after any undated ones that it quotes and that aren't there yet.
+// Adds, for each shorter copy of a lost letter, the next fuller one whose date ties with its own.
+fn add_fuller_copies(edition: Edition, edit earlier: Map<Size, List<Size>>) {
+  voices = edition.ledger.voices
+  var latest = Map<(Size, Date?), Size>()
+  for shorter, fullest in edition.fullest_copies {
+    _ = latest.get_or_insert((fullest, dates.written_in(voices[fullest].label.date)), fullest)
+    tie = (fullest, dates.written_in(voices[shorter].label.date))
+    if latest.get(tie) is some(fuller) { earlier.get_or_insert(shorter, []).push(fuller) }
+    latest[tie] = shorter
+  }
+}
+
+// Adds a letter to `placed`, after any that have to be earlier and that aren't there yet.
 // `seen` ends the search if two lost letters each seem to quote the other.
 fn place(
   letter: Size,
-  undated: Map<Size, List<Size>>,
+  earlier: Map<Size, List<Size>>,
   edit seen: Set<Size>,
   edit placed: Map<Size, Size>,
 ) {
   if seen.has(letter) { return }
   seen.add(letter)
-  if undated.get(letter) is some(quoted) {
-    for each in quoted { place(each, undated, edit seen, edit placed) }
+  if earlier.get(letter) is some(letters) {
+    for each in letters { place(each, earlier, edit seen, edit placed) }
   }
 
   placed[letter] = placed.size

@@ -80,7 +80,7 @@ test "a reply under all of a shorter copy keeps it, as lines that were picked ou
 // What one copy has of a question and its answer.
 type Kept = both | only_answer | only_question | neither
 
-// The date is in the copy's introduction, and `is_relayed` puts it inside another lost letter.
+// `day` is that of the reply that it's in, and `is_relayed` puts it inside another lost letter.
 data Copy { kept: [Kept; 3], is_relayed: Bool, day: ReplyDay }
 type ReplyDay = Int where 4 <= it <= 6
 type Copies = List<Copy> where it.size <= 5
@@ -152,9 +152,10 @@ test "each answer in any copy is rescued under its lines, in no more letters tha
     messages.push(mail("Bob", each_copy.day, "Reply {at}.\n\n{body}"))
   }
 
+  // If Mom's letter is lost as well, a question that its rescued copy lacks is marked +.
   rescued = printed(messages)
     .filter(letter => letter.heading.contains("From: Ann"))
-    .map(letter => letter.body)
+    .map(letter => if has_original { letter.body } else { letter.body.replace("+ ", "> ") })
   expect rescued[0].ends_with(all_well)
 
   for each_copy in copies {

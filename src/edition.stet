@@ -1,9 +1,11 @@
 // Decides what each voice is, and takes the repeated passages out through the ledger.
 import ./archive { Filed }
+import ./copies { Dialogue }
 import ./identity { Identity }
 import ./ledger { Ledger, Place }
 import ./lines { lines_of, word_count }
 import ./rewrapping { EarlierWriting }
+import ./selection
 import ./signatures
 import ./sources { Match, Quotation, Sources }
 import ./transcript { Transcript, Voice, is_within }
@@ -18,6 +20,8 @@ pub type Edition {
   pub readonly ledger: Ledger,
   pub readonly standings: List<Standing>,
   writing: List<List<Size>>,  // each voice's paragraphs
+  // For each shorter copy of a lost letter that's rescued too, the fullest. Fuller ones come first.
+  pub readonly fullest_copies: Map<Size, Size>,
 }
   claim @standings.size == @ledger.voices.size and @writing.size == @ledger.voices.size
 
@@ -88,7 +92,7 @@ fn Edition.undecided(take transcript: Transcript) -> Edition {
 
   standings =
     transcript.voices.map(voice => if voice.level == 0 { Standing.message } else { :wordless })
-  Edition { ledger: Ledger(transcript), standings, writing }
+  Edition { ledger: Ledger(transcript), standings, writing, fullest_copies: Map() }
 }
 
 fn Edition.print_messages(edit self, archive: [Filed], edit sources: Sources) {
@@ -108,7 +112,8 @@ fn Edition.print(edit self, voice: Size, id: Text?, identity: Identity, edit sou
 }
 
 // The fullest copy of a lost letter goes first, so that it's the one that's rescued, and the others
-// repeat it. Of two with as many words, that's the one that still has the lines that it answers.
+// repeat it. Of two with as many words, that's the one that still has the lines that it answers. A
+// later one is rescued too if its answers would otherwise lose their lines.
 fn Edition.match_or_rescue(edit self, archive: [Filed], edit sources: Sources) {
   var quotations = List<Size>()
   for voice, quoted in @ledger.voices {
@@ -125,14 +130,75 @@ fn Edition.match_or_rescue(edit self, archive: [Filed], edit sources: Sources) {
     }
 
     quotation = @quotation(archive, voice)
+    identity = copy quotation.identity
     if sources.identify(quotation) is some(found) {
-      @standings[voice] = :repeats(found)
-    } else {
-      identity = copy quotation.identity
-      @print(voice, none, identity, edit sources)
-      @standings[voice] = :rescued
+      if not @adds_answered_lines(archive, sources, voice, found.voice) {
+        @standings[voice] = :repeats(found)
+        continue
+      }
+
+      @fullest_copies[voice] = @fullest_copy(found.voice)
     }
+
+    @print(voice, none, identity, edit sources)
+    @standings[voice] = :rescued
   }
+}
+
+fn Edition.fullest_copy(self, letter: Size) -> Size { @fullest_copies.get(letter) else letter }
+
+// Says whether a copy of a lost letter would keep lines above an answer that no rescued copy does.
+fn Edition.adds_answered_lines(
+  self,
+  archive: [Filed],
+  sources: Sources,
+  voice: Size,
+  original: Size,
+) -> Bool {
+  if @standings[original] is not :rescued { return false }
+  dialogue = @dialogue(archive, sources, voice)
+  if not dialogue.has_answers() { return false }
+
+  fullest = @fullest_copy(original)
+  var rescued = Set.of([fullest])
+  for shorter, its_fullest in @fullest_copies {
+    if its_fullest == fullest { rescued.add(shorter) }
+  }
+
+  // A copy with many words of its own is rescued as if it were another letter.
+  rescued.extend(
+    sources.sharing_words(@quotation(archive, voice)).filter(at => @standings[at] is :rescued)
+  )
+  dialogue.adds_to(rescued.map(letter => @dialogue(archive, sources, letter)))
+}
+
+// Works out what a quotation shows as a rescued letter, going by the letters that are known so far.
+fn Edition.dialogue(self, archive: [Filed], sources: Sources, voice: Size) -> Dialogue {
+  shown = selection.paragraphs_if_rescued(self, voice, @passages_within(voice), quoted => {
+    quotation = @quotation(archive, quoted)
+    found = sources.identify(quotation) else return @is_all_of_a_long_letter(quoted, quoted)
+    @is_all_of_a_long_letter(quoted, found.voice)
+      and sources.locate(found, quotation.paragraphs).all(place => place is not none)
+  })
+
+  Dialogue(voice, @ledger.passages, shown)
+}
+
+// Lists the passages of a voice and of all that it quotes.
+fn Edition.passages_within(self, voice: Size) -> List<Size> {
+  voices = @ledger.voices
+  var end = voice + 1
+  while voices.get(end) is some(next) and next.level > voices[voice].level { end += 1 }
+
+  passages = @ledger.passages
+  first = passages.partition_point(each => voices[each.voice].message < voices[voice].message)
+  var inside = List<Size>()
+  for at in first..passages.size {
+    if passages[at].voice >= end { break }
+    if passages[at].voice >= voice { inside.push(at) }
+  }
+
+  inside
 }
 
 // Counts the paragraphs that are right under something that this voice quotes.
@@ -311,13 +377,19 @@ const long_letter_words = 25
 
 // Says whether a quotation is all of a long letter, and not lines that someone picked out.
 pub fn Edition.is_long_and_whole(self, voice: Size) -> Bool {
-  original = if @standings[voice] is :repeats(found) { found.voice } else { voice }
+  :repeats(found) = @standings[voice] else return @is_all_of_a_long_letter(voice, voice)
+  @is_all_of_a_long_letter(voice, found.voice)
+    and @writing[voice].all(at => not @ledger.is_printed(at))
+}
+
+// This goes by length alone.
+fn Edition.is_all_of_a_long_letter(self, voice: Size, original: Size) -> Bool {
+  whole = @fullest_copy(original)
 
   // One paragraph of a lost letter was probably picked out.
-  if @standings[original] is :rescued and @writing[original].size == 1 { return false }
+  if @standings[whole] is not :message and @writing[whole].size == 1 { return false }
   size = @word_count(voice)
-  is_unchanged = voice == original or @writing[voice].all(at => not @ledger.is_printed(at))
-  size >= long_letter_words and size >= @word_count(original) and is_unchanged
+  size >= long_letter_words and size >= @word_count(whole)
 }
 
 fn Edition.word_count(self, voice: Size) -> Int {

@@ -27,6 +27,29 @@ pub fn shown_passages(edition: Edition, letter: Size, inside: [Size]) -> Set<Siz
   shown
 }
 
+// Lists a quotation's own writing, and the lines that would stay above it if it were rescued.
+// `is_whole` stands in for `Edition.is_long_and_whole`, since no quotation has been removed yet.
+pub fn paragraphs_if_rescued(
+  edition: Edition,
+  voice: Size,
+  inside: [Size],
+  is_whole: fn(Size) -> Bool,
+) -> List<Size> {
+  paragraphs = paragraphs_among(edition, voice, inside)
+  own = paragraphs.filter(at => edition.ledger.passages[at].voice == voice)
+
+  // Most letters are written above all that they quote.
+  if paragraphs.first_items(own.size) == own { return own }
+
+  var shown = Set.of(own)
+  parts = parts_of(edition, voice, paragraphs, shown, is_whole)
+  for index, is_answered in answers.answered(parts) {
+    if is_answered { shown.add(paragraphs[index]) }
+  }
+
+  paragraphs.filter(at => shown.has(at))
+}
+
 fn answered_passages(
   edition: Edition,
   letter: Size,
@@ -41,7 +64,7 @@ fn answered_passages(
   }
 
   spec passages = edition.ledger.passages
-  parts = parts_of(edition, letter, paragraphs, printed)
+  parts = parts_of(edition, letter, paragraphs, printed, voice => edition.is_long_and_whole(voice))
   kept = answers.answered(parts)
 
   // The three passages have the same order among the parts, where the claims of `answered` apply.
@@ -91,8 +114,9 @@ spec fn are_paragraphs(edition: Edition, letter: Int, paragraphs: [Size]) -> Boo
 
 // A quoted signature counts as quoted lines, and the letter's own doesn't count as an answer.
 fn paragraphs_among(edition: Edition, letter: Size, inside: [Size]) -> List<Size> {
-  proved require edition.lists(letter, inside, edition.ledger.passages.size)
-  claim are_paragraphs(edition, letter, result)
+  claim if edition.lists(letter, inside, edition.ledger.passages.size) {
+    are_paragraphs(edition, letter, result)
+  }
 
   passages = edition.ledger.passages
   inside.filter(at => match passages[at].role {
@@ -139,7 +163,13 @@ spec fn is_between_quotations(
 }
 
 // Describes the paragraphs for `answers.answered`, as far as any footer.
-fn parts_of(edition: Edition, letter: Size, paragraphs: [Size], printed: Set<Size>) -> List<Part> {
+fn parts_of(
+  edition: Edition,
+  letter: Size,
+  paragraphs: [Size],
+  printed: Set<Size>,
+  is_whole: fn(Size) -> Bool,
+) -> List<Part> {
   proved require every at in paragraphs {
     edition.ledger.passages.get(at) is some(passage)
       and (passage.voice != letter or passage.role is :writing)
@@ -171,7 +201,7 @@ fn parts_of(edition: Edition, letter: Size, paragraphs: [Size], printed: Set<Siz
     }
   }
 
-  var parts = List<Part>(), is_whole = Map<Size, Bool>()
+  var parts = List<Part>(), known_whole = Map<Size, Bool>()
   for index, at in paragraphs[..end] {
     invariant parts.size == index
     invariant every done, part in parts {
@@ -185,7 +215,7 @@ fn parts_of(edition: Edition, letter: Size, paragraphs: [Size], printed: Set<Siz
       quoted_by: edition.ledger.voices[voice].parent,
       is_answer: is_new[index],
       is_background: not passage.words.has('?')
-        and is_whole.get_or_insert_by(voice, () => edition.is_long_and_whole(voice)),
+        and known_whole.get_or_insert_by(voice, () => is_whole(voice)),
       is_signature: passage.role is :signature,
       is_introduced: edition.ledger.passages.get(at - 1)?.role is some(:introduction),
     })

@@ -78,8 +78,9 @@ pub fn Sources.add(
 
 // Returns none if the quotation seems to be of a letter that isn't printed.
 pub fn Sources.identify(self, quotation: Quotation) -> Match? {
-  source =
-    try (@exact_source(quotation) else @altered_source(quotation) else @scattered_source(quotation))
+  source = try (@likeliest(quotation, @exact_sources(quotation))
+    else @altered_source(quotation)
+    else @scattered_source(quotation))
   Match {
     source,
     voice: @sources[source].voice,
@@ -88,14 +89,25 @@ pub fn Sources.identify(self, quotation: Quotation) -> Match? {
   }
 }
 
-fn Sources.exact_source(self, quotation: Quotation) -> Size? {
+// Lists the voices of the letters that have all of a quotation, or a distinctive paragraph of it.
+pub fn Sources.sharing_words(self, quotation: Quotation) -> List<Size> {
+  var sharing = @exact_sources(quotation)
+  for words in quotation.paragraphs {
+    if word_count(words) < distinctive_words { continue }
+    sharing.append(@exact_sources(Quotation { ..quotation, paragraphs: [words] }))
+  }
+
+  sharing.map(at => @sources[at].voice)
+}
+
+fn Sources.exact_sources(self, quotation: Quotation) -> List<Size> {
   is_distinctive = quotation.paragraphs.sum(words => word_count(words)) >= distinctive_words
   candidates = @phrases.candidates(quotation.paragraphs) else @conversation(quotation)
-  @likeliest(quotation, candidates.filter(at => {
+  candidates.filter(at => {
     source = @sources[at]
     source.offsets_in_order(quotation.paragraphs) is not none
       and (is_distinctive or source.is_related(quotation))
-  }))
+  })
 }
 
 // Finds a letter that was changed as it was quoted, or had answers typed into it.
