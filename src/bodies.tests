@@ -85,6 +85,25 @@ test "an introduction that names someone else is kept" {
     == "Look.\n\nJoe wrote:\n\n[Quotation: see letter 1.]"
 }
 
+fn reply_to_farm(introduction: Str) -> Text {
+  bodies([farm_letter(), mail("Ann", 4, "Yes.\n\n{introduction}\n{quoted(farm)}")])[1]
+}
+
+const outlook_headers = "Sent: Wednesday, March 03, 2004 10:00 AM\nTo: Bob\nSubject: Farm"
+
+test "a nickname doesn't keep an introduction, unless it could be the sender's own words" {
+  expect reply_to_farm(
+    each(
+      "On Wed, Mar 3, 2004 at 10:00 AM, Mom <mom@example.org> wrote:",
+      "-----Original Message-----\nFrom: Grandma Hale [mailto:mom@example.org]\n{outlook_headers}",
+      "--- Mom <mom@example.org> wrote:",
+    )
+  ) == "Yes."
+
+  expect reply_to_farm("Thanks Mom <mom@example.org> wrote:")
+    == "Yes.\n\nThanks Mom <mom@example.org> wrote:\n\n[Quotation: see letter 1.]"
+}
+
 test "writing the same words again doesn't make them a quotation" {
   expect reply_to_questions(questions) == questions
 }
