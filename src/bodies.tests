@@ -104,6 +104,47 @@ test "a nickname doesn't keep an introduction, unless it could be the sender's o
     == "Yes.\n\nThanks Mom <mom@example.org> wrote:\n\n[Quotation: see letter 1.]"
 }
 
+// The writer goes where the * is.
+table Frame   | text: Str                                    | sets_off_name: Bool {
+  dated       | "On Wed, Mar 3, 2004 at 10:00 AM, * wrote:"  | true
+  wrapped     | "On Wed, Mar 3, 2004 at 10:00 AM,\n* wrote:" | true
+  dashed      | "--- * wrote:"                               | true
+  dashed_date | "--- On Wed, 3/3/04, * wrote:"               | true
+  headers     | "From: *\n{outlook_headers}"                 | true
+  bare        | "* wrote:"                                   | false
+  bullet      | "- * wrote:"                                 | false
+}
+
+table Writer    | text: Str                                    | is_nickname: Bool {
+  one_word      | "Mom <mom@example.org>"                      | true
+  three_words   | "Grandma Peggy O'Hara <MOM@example.org>"     | true
+  in_quotes     | "\"Hale, Grandma\" [mailto:mom@example.org]" | true
+  no_space      | "Mom<mom@example.org>"                       | true
+  four_words    | "Dear Old Grandma Hale <mom@example.org>"    | false
+  no_address    | "Grandma Hale"                               | false
+  other_address | "Mom <rose@example.org>"                     | false
+  more_after    | "Mom <mom@example.org> THANKS"               | false
+}
+
+test "an unfamiliar name goes just if it's short, is set off, and has the sender's address" {
+  (frame, writer) = (each(Frame.all), each(Writer.all))
+  introduction = frame.text.replace("*", writer.text)
+  expect reply_to_farm(introduction)
+    == if frame.sets_off_name and writer.is_nickname {
+      "Yes."
+    } else {
+      "Yes.\n\n{introduction}\n\n[Quotation: see letter 1.]"
+    }
+}
+
+test "an introduction with a nickname still stays for any other reason" {
+  mom = "Mom <mom@example.org>"
+  expect reply_to_farm("On 1 March 2004, {mom} wrote:").contains(mom)
+  expect reply_to_farm("--- {mom} wrote:\n> Do you want the piano?\nYes.").contains(mom)
+  expect reply_to_farm("Thanks {mom} wrote:\n{quoted("From: {mom}\n{outlook_headers}")}")
+    .contains("Thanks")
+}
+
 test "writing the same words again doesn't make them a quotation" {
   expect reply_to_questions(questions) == questions
 }
