@@ -1,6 +1,9 @@
 # Notes
 
 ## Open questions
+- **Should a nickname go after a date that has neither a year nor a closing comma?** Today it keeps
+  its introduction. No mail program writes such a date, and in "At 10:30 tonight Mom
+  <mom@example.org> wrote:" the sender's own words would be lost, against rule 2.
 - **Is a changed paragraph under a quoted signature an answer to it?** A program can't tell it from
   an answer that was typed into the quotation, so it's taken as one. The signature then stays if
   quoted lines follow, even when the rest of the reply is all above or all below the quotation.
@@ -19,8 +22,6 @@
 - **Should a `>` always mark a quotation?** Someone's own ">>> BRING A DISH <<<" is rescued as a
   letter. And in an mbox file, ">From there" is read as an escaped "From there", so a quoted line
   that begins that way, with no space after its mark, may pass for the sender's.
-- **Should a nickname keep an introduction?** "Mom <margaret@example.org>" has a word that "Margaret
-  Hale" lacks, so it stays in the reply. Leaving it out is tidier, but can lose a sender's word.
 - **Should a date be doubted for being unlikely?** "On March 3 2130" is read as the year 2130, even
   in a reply from 2004, since the reply's clock may be the wrong one. Going the other way, a Date
   header of "3 Mar 2004" with no time is shown as written, but counts as uncertain and goes last.
@@ -97,6 +98,8 @@
 - An introduction stays if quoted lines stay under it, if it has no letter under it, or if it gives
   a writer, a word of a name or a date that the matching letter doesn't. In a reply to that very
   message, a name of one word such as "Dad" doesn't count.
+- Nor does a name of up to three words count, if it comes right after the date, two or more opening
+  dashes or "From:", and is followed only by the address of the matching letter's sender.
 - A reply that's all under a whole letter of 25 words or more keeps only that letter's questions.
 - A line that lost its `>` in rewrapping rejoins its quotation if the original shows that it
   belongs. With no original, it does only if that happens in mid-sentence twice in the message.

@@ -108,6 +108,9 @@ test "a nickname doesn't keep an introduction, unless it could be the sender's o
 table Frame   | text: Str                                    | sets_off_name: Bool {
   dated       | "On Wed, Mar 3, 2004 at 10:00 AM, * wrote:"  | true
   wrapped     | "On Wed, Mar 3, 2004 at 10:00 AM,\n* wrote:" | true
+  no_comma    | "On Wed, Mar 3, 2004 at 10:00 AM * wrote:"   | true
+  no_year     | "On Wednesday, * wrote:"                     | true
+  typed_time  | "At 10:30 * wrote:"                          | false
   dashed      | "--- * wrote:"                               | true
   dashed_date | "--- On Wed, 3/3/04, * wrote:"               | true
   headers     | "From: *\n{outlook_headers}"                 | true

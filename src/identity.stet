@@ -8,6 +8,7 @@ import ./mailboxes { Message }
 pub type Identity {
   address: Text,  // This and the name are empty if they're unknown.
   name: List<Text>,
+  may_be_nickname: Bool = false,  // The name looks like one from an address book.
   pub readonly day: time.Date?,
   date_as_written: Text,
   pub readonly topic: Text,  // the subject, without "Re:"
@@ -20,7 +21,19 @@ pub fn Identity.of_message(message: Message) -> Identity {
 // A quotation shares the topic of the message that it's in, unless it has its own subject.
 pub fn Identity.of_quotation(label: Label, carrier: Message) -> Identity {
   subject = if label.subject.is_empty() { carrier.subject } else { label.subject }
-  identity(label.writer, dates.written_in(label.date), label.date, subject)
+  Identity {
+    ..identity(label.writer, dates.written_in(label.date), label.date, subject),
+    may_be_nickname: label.is_writer_set_off and is_short_name_and_address(label.writer),
+  }
+}
+
+const most_nickname_words = 3
+const word_ends = ascii_set(" \t<>[]")
+
+fn is_short_name_and_address(writer: Str) -> Bool {
+  words = writer.split_in(word_ends).filter(word => not word.is_empty() and word != "mailto:")
+  address = words.find_where(word => word.has('@')) else return false
+  address <= most_nickname_words and words[address..].all(word => word.has('@'))
 }
 
 const address_ends = ascii_set(" <>[]():\"',")
@@ -69,6 +82,7 @@ fn Identity.adds_a_date(self, other: Identity) -> Bool {
 
 // In "Thanks Mom wrote:", a word of the name may be the sender's own. In "Dad wrote:" none can be.
 fn Identity.adds_to_the_name(self, other: Identity) -> Bool {
+  if @may_be_nickname and @address == other.address { return false }
   (@name.size > 1 or not @address.is_empty()) and @name.any(word => not other.name.has(word))
 }
 

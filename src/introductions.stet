@@ -4,7 +4,13 @@ import ./dates
 import ./lines { Line, narrowest_wrap }
 
 // What an introduction says about the quoted letter, as it's written. Any of it may be empty.
-pub data Label { writer: Text = "", date: Text = "", recipients: Text = "", subject: Text = "" }
+pub data Label {
+  writer: Text = "",
+  date: Text = "",
+  recipients: Text = "",
+  subject: Text = "",
+  is_writer_set_off: Bool = false,  // A date, dashes or "From:" shows where the name begins.
+}
 
 pub type Form =
   | attribution     // On 3 March 2004, Ann wrote:
@@ -61,6 +67,7 @@ fn headers(lines: [Line], is_under_banner: Bool) -> Introduction? {
     date: fields.get(:date) else "",
     recipients: [Field.to, :cc].filter_map(field => fields.get(field)).join(", "),
     subject: fields.get(:subject) else "",
+    is_writer_set_off: true,
   }
 
   // An invitation may have a From and a Date of its own, so without a banner it takes more.
@@ -96,7 +103,8 @@ fn attribution(lines: [Line]) -> Introduction? {
   if wrapped.any(line => line.is_blank() or line.depth != lines[0].depth) { return none }
 
   text = wrapped.map(line => line.text.trim()).join(" ").replace("< ", "<")
-  label = try attribution_label(text.trim_start_chars(banner_trim))
+  label =
+    try attribution_label(text.trim_start_chars(banner_trim), has_dashes: text.starts_with("--"))
 
   // The last line of someone's own writing, such as "On 9 May at the station", mustn't be taken for
   // the start of one. A mail program puts a time or a comma there.
@@ -110,7 +118,7 @@ fn attribution(lines: [Line]) -> Introduction? {
   Introduction { form: :attribution, label, line_count: last + 1 }
 }
 
-fn attribution_label(text: Str) -> Label? {
+fn attribution_label(text: Str, has_dashes: Bool = false) -> Label? {
   subject = try (text.strip_suffix(" wrote:") else text.strip_suffix(" writes:"))
   dated = subject.strip_prefix("On ")
     else subject.strip_prefix("At ")
@@ -121,13 +129,16 @@ fn attribution_label(text: Str) -> Label? {
   if not is_name(name) or (dated is not none and date_size == 0) { return none }
 
   writer = name.join(" ")
+  date = words[..date_size].join(" ")
   Label {
     writer: if ["you", "i", "he", "she", "they"].has(writer.lower_ascii()) {
       ""
     } else {
       writer.trim_suffix(",")
     },
-    date: words[..date_size].join(" ").trim_suffix(","),
+    date: date.trim_suffix(","),
+    // "At 10:30 tonight" may be someone's own words. A mail program's date has a year or a comma.
+    is_writer_set_off: has_dashes or has_year(date) or date.ends_with(","),
   }
 }
 

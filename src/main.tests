@@ -276,6 +276,13 @@ test "what's typed beside an introduction is in each letter that has it" (
   is_date = words[0] is :on | :at and words[1..].all(word => word is not :name | :thanks | :plain)
   if is_date and slip is :before_name | :before_word | :before_domain { return }
 
+  // In "On 9 May, Thanks Mom <mom@example.org> wrote:", a name of up to three words is a nickname.
+  if words[0] is :on | :at and words.find_where(word => word is :month) is some(month) {
+    is_dated = words[1..month].all(word => word is not :name | :thanks | :plain)
+    name_size = words.size - month - 1 + if slip is :before_name { 1 } else { 0 }
+    if is_dated and name_size <= 3 and slip is :before_name | :before_domain { return }
+  }
+
   own = words.map(word => word.text).join(" ")
   original = Message { ..mail("Mom", 1, story(0)), id: "<1@example.org>" }
   references: List<Text> = if has_references { [original.id] } else { [] }

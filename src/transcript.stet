@@ -169,8 +169,14 @@ fn Transcript.introduce(
   is_above_marks = depth_below(lines, introduction) is some(below) and below > depth
   if (is_above_marks or is_typed_under) and not has_own_marks { quoted.depth = depth + 1 }
 
+  // Headers replace an attribution's label, but don't vouch for the words in it.
+  var label = introduction.label
+  if quoted.forms.has(:attribution) and not @voices[quoted.voice].label.is_writer_set_off {
+    label.is_writer_set_off = false
+  }
+
   quoted.forms.push(introduction.form)
-  @voices[quoted.voice].label = introduction.label
+  @voices[quoted.voice].label = label
   @passages.push(Passage(quoted.voice, :introduction, joined(lines[..introduction.line_count])))
 }
 
