@@ -87,6 +87,14 @@ test "a forwarded letter takes its heading from its own headers" {
     == "Letter 1 (RESCUED): Saturday, 1 May 1999\nFrom: Ann\nTo: Mom\nSubject: A girl"
 }
 
+test "a lost letter's writer may have a full stop in their name" {
+  (dashes, writer) = each(("", "Wm. Hale"), ("--- ", `"Prof. M. Hale" <mom@example.org>`))
+  letters = printed([mail("Ann", 4, "Good for you.\n\n{dashes}{writer} wrote:\n> {samples.sold}")])
+  expect letters.map(letter => letter.body) == [samples.sold, "Good for you."]
+  expect letters[0].heading == "Letter 1 (RESCUED): Undated\nFrom: {writer}"
+  expect letters[0].note.contains("It was introduced as \"{dashes}{writer} wrote:\".")
+}
+
 test "a short lost letter isn't mistaken for someone else's same words" {
   expect bodies([
     mail("Bob", 1, "Happy birthday!"),
