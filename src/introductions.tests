@@ -29,6 +29,30 @@ test "a name may have titles, initials or a few words in lower case" {
   expect found("On 3 March 2004, {name} wrote:") == "1|{name}|3 March 2004||"
 }
 
+// The name goes where the * is.
+const frames = ["* wrote:", "--- * <a@x.org> wrote:", "On 3 March 2004, *<a@x.org> wrote:"]
+const quotes = [(`"`, `"`), ("'", "'"), ("“", "”"), ("‘", "’")]
+
+fn is_read_whole(name: Str, frame: Str) -> Bool {
+  found(frame.replace("*", name)).starts_with("1|{name}")
+}
+
+test "a shortened first name doesn't end a sentence" {
+  short = each("Wm.", "Chas.", "Geo.", "Jas.", "Robt.", "Thos.")
+  name = each("* Hale", "Mrs. * Hale", "* F. Hale", "Ann and * Hale").replace("*", short)
+  expect is_read_whole(name, each(frames))
+}
+
+test "a full stop ends a sentence just if it's outside a name's quotation marks" {
+  (open, close) = each(quotes)
+  frame = each(frames)
+  inside = each("(Prof. M. Hale)", "(Hale, Marg. Ann)", "Ann (Gov. Jr.) Hale", "(Maj. O'Hara)")
+  expect is_read_whole(inside.replace("(", open).replace(")", close), frame)
+
+  outside = each("Done. (Ann Hale)", "(Ann) Agreed. (Bob)", "(Done. Ann O'Hara", "(Yes! Ann)")
+  expect found(frame.replace("*", outside.replace("(", open).replace(")", close))) == "none"
+}
+
 test "a writer may be called June" {
   expect found("On 2004-03-14 10:00 AM, June Hale wrote:") == "1|June Hale|2004-03-14 10:00 AM||"
 }
