@@ -95,6 +95,8 @@
 - A line isn't an introduction if a sentence runs into its name, as in "Not me. Ann wrote:". It's
   printed as writing. One that's wrapped needs a time or a comma in its first line, and a year if
   its last line is an introduction by itself.
+- A full stop doesn't end a sentence there if it's inside a name's quotation marks, or belongs to a
+  title, an initial, or Wm., Chas., Geo., Jas., Robt. or Thos.
 - An introduction stays if quoted lines stay under it, if it has no letter under it, or if it gives
   a writer, a word of a name or a date that the matching letter doesn't. In a reply to that very
   message, a name of one word such as "Dad" doesn't count.

@@ -190,14 +190,17 @@ const titles = [
   "mr", "mrs", "ms", "dr", "prof", "rev", "fr", "st", "jr", "sr", "capt", "lt", "col", "sgt",
 ]
 
+const short_names = ["wm", "chas", "geo", "jas", "robt", "thos"]
+
 const pronouns = ["we", "you", "they", "it"]
 
 // Tells a name from the end of someone's sentence, as in "after the war your father wrote:".
 fn is_name(words: [Str]) -> Bool {
   if words.is_empty() or words.size > 8 { return false }
-  leading = words[..words.size - 1]
-  if leading.any(word => ends_a_sentence(word) or word == "I" or pronouns.has(word.lower_ascii())) {
-    return false
+  for at, word in words[..words.size - 1] {
+    if ends_a_sentence(words, at) or word == "I" or pronouns.has(word.lower_ascii()) {
+      return false
+    }
   }
 
   words.size == 1 or words[words.size - 1].has('@') or words.all(word => {
@@ -205,10 +208,26 @@ fn is_name(words: [Str]) -> Bool {
   })
 }
 
-// A title doesn't, and nor do initials such as "J." or "J.R.".
-fn ends_a_sentence(word: Str) -> Bool {
+// The full stop of a title or a shortened name doesn't, nor one inside quotation marks, and nor do
+// initials such as "J." or "J.R.".
+fn ends_a_sentence(words: [Str], at: Size) -> Bool {
+  word = words[at]
   stem = word.strip_suffix(".") else return word.ends_with("!") or word.ends_with("?")
-  not titles.has(stem.lower_ascii()) and (stem.cut_last('.').1 else stem).char_count() != 1
+  is_shortened = titles.has(stem.lower_ascii()) or short_names.has(stem.lower_ascii())
+  is_initial = (stem.cut_last('.').1 else stem).char_count() == 1
+  not (is_shortened or is_initial or is_in_quotes(words, at))
+}
+
+const quotation_marks = [("\"", "\""), ("'", "'"), ("“", "”"), ("‘", "’")]
+
+// Says whether quotation marks open by the word at `at`, and close after it.
+fn is_in_quotes(words: [Str], at: Size) -> Bool {
+  quotation_marks.any(((open, close)) => {
+    first = words[..at + 1].find_last_where(word => word.starts_with(open)) else return false
+    words[first..].find_where(word => word.cut('<').0.trim_suffix(",").ends_with(close))
+        is some(more)
+      and first + more > at
+  })
 }
 
 // Finds 2004 or 3/1/04.
