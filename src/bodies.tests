@@ -222,6 +222,13 @@ test "what's typed under an attribution is the sender's just if at most a greeti
   expect letters[0].heading.contains("Margaret") != opening.is_greeting
 }
 
+test "an iPhone's attribution is inside the marks, and adds none to its lines" {
+  answers = "> {samples.sold}\n\nGood for you.\n\n> {samples.piano}\n\nYes please."
+  letters = printed([farm_letter(), mail("Ann", 4, "> {margaret_wrote}\n>\n{answers}")])
+  expect letters.map(letter => letter.body) == [farm, "{margaret_wrote}\n\n{answers}"]
+  expect letters[1].note == "[Source: inbox, message 4. It quotes letter 1.]"
+}
+
 test "words that pass for part of an introduction aren't lost with it" {
   (own, introduction) = each(
     ("The baby is a girl", "* Mom <mom@example.org> wrote:"),
