@@ -45,13 +45,16 @@ fn target_of(turns: [Turn], at: Size) -> Size? {
   if at == 0 or turns[at].style is :fresh { none } else { Int(turns[at].replies_to) % at }
 }
 
-fn correspondence(turns: [Turn]) -> List<Message> {
+// `on_iphone` lists the turns whose attribution is inside the marks.
+fn correspondence(turns: [Turn], on_iphone: [Size] = [], has_times: Bool = false) -> List<Message> {
   var messages = List<Message>()
   for at, turn in turns {
     var body = "{question(at)}\n\n{story(at)}\n\n-- \nThe Hales, Springfield"
     if target_of(turns, at) is some(target) {
       earlier = messages[target]
-      attribution = "On {target + 1} March 2004, {earlier.sender} wrote:"
+      time = if has_times or turn.style is :under_attribution { " at 9:05" } else { "" }
+      label = "On {target + 1} March 2004{time}, {earlier.sender} wrote:"
+      attribution = if on_iphone.has(at) { "> {label}\n>" } else { label }
       headers = "From: {earlier.sender}\nSent: {target + 1} March 2004\nSubject: News"
       body = match turn.style {
         :outlook => "{body}\n\n-----Original Message-----\n{headers}\n\n{earlier.body}"
@@ -63,8 +66,7 @@ fn correspondence(turns: [Turn]) -> List<Message> {
           "",
           body,
         ].join("\n")
-        :under_attribution =>
-          "{attribution.replace(",", " at 9:05,")}\n{body}\n\n{quoted(earlier.body, turn.width)}"
+        :under_attribution => "{attribution}\n{body}\n\n{quoted(earlier.body, turn.width)}"
         else => "{body}\n\n{attribution}\n{quoted(earlier.body, turn.width)}"
       }
     }
@@ -73,6 +75,15 @@ fn correspondence(turns: [Turn]) -> List<Message> {
   }
 
   messages
+}
+
+fn kept_of(messages: [Message], turns: [Turn]) -> List<Message> {
+  var kept = List<Message>()
+  for at, turn in turns {
+    if not turn.is_lost { kept.push(messages[at]) }
+  }
+
+  kept
 }
 
 // Says whether a message's writing is in the mailbox, in itself or in a reply.
@@ -84,9 +95,9 @@ fn survives(messages: [Message], turns: [Turn], at: Size) -> Bool {
 
 test "a correspondence comes out as each surviving letter, once and in order" (turns: Turns) {
   messages = correspondence(turns)
-  var kept = List<Message>(), surviving = List<Size>()
-  for at, turn in turns {
-    if not turn.is_lost { kept.push(messages[at]) }
+  kept = kept_of(messages, turns)
+  var surviving = List<Size>()
+  for at in 0..turns.size {
     if survives(messages, turns, at) { surviving.push(at) }
   }
 
@@ -145,6 +156,22 @@ test "a lost letter with no date comes before every reply to it" (
       expect letter < reply
     }
   }
+}
+
+test "a correspondence reads the same whichever attributions are inside the marks" (
+  turns: Turns,
+  is_inside: [Bool; 10],
+) {
+  // NOTES.md gives the marks right under Outlook's headers to the letter that those introduce.
+  on_iphone = List.filled_by(turns.size, at => Size(at)).filter(at => {
+    is_inside[at]
+      and (turns[at].style is :above or not any reply in 0..turns.size {
+        turns[reply].style is :outlook and target_of(turns, reply) == at
+      })
+  })
+
+  expect manuscript_of(kept_of(correspondence(turns, on_iphone, has_times: true), turns))
+    == manuscript_of(kept_of(correspondence(turns, has_times: true), turns))
 }
 
 const long_news = "We have finally agreed to sell the house on Alder Street.\n"

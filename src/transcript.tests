@@ -70,6 +70,22 @@ test "above unmarked lines, only a mail program's attribution begins a quotation
   expect speakers("Grandpa wrote:\n\na") == ["0/0 : Grandpa wrote:", "0/0 : a"]
 }
 
+const at_nine = "On 3 March 2004 at 9:05,"
+
+test "each attribution that begins an iPhone's marks introduces a letter of its own" {
+  expect speakers("> {at_nine} Mom wrote:\n> a\nyes\n> {at_nine} Bob wrote:\n> b")
+    == ["1/1 Mom: a", "0/0 : yes", "2/1 Bob: b"]
+}
+
+test "any other attribution inside the marks is the quoted letter's own" {
+  expect speakers("> {at_nine} Mom wrote:\n>> a\n> b") == ["2/2 Mom: a", "1/1 : b"]
+  expect speakers("Ann wrote:\n> {at_nine} Mom wrote:\n> a") == ["2/2 Mom: a"]
+  expect speakers("Ann wrote:\n> a\nyes\n> {at_nine} Mom wrote:\n> b")
+    == ["1/1 Ann: a", "0/0 : yes", "2/2 Mom: b"]
+  expect speakers("> {at_nine} Ann wrote:\n> a\n> {at_nine} Mom wrote:\n> b")
+    == ["1/1 Ann: a", "2/2 Mom: b"]
+}
+
 table Piece   | text: Str {
   prose       | "Some words."
   divider     | "--"
