@@ -73,6 +73,10 @@
 - If a letter opens with "On ..., Ann wrote:", and marked lines come before any other introduction,
   those are the quotation. What's typed above them is the letter's own. An attribution still opens
   its letter under a greeting, which is one line of up to five words that ends in a comma.
+- An attribution inside the marks, as an iPhone writes it, reads as if it were above them. It has to
+  give a time, or a date and an address, and be the first line of a quotation that has no other
+  introduction. If the next marked line is deeper and isn't another such attribution, it's the quoted
+  letter's own.
 - Words are the same only if their case and punctuation are. Spacing, stray `>` marks and the style
   of quotation marks don't count. A paragraph is removed whole or not at all.
 - A quotation of under eight words, or an altered one, has to be from the same conversation, with

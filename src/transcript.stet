@@ -63,14 +63,24 @@ pub fn Transcript.add_message(edit self, message: Size, lines: [Line]) {
   var open: List<OpenVoice> = [OpenVoice { voice: @voices.size, depth: 0 }]
   @voices.push(Voice { message })
 
-  var at: Size = 0
+  var at: Size = 0, depth_above: Size = 0
   while at < lines.size {
     if lines[at].is_blank() {
       at += 1
       continue
     }
 
-    speaker = @speaker_at(edit open, lines[at].depth)
+    depth = lines[at].depth
+    begins_marks = depth > replace(edit depth_above, depth)
+    if begins_marks
+        and may_begin_a_quotation(open, depth)
+        and attribution_inside_marks(lines[at..]) is some(attribution) {
+      @introduce_from_inside(edit open, attribution, lines[at..])
+      at += attribution.line_count
+      continue
+    }
+
+    speaker = @speaker_at(edit open, depth)
     is_under_banner = open[speaker].awaits_headers()
     if introduction_at(lines[at..], is_under_banner) is some(introduction) {
       @introduce(edit open, speaker, introduction, lines[at..])
@@ -92,6 +102,7 @@ type OpenVoice {
   depth: Size,             // the number of > marks on its lines
   forms: List<Form> = [],  // of the introductions that it has had
   written: Written = :nothing,
+  is_introduced_inside: Bool = false,  // Its attribution has its own marks, as on an iPhone.
 }
 
 // What a voice has had so far, counting all that it quotes.
@@ -168,7 +179,31 @@ fn Transcript.introduce(
   has_own_marks = is_marked or (introduction.form is :headers and quoted.forms.has(:forward_banner))
   is_above_marks = depth_below(lines, introduction) is some(below) and below > depth
   if (is_above_marks or is_typed_under) and not has_own_marks { quoted.depth = depth + 1 }
+  @describe(edit quoted, introduction, lines)
+}
 
+fn Transcript.introduce_from_inside(
+  edit self,
+  edit open: List<OpenVoice>,
+  attribution: Introduction,
+  lines: [Line],
+) {
+  depth = lines[0].depth
+  speaker = @speaker_at(edit open, depth - 1)
+  open.truncate(speaker + 1)
+  @open_voice(edit open, depth)
+
+  edit quoted = open[open.size - 1]
+  quoted.is_introduced_inside = true
+  @describe(edit quoted, attribution, lines)
+}
+
+fn Transcript.describe(
+  edit self,
+  edit quoted: OpenVoice,
+  introduction: Introduction,
+  lines: [Line],
+) {
   // Headers replace an attribution's label, but don't vouch for the words in it.
   var label = introduction.label
   if quoted.forms.has(:attribution) and not @voices[quoted.voice].label.is_writer_set_off {
@@ -178,6 +213,31 @@ fn Transcript.introduce(
   quoted.forms.push(introduction.form)
   @voices[quoted.voice].label = label
   @passages.push(Passage(quoted.voice, :introduction, joined(lines[..introduction.line_count])))
+}
+
+// Marks that begin again are normally more of the same letter. But a mail program that put one
+// attribution inside them will put the next one there too.
+fn may_begin_a_quotation(open: [OpenVoice], depth: Size) -> Bool {
+  marked = open.first_where(each => each.depth == depth) else return true
+  marked.is_introduced_inside and marked.written is :more
+}
+
+// Returns the attribution that the lines begin with, if it introduces lines that have its own
+// marks. Above deeper ones it's the quoted letter's, unless they begin with another such.
+fn attribution_inside_marks(lines: [Line]) -> Introduction? {
+  introduction = try introductions.at_start(lines, is_under_banner: false)
+  depth = lines[0].depth
+  rest = lines[introduction.line_count..]
+  if introduction.form is not :attribution
+      or not is_surely_automatic(introduction)
+      or not has_marks_ahead(rest, depth - 1) {
+    return none
+  }
+
+  marked = rest[try rest.find_where(line => not line.is_blank() and line.depth >= depth)..]
+  is_its_own = marked[0].depth == depth
+    or (marked[0].depth == depth + 1 and attribution_inside_marks(marked) is not none)
+  if is_its_own { introduction } else { none }
 }
 
 // Says whether a letter has had only a greeting, or nothing. In a quotation with no introduction,
@@ -206,19 +266,21 @@ fn introduction_at(lines: [Line], is_under_banner: Bool) -> Introduction? {
   introduction = try introductions.at_start(lines, is_under_banner)
   if introduction.form is :headers { return introduction }
 
-  // Above lines with no marks, "Grandpa wrote:" may be the writer's own, but not with a time of
-  // day.
-  label = introduction.label
-  is_surely_automatic = introduction.form is not :attribution
-    or label.date.has(':')
-    or (label.writer.has('@') and not label.date.is_empty())
-
   below = try depth_below(lines, introduction)
-  if below > lines[0].depth or (below == lines[0].depth and is_surely_automatic) {
+  if below > lines[0].depth or (below == lines[0].depth and is_surely_automatic(introduction)) {
     introduction
   } else {
     none
   }
+}
+
+// Above lines with no more marks, "Grandpa wrote:" may be the writer's own, but not with a time of
+// day.
+fn is_surely_automatic(introduction: Introduction) -> Bool {
+  label = introduction.label
+  introduction.form is not :attribution
+    or label.date.has(':')
+    or (label.writer.has('@') and not label.date.is_empty())
 }
 
 // Looks past the headers that go with a reply's banner.
