@@ -229,6 +229,13 @@ test "an iPhone's attribution is inside the marks, and adds none to its lines" {
   expect letters[1].note == "[Source: inbox, message 4. It quotes letter 1.]"
 }
 
+test "someone's own arrows aren't quotation marks" {
+  picnic = "The picnic is on Sunday, at the lake behind the mill.\n\n>>> BRING A DISH <<<\n\nSee you there."
+  ann_wrote = "On Thu, Mar 4, 2004 at 10:00 AM, Ann <ann@example.org> wrote:"
+  reply = "I will bring beans.\n\n{ann_wrote}\n{quoted(picnic)}"
+  expect bodies([mail("Ann", 4, picnic), mail("Bob", 5, reply)]) == [picnic, "I will bring beans."]
+}
+
 test "words that pass for part of an introduction aren't lost with it" {
   (own, introduction) = each(
     ("The baby is a girl", "* Mom <mom@example.org> wrote:"),
