@@ -1,8 +1,31 @@
 test line_of {
-  "  a verse " => Line { depth: 0, text: "  a verse" }
-  "> > a"      => Line { depth: 2, text: "a" }
-  " >>>a > b"  => Line { depth: 3, text: "a > b" }
-  ">\u{a0}"    => Line { depth: 1, text: "" }
+  "  a verse "      => Line { depth: 0, text: "  a verse" }
+  "> > a"           => Line { depth: 2, text: "a" }
+  " >>>a > b"       => Line { depth: 3, text: "a > b" }
+  ">\u{a0}"         => Line { depth: 1, text: "" }
+  "  >>> a <<<"     => Line { depth: 0, text: "  >>> a <<<" }
+  ">>> a <<<\u{a0}" => Line { depth: 0, text: ">>> a <<<\u{a0}" }
+  "> > > a <<<"     => Line { depth: 3, text: "a <<<" }
+}
+
+type Count = Int where 0 <= it <= 6
+type SomeCount = Int where 1 <= it <= 6
+
+test "arrows are writing just if three or more end the line, and as many stand before its words" (
+  opening: SomeCount,
+  closing: Count,
+) {
+  (marks, depth) = each(("", 0), ("> ", 1), ("> > ", 2), (">>> ", 3))
+  gap = each("", " ")
+  rest = "{gap}BRING A DISH{gap}{"<".repeat(closing)}".trim_end()
+
+  line = line_of("{marks}{">".repeat(opening)}{rest}{each("", "  ")}")
+  expect line
+    == if 3 <= closing <= opening {
+      Line { depth: depth + opening - closing, text: ">".repeat(closing) + rest }
+    } else {
+      Line { depth: depth + opening, text: rest.trim_start() }
+    }
 }
 
 test words_of {

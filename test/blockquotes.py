@@ -25,3 +25,11 @@ manuscript = subprocess.run([os.environ["PROGRAM"], "styles.mbox"], check=True, 
 for number, style in enumerate(styles):
     bars = [True, *(DECLARATIONS[each] for each in style if DECLARATIONS[each] is not None)]
     assert (f"\n> Line {number}?\n" in manuscript) == bars[-1], f"the style {style} was misread"
+
+# A blockquote's marks are never taken for the arrows in ">>> BRING A DISH <<<".
+with open("arrows.mbox", "w") as mbox:
+    mbox.write("From ann Wed Mar  3 10:00:00 2004\nContent-Type: text/html\n\n&gt;&gt;&gt; MINE &lt;&lt;&lt;")
+    mbox.write(f"{'<blockquote>' * 3}Theirs &lt;&lt;&lt;{'</blockquote>' * 3}Yes.\n")
+
+manuscript = subprocess.run([os.environ["PROGRAM"], "arrows.mbox"], check=True, stdout=subprocess.PIPE, text=True).stdout
+assert "\n>>> MINE <<<\n\n> > > Theirs <<<\n\nYes.\n" in manuscript, manuscript
