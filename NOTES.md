@@ -19,9 +19,9 @@
   happens where marked lines come right under "Original Message" headers: any unmarked answers are
   taken for the sender's, though they may be in the quoted letter. Asking the originals would settle
   some of these, but not for a lost letter.
-- **Should a `>` always mark a quotation?** Someone's own ">>> BRING A DISH <<<" is rescued as a
-  letter. And in an mbox file, ">From there" is read as an escaped "From there", so a quoted line
-  that begins that way, with no space after its mark, may pass for the sender's.
+- **Should a `>` always mark a quotation?** In an mbox file, ">From there" is read as an escaped
+  "From there", so a quoted line that begins that way, with no space after its mark, may pass for
+  the sender's.
 - **Should a date be doubted for being unlikely?** "On March 3 2130" is read as the year 2130, even
   in a reply from 2004, since the reply's clock may be the wrong one. Going the other way, a Date
   header of "3 Mar 2004" with no time is shown as written, but counts as uncertain and goes last.
@@ -68,6 +68,8 @@
 **Quotations**
 - A quotation is marked by `>`, by HTML's blockquote, or by a mail program's English introduction.
   Anything else is the sender's own writing, as is a blockquote whose left border is turned off.
+- If a line ends with three or more `<`, and at least that many `>` stand together just before its
+  words, the last that many are writing, as in ">>> BRING A DISH <<<". Any others are marks.
 - A quotation with no `>` runs to the end of the message, so whatever is typed into a lost letter's
   unmarked copy is printed as part of that letter.
 - If a letter opens with "On ..., Ann wrote:", and marked lines come before any other introduction,

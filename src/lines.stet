@@ -1,4 +1,5 @@
 // Splits mail into lines and words.
+import unicode
 
 // No mail program wraps at fewer columns than this.
 pub const narrowest_wrap = 60
@@ -11,17 +12,27 @@ pub fn Line.is_blank(self) -> Bool { @text.is_empty() }
 pub fn lines_of(body: Str) -> List<Line> { body.lines().map(text => line_of(text)) }
 
 fn line_of(text: Str) -> Line {
-  var rest = text, depth: Size = 0
-  while rest.trim_start().strip_prefix(">") is some(unmarked) {
-    rest = unmarked
-    depth += 1
-  }
-
+  marks = marks_of(text)
+  depth = marks.bytes.count(byte => byte == '>')
+  var rest = text[marks.size..]
   if depth > 0 { rest = rest.trim_prefix(" ") }
   Line {
     depth,
     text: if rest.chars.all(c => is_gap(c) or c == '>') { "" } else { rest.trim_end() },
   }
+}
+
+const marks_and_spaces = ascii_set_where(byte => byte == '>' or byte.is_space())
+const fewest_arrows = 3
+
+// Returns the start of a line, as far as its last quotation mark. The arrows in
+// ">>> BRING A DISH <<<" aren't marks.
+fn marks_of(text: Str) -> Str {
+  marks = text[..text.skip(0, marks_and_spaces)].trim_end()
+  written = unicode.trim(text)
+  arrows = written.size - written.trim_end_chars("<").size
+  if arrows < fewest_arrows { return marks }
+  marks.strip_suffix(">".repeat(arrows))?.trim_end() else marks
 }
 
 // Returns the form in which text is compared: each word, with one space before it. This leaves out

@@ -60,7 +60,7 @@ fn body_in_format(index: Int) -> Text {
 
 test "HTML becomes plain text, with its quotations marked" {
   expect body_in_format(0)
-    == "Fish & chips.\n\nLove,\nAnn\n\nA verse.\n\n> Lunch?\n> \n>> Hungry.\n>> "
+    == "Fish & chips.\n\nLove,\nAnn\n\nA verse.\n\n> Lunch?\n> \n> > Hungry.\n> > "
 }
 
 test "Outlook's blockquote is a quotation, though it has a border on only one side" {

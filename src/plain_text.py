@@ -65,7 +65,8 @@ class HtmlReader(HTMLParser):
         text = "".join(self.pieces)
         text = text.rstrip() if self.is_preformatted else " ".join(text.split())
         if text or even_if_blank and self.lines and self.lines[-1].strip("> "):
-            self.lines.append(marked(sum(self.blockquotes), text))
+            # The marks are spaced, so that they can't pass for the arrows in ">>> BRING A DISH <<<".
+            self.lines.append("> " * sum(self.blockquotes) + text)
         self.pieces = []
 
     def break_at(self, tag):
