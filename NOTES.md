@@ -4,29 +4,6 @@
 - **Should a nickname go after a date that has neither a year nor a closing comma?** Today it keeps
   its introduction. No mail program writes such a date, and in "At 10:30 tonight Mom
   <mom@example.org> wrote:" the sender's own words would be lost, against rule 2.
-- **Is a changed paragraph under a quoted signature an answer to it?** A program can't tell it from
-  an answer that was typed into the quotation, so it's taken as one. The signature then stays if
-  quoted lines follow, even when the rest of the reply is all above or all below the quotation.
-- **Should a piece of a quoted signature be treated as a signature?** An answer may cut a signature
-  in two, or part an address block from its letter. A piece that doesn't look like a signature by
-  itself is printed and marked `+`, so nothing is lost.
-- **Whose are the words that run into a lost letter's introduction?** In "Thanks Mom
-  <mom@example.org> wrote:", the first word may be the writer's own, or part of a name like "Aunt
-  Rose". With no original to tell by, it goes in the rescued letter's heading, which bends rule 2.
-- **Whose are unmarked lines between an introduction and marked ones?** They may be the quoted
-  letter's, or typed there by the sender. They're the sender's only under an attribution that opens
-  the letter. If more than a greeting comes first, they're rescued as the quoted writer's. The reverse
-  happens where marked lines come right under "Original Message" headers: any unmarked answers are
-  taken for the sender's, though they may be in the quoted letter. Asking the originals would settle
-  some of these, but not for a lost letter.
-- **Should a `>` always mark a quotation?** In an mbox file, ">From there" is read as an escaped
-  "From there", so a quoted line that begins that way, with no space after its mark, may pass for
-  the sender's.
-- **Should a date be doubted for being unlikely?** "On March 3 2130" is read as the year 2130, even
-  in a reply from 2004, since the reply's clock may be the wrong one. Going the other way, a Date
-  header of "3 Mar 2004" with no time is shown as written, but counts as uncertain and goes last.
-- **Should two files with one name in a Maildir folder both be read?** Python's mailbox module reads
-  only one of `cur/1` and `new/1`, with no warning. They're normally copies of one message.
 
 ## Rules that must always hold
 1. Quoted text is removed only when the same words are printed elsewhere in the manuscript.
@@ -48,6 +25,8 @@
 - A Maildir is read with all the folders of mail inside it, at any depth.
 - In an mbox file, a line that begins with "From " starts a message only if it's a sender and a date,
   or is some other envelope line above a message's headers. Otherwise it's part of the letter.
+- In an mbox file, ">From there" is an escaped "From there", and not a quoted line.
+- Of two files with one name in a Maildir folder, such as `cur/1` and `new/1`, only one is read.
 - Plain text is preferred to HTML and enriched text. Attachments are named and not printed, but an
   attached message is treated as forwarded.
 - A message that's damaged or can't be decoded is still printed, and its note says so.
@@ -60,6 +39,8 @@
 **Dates**
 - A message's date is the day in its own Date header, which has to give a day, a month, a year and a
   time. A two-digit year counts only if it comes before the time, and 69 to 99 are in the 1900s.
+- A Date header with no time, such as "3 Mar 2004", is shown as written, and counts as uncertain.
+- A year isn't doubted for being unlikely, so "On March 3 2130" is in 2130 even in a reply from 2004.
 - Messages are sorted by the moment of sending, and undated ones go last.
 - A rescued letter's date needs a four-digit year. With none, the letter goes just before the first
   one that quotes it, and its heading shows whatever was written.
@@ -75,6 +56,8 @@
 - If a letter opens with "On ..., Ann wrote:", and marked lines come before any other introduction,
   those are the quotation. What's typed above them is the letter's own. An attribution still opens
   its letter under a greeting, which is one line of up to five words that ends in a comma.
+- Under any other introduction, unmarked lines above marked ones are the quoted letter's. If marked
+  lines come right under "Original Message" headers, unmarked ones after them are the sender's.
 - An attribution inside the marks, as an iPhone writes it, reads as if it were above them. It has to
   give a time, or a date and an address, and be the first line of a quotation that has no other
   introduction. If the next marked line is deeper and isn't another such attribution, it's the quoted
@@ -103,6 +86,8 @@
   its last line is an introduction by itself.
 - A full stop doesn't end a sentence there if it's inside a name's quotation marks, or belongs to a
   title, an initial, or Wm., Chas., Geo., Jas., Robt. or Thos.
+- Any other words that run into a lost letter's introduction, as in "Thanks Mom <mom@example.org>
+  wrote:", are taken for part of the name, and go in the rescued letter's heading.
 - An introduction stays if quoted lines stay under it, if it has no letter under it, or if it gives
   a writer, a word of a name or a date that the matching letter doesn't. In a reply to that very
   message, a name of one word such as "Dad" doesn't count.
@@ -126,5 +111,8 @@
 - A quoted signature stays, with its `>` marks and all its paragraphs, when an answer is right under
   it and more quoted lines follow. Anywhere else it's left out, with no mark. Either way it's listed
   once at the end, and the reply's source note doesn't mention it.
+- A changed paragraph under a quoted signature is an answer to it.
+- A piece of a quoted signature that doesn't look like a signature by itself is printed, and marked
+  `+`.
 - A footer that begins with `--` or a rule isn't an answer, if it's under the last quoted line or
   among the signatures that end a quotation.

@@ -24,7 +24,7 @@ own edits to a manuscript under another name.
 
 | You see | It means |
 |-|-|
-| `Letter 3 (RESCUED)` | The letter was found only as a quotation. It may be only part of the original. |
+| `Letter 3 (RESCUED)` | The letter was found only as a quotation. It may be only part of the original. A shorter copy is printed too if only that one shows what an answer was to. |
 | `Undated`, `Date uncertain ("3/4/05")` | The mail gives no date, or one that could be read in more than one way. |
 | `> Do you want the piano?` | These are quoted lines that the letter answers. |
 | `+ YES` | This was inside a quotation, but isn't in the quoted letter. Someone typed it in or changed it. |
@@ -32,6 +32,35 @@ own edits to a manuscript under another name.
 | `Left out: signature 1` | The signature is listed once, at the end of the manuscript. |
 
 NOTES.md has the finer rules.
+
+## Where words can be misplaced or left out
+
+Mail doesn't always show who wrote what. Before you quote someone in these cases, look at the message
+that the source note names.
+
+Words can be left out:
+- If two files in one Maildir folder have the same name, such as `cur/1` and `new/1`, only one is
+  read, with no warning. They're normally copies of one message.
+- A word or two typed into the name in "On 3 March 2004, Mom <mom@example.org> wrote:" passes for
+  part of a nickname, and goes with that line. So does a date that's typed before "Mom wrote:".
+
+Words can be printed under the wrong name, or in the wrong letter:
+- A reply typed between "On ..., Mom wrote:" and her `>` lines is taken for Mom's, if more than a
+  greeting is above that line. So is one typed between "Original Message" headers and `>` lines.
+- If `>` lines come right under "Original Message" headers, the answers between them are taken for
+  the sender's, though they may belong to the quoted letter.
+- Whatever is typed into a lost letter's copy that has no `>` marks is printed as part of that letter.
+- Words that run into a lost letter's introduction, like the "Thanks" in "Thanks Mom
+  <mom@example.org> wrote:", end up in the rescued letter's From line.
+- Copies of a lost letter aren't merged. A paragraph that only a shorter copy has is printed in the
+  reply that quotes it, marked `+`, unless that copy is rescued too.
+- In an mbox file, a quoted line that begins ">From ", with no space after the mark, passes for the
+  sender's own. So does a line quoted with ">>>" that happens to end in "<<<".
+- A piece of a quoted signature, or a changed paragraph under one, is marked `+` as if someone had
+  typed it there.
+
+A letter can be out of order. A mistyped year such as 2130 is believed, and a message whose Date has
+no time goes at the end.
 
 ## How sure it is
 
@@ -60,15 +89,16 @@ quotations are matched. They cover the runs that finish. src/rules.stet has thei
   (src/manuscript.stet). The proof stops at setting one paragraph or line.
 - The program saves only the file that `--out` names or links to, and only after the system has said
   that it isn't any of the mailboxes being read, or inside one (src/main.stet).
-- It saves over an ordinary file only if it found that file empty, or beginning with "FAMILY LETTERS".
-  Another program could still change the file between that look and the save.
+- It replaces an ordinary file only if it found that file empty, or beginning with "FAMILY LETTERS".
+  Another program could still change the file between that look and the save. /dev/stdout and
+  /dev/stderr are written wherever the shell has sent them.
 
 **Only tested**
 - Finding every message in a mailbox, and decoding it. The scripts in test/ generate mbox files,
   Maildirs, trees of MIME parts and blockquotes for the real Python.
 - Splitting text into words and numbers, and dividing it into paragraphs.
-- That an introduction is left out only if it says no more than a heading does. The proofs would let
-  any of them go, along with words that were mistaken for one.
+- That an introduction is left out only if it says no more than a heading does, apart from a
+  nickname. The proofs would let any of them go, along with words that were mistaken for one.
 - Telling writing, quotations, introductions and signatures apart, and so whose a paragraph is and
   which letter an introduction belongs to. src/jumbles.tests checks rules 1 to 6 of NOTES.md on
   generated jumbles of lines, and counts every copy of a sender's own.
@@ -78,6 +108,8 @@ quotations are matched. They cover the runs that finish. src/rules.stet has thei
 - Finding the letter that's quoted, deciding what to rescue, putting letters in order, and the letter
   and signature numbers in notes. src/main.tests checks generated correspondences, and
   test/twenty_years.py checks ten thousand letters.
+- That an answer in any copy of a lost letter is rescued under its lines. src/copies.tests generates
+  sets of copies. The proofs cover only the copies that were chosen for rescue.
 - That a quotation with no answer is left out, and what stays above a reply's last answer. The choice
   is proved in src/answers.stet, but not its effect on the finished letter.
 - That `--out` does write new files, earlier manuscripts, devices and pipes (test/saving.py).
