@@ -1,4 +1,3 @@
-import arrays
 import ./mailboxes { Message }
 import ./samples { bodies, farm, farm_letter, mail, piano, printed, quoted, sold }
 
@@ -133,9 +132,9 @@ test "each answer in any copy is rescued under its lines, in no more letters tha
   has_original: Bool,
 ) {
   // The fullest has every answer, and an ending that the others lack.
-  whole = Copy {
-    ..first,
-    kept: arrays.map(first.kept, kept => if kept is :both { kept } else { :only_answer }),
+  var whole = first
+  for edit kept in whole.kept {
+    if kept is not :both { kept = :only_answer }
   }
 
   copies = [whole] + others
