@@ -1,12 +1,12 @@
 # Notes
 
 ## Open questions
-- **Should a nickname go after a date that has neither a year nor a closing comma?** Today it keeps
-  its introduction. No mail program writes such a date, and in "At 10:30 tonight Mom
-  <mom@example.org> wrote:" the sender's own words would be lost, against rule 2.
+- **Should a lost letter bring in a shorter copy that no printed letter quotes?** Today it does, as
+  background, if that copy has lines above an answer. Otherwise the answer would be printed without
+  them, against rule 9. But the copy may come from an outsider's message.
 
 ## Rules that must always hold
-1. Quoted text is removed only when the same words are printed elsewhere in the manuscript.
+1. Quoted text is removed only when the same words are printed elsewhere in this same manuscript.
 2. What someone wrote in their own message stays in their letter, apart from a recurring signature.
 3. An answer written between quoted lines keeps the lines it answers in the finished manuscript,
    whether or not any of those lines is a recurring signature.
@@ -17,6 +17,11 @@
 8. Saving never replaces an ordinary file, unless it's empty or an earlier manuscript.
 9. If any copy of a lost letter shows an answer between quoted lines, a rescued letter shows that
    answer under its lines.
+10. Every chosen letter is printed, and any other printed letter is labeled as background. With
+    neither `--family` nor `--years`, every letter is chosen. Rules 2, 3, 4 and 9 don't ask for a
+    letter that's neither chosen nor background.
+11. Choosing never changes a letter's text. Apart from letter numbers, it reads as in the full
+    manuscript.
 
 ## Other rules
 **Mail**
@@ -35,6 +40,28 @@
 **Saving**
 - A file is an earlier manuscript if it begins with "FAMILY LETTERS", even if it has been edited.
 - /dev/stdout and /dev/stderr count as devices, even if the shell has sent them to an ordinary file.
+- A list of people isn't a manuscript, so `--people --out` doesn't replace an earlier list.
+
+**People**
+- An address has one `@`, with something on each side, and no spaces, brackets, double quotation
+  marks, commas, colons or semicolons. So "Ann Hale" and "undisclosed-recipients:;" have none.
+- If a name looks like an address, the one in `<>` or `[]` after it is the address.
+- In "ann@example.org (Ann Hale)", the words in parentheses are the name.
+- In "Hale, Bob <bob@example.org>", "Hale" is part of the name in a From line, in a name that the
+  message's header encodes, and in a list with semicolons between its addresses. Anywhere else it may
+  be another recipient, so it stays in the heading.
+- If a message has two To headers, or two From or Cc, only the first is read.
+- `--people` counts a message once for an address, however often it has it or is kept. The name is
+  from the last message, in the manuscript's order, in which that sender gave one.
+- A family list is UTF-8, with or without a byte-order mark. One with no addresses chooses nothing.
+
+**Choosing**
+- A year in `--years` has exactly four digits.
+- A list's names don't reach source notes, or introductions that stay in a letter.
+- A lost letter's fullest copy brings in its shorter rescued copies as background. Any other copy
+  brings in those that keep lines above one of its answers, where it doesn't print them itself.
+- An introduction that was left out as a repetition brings in the first letter that has it, unless a
+  printed letter has it too.
 
 **Dates**
 - A message's date is the day in its own Date header, which has to give a day, a month, a year and a
@@ -92,7 +119,8 @@
   a writer, a word of a name or a date that the matching letter doesn't. In a reply to that very
   message, a name of one word such as "Dad" doesn't count.
 - Nor does a name of up to three words count, if it comes right after the date, two or more opening
-  dashes or "From:", and is followed only by the address of the matching letter's sender.
+  dashes or "From:", and is followed only by the address of the matching letter's sender. That date
+  has to have a year or end in a comma, so "At 10:30 tonight Mom <mom@example.org> wrote:" stays.
 - A reply that's all under a whole letter of 25 words or more keeps only that letter's questions.
 - A line that lost its `>` in rewrapping rejoins its quotation if the original shows that it
   belongs. With no original, it does only if that happens in mid-sentence twice in the message.
