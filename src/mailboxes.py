@@ -27,6 +27,8 @@ HEADERS = re.compile(rb"(?:[!-9;-~]+:.*\n(?:[ \t].*\n)*)*")
 MAIL_HEADER = re.compile(rb"(?im)^(?:from|received|return-path|message-id|mime-version|content-type|x-[\w-]+):")
 ESCAPED_FROM = re.compile(rb"^>(>*From )", re.MULTILINE)
 MESSAGE_ID = re.compile(r"<[^<>\s]+>")
+ENCODED_WORD = r"=\?[^?\s]+\?[bBqQ]\?[^?]*\?="
+ENCODED_WORDS = re.compile(rf"{ENCODED_WORD}(?:\s+{ENCODED_WORD})*")
 
 # A piece of a message's text: its own writing, or a message that's attached to it.
 Section = collections.namedtuple("Section", "text is_forwarded")
@@ -135,6 +137,7 @@ def decode_message(place, raw):
         references=MESSAGE_ID.findall(headers.get("references", "") + headers.get("in-reply-to", "")),
         sender=headers.get("from", ""),
         recipients=", ".join(headers[name] for name in ("to", "cc") if headers.get(name)),
+        names_with_commas=names_with_commas(message),
         subject=headers.get("subject", ""),
         date_header=headers.get("date", ""),
         sent=parse_date(headers.get("date", "")),
@@ -168,8 +171,15 @@ def decode_header(value, damage):
         )
 
     text = decode_text(value.encode("utf-8", "surrogateescape"), None, damage)
-    encoded_word = r"=\?[^?\s]+\?[bBqQ]\?[^?]*\?="
-    return " ".join(re.sub(rf"{encoded_word}(?:\s+{encoded_word})*", decode_words, text).split())
+    return " ".join(ENCODED_WORDS.sub(decode_words, text).split())
+
+
+def names_with_commas(message):
+    """Lists the recipients' encoded names that have a comma, which would pass for a separator once decoded."""
+    headers = {name.lower(): value for name, value in reversed(list(message.raw_items()))}
+    encoded = [words for name in ("to", "cc") for words in ENCODED_WORDS.findall(headers.get(name, ""))]
+    names = [decode_header(words, set()) for words in encoded]
+    return [name for name in names if "," in name]
 
 
 def decode_text(data, charset, damage):

@@ -14,6 +14,7 @@ pub data Message {
   references: List<Text> = [],  // the ids of the messages that this one follows
   sender: Text = "",
   recipients: Text = "",
+  names_with_commas: List<Text> = [],  // recipients that were encoded, and so needed no quotes
   subject: Text = "",
   date_header: Text = "",
   sent: Sent? = none,

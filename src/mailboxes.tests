@@ -102,3 +102,9 @@ test "a message that makes the parser raise an error is kept as it was stored" {
     },
   ]
 }
+
+test "a comma in an encoded name can be told from one between recipients" {
+  message = messages_in(grants.readable("testdata/names.mbox"))[0]
+  expect message.recipients == "Grandma, Hale, Renée <renee@example.org>, Zoë <zoe@example.org>"
+  expect message.names_with_commas == ["Hale, Renée"]
+}
