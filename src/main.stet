@@ -1,4 +1,4 @@
-// untangle MAILBOX... [--out FILE]
+// untangle MAILBOX... [--people] [--out FILE]
 import cli
 import file_details
 import grants
@@ -8,11 +8,13 @@ import ./archive { Archive }
 import ./letters
 import ./mailboxes { Mailboxes, Message }
 import ./manuscript
+import ./people
 
 // Turns family email into a dated manuscript of letters, without the repeated quotations.
 data Options {
   mailboxes: MailboxList,  // mbox files or Maildir folders
-  out: cli.File?,          // save the manuscript here, instead of printing it
+  people: Bool,            // list every address, in place of the manuscript
+  out: cli.File?,          // save the manuscript or the list here, instead of printing it
 }
 
 type MailboxList = List<cli.File> where it.size > 0, "name at least one mailbox"
@@ -95,7 +97,8 @@ fn run(options: Options) {
     archive.add(mailbox.text(), read_mailbox(mailbox))
   }
 
-  text = manuscript.typeset(letters.untangle(archive.in_order()))
+  mail = archive.in_order()
+  text = if options.people { people.list(mail) } else { manuscript.typeset(letters.untangle(mail)) }
   if options.out is some(out) { refuse_to_replace(out) }
   io.save_or_print(options.out?.path(), add => add(text))
 }

@@ -1,18 +1,18 @@
 // Builds messages and manuscripts for the tests.
 import time
-import ./archive { Archive }
+import ./archive { Archive, Filed }
 import ./letters
 import ./mailboxes { Message, Sent }
 import ./manuscript
 
-// A message that was sent at noon on a day in March 2004.
-pub fn mail(sender: Str, day: Int, body: Str, subject: Str = "News") -> Message {
-  date = time.Date.of(2004, 3, day) else panic("March has no such day")
+// A message that was sent at noon on a day in March.
+pub fn mail(sender: Str, day: Int, body: Str, subject: Str = "News", year: Int = 2004) -> Message {
+  date = time.Date.of(year, 3, day) else panic("March has no such day")
   Message {
     place: "message {day}",
     sender: "{sender} <{sender.lower_ascii()}@example.org>",
     subject,
-    date_header: "{day} Mar 2004 12:00:00 +0000",
+    date_header: "{day} Mar {year} 12:00:00 +0000",
     sent: Sent { day: date, moment: date.start_of_day() + 12h },
     body,
   }
@@ -25,10 +25,14 @@ pub fn plain_words(text: Str) -> Text {
   " {text.words().filter(word => word != ">" and word != "+").join(" ")} "
 }
 
-pub fn manuscript_of(messages: List<Message>) -> Text {
+pub fn archive_of(messages: List<Message>) -> List<Filed> {
   var archive = Archive.new()
   archive.add("inbox", messages)
-  manuscript.typeset(letters.untangle(archive.in_order()))
+  archive.in_order()
+}
+
+pub fn manuscript_of(messages: List<Message>) -> Text {
+  manuscript.typeset(letters.untangle(archive_of(messages)))
 }
 
 // One letter as it's printed, with its note on one line.

@@ -57,6 +57,10 @@ cp windows b.mbox
 refuses 1 'a.mbox' --out *.mbox
 cmp a.mbox original
 
+# A list may have been trimmed by hand, so it isn't replaced.
+"$PROGRAM" inbox --people --out family.txt
+refuses 1 'would replace family.txt' inbox --people --out family.txt
+
 cmp inbox original
 cmp printed saved
 
