@@ -17,7 +17,7 @@ pub data Body {
 }
 
 pub data Numbering {
-  letters: Map<Size, Size>,  // the number of each voice that's a letter
+  letters: Map<Size, Size>,  // the number of each voice that's a printed letter
   signatures: List<Size>,    // the passages that are printed at the end, in order
 }
 
@@ -80,7 +80,7 @@ fn printed_in(edition: Edition, quoted: [Size], numbers: Map<Size, Size>) -> Lis
   var found = Set<Size>()
   for at in quoted {
     if ledger.voices[ledger.passages[at].voice].level != outermost { continue }
-    found.add(numbers[edition.home(ledger.passages[edition.original(at)].voice)])
+    found.add(numbers[edition.printing_letter(at)])
   }
 
   found.keys().sorted()

@@ -367,6 +367,11 @@ pub fn Edition.original(self, at: Size) -> Size {
   if @ledger.fates[at] is :removed(place) { place.start } else { at }
 }
 
+// Returns the letter that has that passage.
+pub fn Edition.printing_letter(self, at: Size) -> Size {
+  @home(@ledger.passages[@original(at)].voice)
+}
+
 // Returns the voice of the message that this voice is in.
 pub fn Edition.carrier(self, voice: Size) -> Size {
   @ledger.voices.partition_point(each => each.message < @ledger.voices[voice].message)

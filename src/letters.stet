@@ -1,6 +1,8 @@
 // Makes the manuscript's letters from the archive's messages.
 import ./archive { Filed }
+import ./background
 import ./bodies { Body, Numbering }
+import ./choice { Choice }
 import ./chronology
 import ./dates
 import ./edition { Edition }
@@ -9,9 +11,11 @@ import ./mailboxes { Damage }
 import ./manuscript { Heading, Letter, Manuscript }
 import ./rules
 
-pub fn untangle(archive: [Filed]) -> Manuscript { compose(archive, Edition(archive)) }
+pub fn untangle(archive: [Filed], choice: Choice) -> Manuscript {
+  compose(archive, Edition(archive), choice)
+}
 
-fn compose(archive: [Filed], edition: Edition) -> Manuscript {
+fn compose(archive: [Filed], edition: Edition, choice: Choice) -> Manuscript {
   // **Every message and every rescued letter is in the manuscript, and keeps the rules.**
   claim every voice in 0..edition.standings.size {
     if edition.is_letter(voice) {
@@ -40,11 +44,17 @@ fn compose(archive: [Filed], edition: Edition) -> Manuscript {
     }
   }
 
-  order = chronology.letters_in_order(archive, edition)
-  var numbering = Numbering { letters: Map(), signatures: edition.ledger.printed_signatures() }
+  voices = edition.ledger.voices
+  contents = edition.passages_by_letter()
+  all_letters = chronology.letters_in_order(archive, edition)
+  chosen = all_letters.filter(at => choice.has(voices[at], archive[voices[at].message].message))
+  printed = background.letters_to_print(edition, contents, chosen)
+  order = all_letters.filter(voice => printed.has(voice))
+
+  signatures = background.signatures_to_print(edition, contents, order)
+  var numbering = Numbering { letters: Map(), signatures }
   for at, voice in order { numbering.letters[voice] = at + 1 }
 
-  contents = edition.passages_by_letter()
   var letters = List<Letter>()
   for at, voice in order {
     invariant letters.size == at
@@ -52,7 +62,7 @@ fn compose(archive: [Filed], edition: Edition) -> Manuscript {
       rules.is_letter_of(archive, edition, order[done], letters[done])
     }
 
-    letters.push(letter_of(archive, edition, voice, contents[voice], numbering))
+    letters.push(letter_of(archive, edition, choice, voice, contents[voice], numbering))
   }
 
   // A printed passage is in its home letter.
@@ -73,12 +83,14 @@ fn compose(archive: [Filed], edition: Edition) -> Manuscript {
   Manuscript {
     letters,
     signatures: numbering.signatures.map(at => edition.ledger.passages[at].text),
+    left_out: if choice.is_everything() { none } else { all_letters.size - order.size },
   }
 }
 
 fn letter_of(
   archive: [Filed],
   edition: Edition,
+  choice: Choice,
   letter: Size,
   inside: [Size],
   numbering: Numbering,
@@ -91,13 +103,17 @@ fn letter_of(
   filed = archive[voice.message]
   body = bodies.body_of(edition, letter, inside, numbering)
   (heading, notes) = if edition.standings[letter] is :rescued {
-    carrier = numbering.letters[edition.carrier(letter)]
+    carrier = numbering.letters.get(edition.carrier(letter))
     (rescued_heading(voice.label), rescue_notes(filed, carrier, voice.label, body))
   } else {
     (heading_of(filed), source_notes(filed))
   }
 
-  Letter { heading, notes: notes + editing_notes(body), paragraphs: body.paragraphs }
+  Letter {
+    heading: Heading { ..heading, is_background: not choice.has(voice, filed.message) },
+    notes: notes + editing_notes(body),
+    paragraphs: body.paragraphs,
+  }
 }
 
 // Nothing here comes from the message that carried the letter, and least of all the date.
@@ -115,9 +131,10 @@ fn rescued_heading(label: Label) -> Heading {
   }
 }
 
-fn rescue_notes(filed: Filed, carrier: Size, label: Label, body: Body) -> List<Text> {
+fn rescue_notes(filed: Filed, carrier: Size?, label: Label, body: Body) -> List<Text> {
+  place = if carrier is some(number) { "letter {number}" } else { "a message that's left out" }
   var notes: List<Text> = [
-    "Source: rescued from a quotation in letter {carrier} ({filed.whereabouts()}).",
+    "Source: rescued from a quotation in {place} ({filed.whereabouts()}).",
     "The original wasn't found, so this may be only part of it.",
   ]
 

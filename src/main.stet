@@ -1,10 +1,11 @@
-// untangle MAILBOX... [--people] [--out FILE]
+// untangle MAILBOX... [--people] [--years YEARS] [--out FILE]
 import cli
 import file_details
 import grants
 import io
 import system
 import ./archive { Archive }
+import ./choice { Choice, Years }
 import ./letters
 import ./mailboxes { Mailboxes, Message }
 import ./manuscript
@@ -14,12 +15,15 @@ import ./people
 data Options {
   mailboxes: MailboxList,  // mbox files or Maildir folders
   people: Bool,            // list every address, in place of the manuscript
+  years: Years?,           // choose the letters of a year or a range, such as 2004-2006
   out: cli.File?,          // save the manuscript or the list here, instead of printing it
-}
+} where not people or years is none, "--people can't be used with --years"
 
 type MailboxList = List<cli.File> where it.size > 0, "name at least one mailbox"
 
-Options is cli.Cli { mailboxes as "MAILBOX", out as "-o --out FILE" }
+Options is cli.Cli {
+  mailboxes as "MAILBOX", years as "--years YEARS", out as "-o --out FILE"
+}
 
 // **The mailbox is never changed.** Saving the manuscript is the only way that a file is written.
 claim never uses files except [files.read, io.save_or_print]
@@ -91,6 +95,7 @@ fn run(options: Options) {
     }
   }
 
+  choice = Choice { years: options.years }
   var archive = Archive.new()
   for mailbox in options.mailboxes {
     if options.out is some(out) { refuse_to_overwrite(mailbox, out) }
@@ -98,7 +103,12 @@ fn run(options: Options) {
   }
 
   mail = archive.in_order()
-  text = if options.people { people.list(mail) } else { manuscript.typeset(letters.untangle(mail)) }
+  text = if options.people {
+    people.list(mail)
+  } else {
+    manuscript.typeset(letters.untangle(mail, choice))
+  }
+
   if options.out is some(out) { refuse_to_replace(out) }
   io.save_or_print(options.out?.path(), add => add(text))
 }

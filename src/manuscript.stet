@@ -15,6 +15,7 @@ const weekdays = ["Monday", "Tuesday", "Wednesday", "Thursday", "Friday", "Satur
 
 pub data Heading {
   is_rescued: Bool,
+  is_background: Bool = false,  // It wasn't chosen, but a printed letter needs it.
   day: time.Date?,
   date_as_written: Text,  // This is shown if the day is unknown.
   sender: Text,
@@ -28,7 +29,11 @@ pub data Paragraph { margin: Text, text: Text, passage: Size? = none }
 
 pub data Letter { heading: Heading, paragraphs: List<Paragraph>, notes: List<Text> }
 
-pub data Manuscript { letters: List<Letter>, signatures: List<Text> }
+pub data Manuscript {
+  letters: List<Letter>,
+  signatures: List<Text>,
+  left_out: Int?,  // how many letters, or none if no choice was made
+}
 
 pub fn typeset(manuscript: Manuscript) -> Text {
   // **Every letter and every signature is on the page.**
@@ -48,6 +53,7 @@ pub fn typeset(manuscript: Manuscript) -> Text {
   }
 
   page.add(".\n")
+  if manuscript.left_out is some(count) { page.add("Left out: {count.with_noun("letter")}.\n") }
   for index, letter in letters {
     invariant every done in 0..index { page.contains(letter_text(done + 1, letters[done])) }
 
@@ -95,11 +101,21 @@ fn heading_text(number: Int, heading: Heading) -> Text {
 }
 
 fn Heading.title(self, number: Int) -> Text {
-  claim result.starts_with(
-    if @is_rescued { "Letter {number} (RESCUED): " } else { "Letter {number}: " }
-  )
+  claim result.starts_with(match (@is_rescued, @is_background) {
+    (false, false) => "Letter {number}: "
+    (true, false) => "Letter {number} (RESCUED): "
+    (false, true) => "Letter {number} (BACKGROUND): "
+    (true, true) => "Letter {number} (RESCUED, BACKGROUND): "
+  })
 
-  "Letter {number}{if @is_rescued { " (RESCUED)" } else { "" }}: {@date_text()}"
+  "Letter {number}{label(@is_rescued, @is_background)}: {@date_text()}"
+}
+
+table label(is_rescued: Bool, is_background: Bool) -> Str {
+  false | false => ""
+  true  | false => " (RESCUED)"
+  false | true  => " (BACKGROUND)"
+  true  | true  => " (RESCUED, BACKGROUND)"
 }
 
 fn Heading.date_text(self) -> Text {

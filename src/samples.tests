@@ -1,6 +1,7 @@
 // Builds messages and manuscripts for the tests.
 import time
 import ./archive { Archive, Filed }
+import ./choice { Choice, Years }
 import ./letters
 import ./mailboxes { Message, Sent }
 import ./manuscript
@@ -31,15 +32,17 @@ pub fn archive_of(messages: List<Message>) -> List<Filed> {
   archive.in_order()
 }
 
-pub fn manuscript_of(messages: List<Message>) -> Text {
-  manuscript.typeset(letters.untangle(archive_of(messages)))
+pub fn in_year(year: Int) -> Choice { Choice { years: Years { first: year, last: year } } }
+
+pub fn manuscript_of(messages: List<Message>, choice: Choice = Choice {}) -> Text {
+  manuscript.typeset(letters.untangle(archive_of(messages), choice))
 }
 
 // One letter as it's printed, with its note on one line.
 pub data Printed { title: Text, heading: Text, body: Text, note: Text }
 
-pub fn printed(messages: List<Message>) -> List<Printed> {
-  text = manuscript_of(messages)
+pub fn printed(messages: List<Message>, choice: Choice = Choice {}) -> List<Printed> {
+  text = manuscript_of(messages, choice)
   sections = text.split_text("\n{"=".repeat(72)}\n")
   sections.filter(section => section.starts_with("Letter ")).map(section => {
     (heading, some(rest)) = section.cut_text("\n\n") else panic("a letter has a heading")

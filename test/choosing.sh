@@ -16,3 +16,5 @@ gives() {
 }
 
 gives shops people --people
+gives piano years --years 2004-2005
+gives farm years --years 2010

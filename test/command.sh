@@ -50,6 +50,8 @@ refuses 1 'no such file' missing --out saved
 refuses 1 "isn't an mbox file" printed --out saved
 refuses 1 "isn't a Maildir" sent/cur
 refuses 2 'MAILBOX'
+refuses 2 '--years' inbox --years 2006-2004
+refuses 2 '--people' inbox --people --years 2004
 
 # `--out *.mbox` names a mailbox that isn't being read.
 cp inbox a.mbox

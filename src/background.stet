@@ -1,0 +1,44 @@
+// Finds the letters that have to be printed with the chosen ones.
+import ./edition { Edition }
+
+// Returns the chosen letters and their background. `contents` is `edition.passages_by_letter()`.
+pub fn letters_to_print(edition: Edition, contents: [List<Size>], chosen: [Size]) -> Set<Size> {
+  var printed = Set<Size>(), waiting = copy chosen
+  while waiting.pop() is some(letter) {
+    if printed.has(letter) { continue }
+    printed.add(letter)
+    waiting.extend(needed_for(edition, contents[letter]).keys())
+  }
+
+  printed
+}
+
+// Finds the letters that these passages quote, and those in which their words are printed.
+fn needed_for(edition: Edition, inside: [Size]) -> Set<Size> {
+  passages = edition.ledger.passages
+  var needed = Set<Size>()
+  for at in inside {
+    if passages[at].role is not :writing { continue }
+    needed.add(edition.printing_letter(at))
+    if edition.standings[passages[at].voice] is :repeats(found) { needed.add(found.voice) }
+  }
+
+  needed
+}
+
+// Lists the passages that are printed at the end, for the signatures that the letters have or
+// quote.
+pub fn signatures_to_print(
+  edition: Edition,
+  contents: [List<Size>],
+  letters: [Size],
+) -> List<Size> {
+  var used = Set<Size>()
+  for letter in letters {
+    for at in contents[letter] {
+      if edition.ledger.passages[at].role is :signature { used.add(edition.original(at)) }
+    }
+  }
+
+  edition.ledger.printed_signatures().filter(at => used.has(at))
+}
