@@ -1,5 +1,7 @@
-// Decides which letters the command line asks for.
+// Decides which letters the command line asks for, and what it calls the people in their headings.
+import ./addresses
 import ./dates
+import ./family { Family }
 import ./mailboxes { Message }
 import ./transcript { Voice }
 
@@ -24,19 +26,42 @@ fn year_of(digits: Str) -> Int? {
   if digits.size == 4 { Int(try digits.to_u64()) } else { none }
 }
 
-pub data Choice { years: Years? = none }
+pub data Choice { family: Family? = none, years: Years? = none }
 
-pub fn Choice.is_everything(self) -> Bool { @years is none }
+pub fn Choice.is_everything(self) -> Bool { @family is none and @years is none }
 
 // `message` is the one that the letter is, or is rescued from.
 pub fn Choice.has(self, letter: Voice, message: Message) -> Bool {
   claim if @is_everything() { result }
 
-  @years is not some(years) or years.has(letter, message)
+  (@family is not some(family) or is_family_mail(family, letter, message))
+    and (@years is not some(years) or years.has(letter, message))
+}
+
+fn is_family_mail(family: Family, letter: Voice, message: Message) -> Bool {
+  if letter.level > 0
+      and family.has_any(addresses.senders(letter.label.writer))
+      and family.has_any(addresses.recipients(letter.label.recipients)) {
+    return true
+  }
+
+  recipients = addresses.recipients(message.recipients, message.names_with_commas)
+  family.has_any(addresses.senders(message.sender))
+    and (recipients.is_empty() or family.has_any(recipients))
 }
 
 fn Years.has(self, letter: Voice, message: Message) -> Bool {
   own_day = if letter.level > 0 { dates.written_in(letter.label.date) } else { none }
   day = own_day else message.sent?.day else return true
   @first <= day.year <= @last
+}
+
+pub fn Choice.named_sender(self, heading: Str) -> Text {
+  family = @family else return heading
+  family.renamed(heading, addresses.senders(heading))
+}
+
+pub fn Choice.named_recipients(self, heading: Str, names_with_commas: [Text] = []) -> Text {
+  family = @family else return heading
+  family.renamed(heading, addresses.recipients(heading, names_with_commas))
 }

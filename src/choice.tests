@@ -1,4 +1,4 @@
-import ./samples { in_year, mail, printed, sold }
+import ./samples { in_year, mail, of_family, printed, sold }
 
 fn range_in(text: Str) -> (Int, Int)? { Years.read(text).map(years => (years.first, years.last)) }
 
@@ -23,4 +23,47 @@ test "a rescued letter goes by its own year, or else its message's, or else is i
   if not is_dated { reply.sent = none }
   is_chosen = printed([reply], in_year(year)).any(letter => letter.title.contains("(RESCUED)"))
   expect is_chosen == if own_year is some(own) { year == own } else { year == 2004 or not is_dated }
+}
+
+const hales = "mom@example.org Mother\nann@example.org"
+
+fn is_message_chosen(sender: Str, recipients: Str) -> Bool {
+  not printed([Message { ..mail(sender, 1, sold), recipients }], of_family(hales)).is_empty()
+}
+
+test is_message_chosen {
+  "Mom", "shop@example.org, ANN@example.org"     => true
+  "Mom", ""                                      => true
+  "Mom", "undisclosed-recipients:;"              => true
+  "Mom", "shop@example.org"                      => false
+  "Mom", `"ann@example.org" <joann@example.org>` => false
+  "Supermom", "ann@example.org"                  => false
+  "Shop", ""                                     => false
+}
+
+fn is_forward_chosen(forwarder: Str, headers: Str) -> Bool {
+  forward = mail(forwarder, 1, "Look.\n\n--- Forwarded message ---\n{headers}\n\n{sold}")
+  printed([forward], of_family(hales)).any(letter => letter.title.contains("(RESCUED)"))
+}
+
+test is_forward_chosen {
+  "Ann", "From: shop@example.org"                                        => true
+  "Shop", "From: M [mailto:mom@example.org]\nTo: Joe; 'ann@example.org'" => true
+  "Shop", "From: mom@example.org\nCc: ann@example.org"                   => true
+  "Shop", "From: mom@example.org"                                        => false
+  "Shop", "From: mom@example.org\nTo: Ann"                               => false
+  "Shop", "From: Mother\nTo: ann@example.org"                            => false
+}
+
+test "a list's name replaces all of a name that has a comma" {
+  margaret = "Hale, Margaret <mom@example.org>"
+  message = Message {
+    place: "message 1",
+    sender: margaret,
+    recipients: margaret,
+    names_with_commas: ["Hale, Margaret"],
+  }
+
+  expect printed([message], of_family(hales))[0].heading
+    == "Letter 1: Undated\nFrom: Mother\nTo: Mother"
 }

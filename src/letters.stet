@@ -104,9 +104,9 @@ fn letter_of(
   body = bodies.body_of(edition, letter, inside, numbering)
   (heading, notes) = if edition.standings[letter] is :rescued {
     carrier = numbering.letters.get(edition.carrier(letter))
-    (rescued_heading(voice.label), rescue_notes(filed, carrier, voice.label, body))
+    (rescued_heading(voice.label, choice), rescue_notes(filed, carrier, voice.label, body))
   } else {
-    (heading_of(filed), source_notes(filed))
+    (heading_of(filed, choice), source_notes(filed))
   }
 
   Letter {
@@ -117,7 +117,7 @@ fn letter_of(
 }
 
 // Nothing here comes from the message that carried the letter, and least of all the date.
-fn rescued_heading(label: Label) -> Heading {
+fn rescued_heading(label: Label, choice: Choice) -> Heading {
   claim result.is_rescued
   claim result.day == dates.written_in(label.date) and result.date_as_written == label.date
 
@@ -125,8 +125,8 @@ fn rescued_heading(label: Label) -> Heading {
     is_rescued: true,
     day: dates.written_in(label.date),
     date_as_written: label.date,
-    sender: label.writer,
-    recipients: label.recipients,
+    sender: choice.named_sender(label.writer),
+    recipients: choice.named_recipients(label.recipients),
     subject: label.subject,
   }
 }
@@ -166,14 +166,14 @@ fn editing_notes(body: Body) -> List<Text> {
   notes
 }
 
-fn heading_of(filed: Filed) -> Heading {
+fn heading_of(filed: Filed, choice: Choice) -> Heading {
   message = filed.message
   Heading {
     is_rescued: false,
     day: message.sent?.day,
     date_as_written: message.date_header,
-    sender: message.sender,
-    recipients: message.recipients,
+    sender: choice.named_sender(message.sender),
+    recipients: choice.named_recipients(message.recipients, message.names_with_commas),
     subject: message.subject,
   }
 }

@@ -1,4 +1,4 @@
-// untangle MAILBOX... [--people] [--years YEARS] [--out FILE]
+// untangle MAILBOX... [--people] [--family FILE] [--years YEARS] [--out FILE]
 import cli
 import file_details
 import grants
@@ -6,6 +6,7 @@ import io
 import system
 import ./archive { Archive }
 import ./choice { Choice, Years }
+import ./family { BadLine, Family }
 import ./letters
 import ./mailboxes { Mailboxes, Message }
 import ./manuscript
@@ -15,14 +16,20 @@ import ./people
 data Options {
   mailboxes: MailboxList,  // mbox files or Maildir folders
   people: Bool,            // list every address, in place of the manuscript
+  family: cli.File?,       // choose the mail between the people in this list
   years: Years?,           // choose the letters of a year or a range, such as 2004-2006
   out: cli.File?,          // save the manuscript or the list here, instead of printing it
-} where not people or years is none, "--people can't be used with --years"
+}
+  where not people or (family is none and years is none),
+    "--people can't go with --family or --years"
 
 type MailboxList = List<cli.File> where it.size > 0, "name at least one mailbox"
 
 Options is cli.Cli {
-  mailboxes as "MAILBOX", years as "--years YEARS", out as "-o --out FILE"
+  mailboxes as "MAILBOX",
+  family as "--family FILE",
+  years as "--years YEARS",
+  out as "-o --out FILE"
 }
 
 // **The mailbox is never changed.** Saving the manuscript is the only way that a file is written.
@@ -37,6 +44,12 @@ fn read_mailbox(mailbox: cli.File) -> List<Message> {
     :ok(messages) => messages
     :failed(e) => fail Failure { message: "can't read {mailbox.text()}: {e.message}" }
     else => fail Failure { message: "can't read {mailbox.text()}: the mail reader stopped" }
+  }
+}
+
+fn read_family(list: cli.File) -> Family {
+  Family.read(io.read_text(list.path())) catch BadLine(line) {
+    fail Failure { message: "line {line.number} of {list.text()} {line.problem.message}" }
   }
 }
 
@@ -95,7 +108,7 @@ fn run(options: Options) {
     }
   }
 
-  choice = Choice { years: options.years }
+  choice = Choice { family: options.family.map(list => read_family(list)), years: options.years }
   var archive = Archive.new()
   for mailbox in options.mailboxes {
     if options.out is some(out) { refuse_to_overwrite(mailbox, out) }

@@ -2,6 +2,7 @@
 import time
 import ./archive { Archive, Filed }
 import ./choice { Choice, Years }
+import ./family { Family }
 import ./letters
 import ./mailboxes { Message, Sent }
 import ./manuscript
@@ -33,6 +34,8 @@ pub fn archive_of(messages: List<Message>) -> List<Filed> {
 }
 
 pub fn in_year(year: Int) -> Choice { Choice { years: Years { first: year, last: year } } }
+
+pub fn of_family(list: Str) -> Choice { Choice { family: Family.read(list) } }
 
 pub fn manuscript_of(messages: List<Message>, choice: Choice = Choice {}) -> Text {
   manuscript.typeset(letters.untangle(archive_of(messages), choice))

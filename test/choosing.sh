@@ -18,3 +18,17 @@ gives() {
 gives shops people --people
 gives piano years --years 2004-2005
 gives farm years --years 2010
+
+cat > family.txt <<'LIST'
+# The family
+ann@example.org Ann # 7 messages, 2003-2004
+
+mom@example.org Mom
+mhale41@old.example Mom
+BOB@example.org Uncle Bob
+LIST
+gives shops family --family family.txt
+
+printf 'mom@example.org Mom\r\nann@example.org Ann\r\nbob@example.org\r\n' > family.txt
+gives clinic family --family family.txt
+gives farm both --family family.txt --years 2004

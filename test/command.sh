@@ -62,6 +62,14 @@ cmp a.mbox original
 # A list may have been trimmed by hand, so it isn't replaced.
 "$PROGRAM" inbox --people --out family.txt
 refuses 1 'would replace family.txt' inbox --people --out family.txt
+"$PROGRAM" inbox --family family.txt | grep -qxF 'From: Mom'
+
+refuses 2 '--people' inbox --people --family family.txt
+refuses 1 'no such file' inbox --family missing
+printf 'ann@example.org Ann\n\nMom mom@example.org\n' > family.txt
+refuses 1 "line 3 of family.txt doesn't begin with an address" inbox --family family.txt
+printf 'ann@example.org\nAnn@example.org\n' > family.txt
+refuses 1 'line 2 of family.txt repeats an address' inbox --family family.txt --out saved
 
 cmp inbox original
 cmp printed saved
