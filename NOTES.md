@@ -59,7 +59,8 @@
 - A year in `--years` has exactly four digits.
 - A list's names don't reach source notes, or introductions that stay in a letter.
 - A lost letter's fullest copy brings in its shorter rescued copies as background. Any other copy
-  brings in those that keep lines above one of its answers, where it doesn't print them itself.
+  brings in those that keep lines above one of its answers, where it doesn't print them itself. If
+  the two were rescued as different letters, that takes an answer of eight words or more.
 - An introduction that was left out as a repetition brings in the first letter that has it, unless a
   printed letter has it too.
 

@@ -13,7 +13,8 @@ pub fn letters_to_print(edition: Edition, contents: [List<Size>], chosen: [Size]
   printed
 }
 
-// Finds the letters that these passages quote, and those in which their words are printed.
+// Finds the letters that these passages quote, those in which their words are printed, and those
+// that keep the lines above a lost letter's answers.
 fn needed_for(edition: Edition, inside: [Size]) -> Set<Size> {
   passages = edition.ledger.passages
   var needed = Set<Size>()
@@ -21,6 +22,7 @@ fn needed_for(edition: Edition, inside: [Size]) -> Set<Size> {
     if passages[at].role is not :writing { continue }
     needed.add(edition.printing_letter(at))
     if edition.standings[passages[at].voice] is :repeats(found) { needed.add(found.voice) }
+    if edition.line_keepers.get(passages[at].voice) is some(keepers) { needed.extend(keepers) }
   }
 
   needed

@@ -1,5 +1,6 @@
 // Compares the copies of a lost letter, by the lines that each keeps above its answers.
-import ./phrases { find_words }
+import ./lines { word_count }
+import ./phrases { distinctive_words, find_words }
 import ./transcript { Passage }
 
 // The words of the quoted paragraphs above an answer, and of the answer's first paragraph.
@@ -31,9 +32,25 @@ pub fn Dialogue.new(letter: Size, passages: [Passage], shown: [Size]) -> Dialogu
 
 pub fn Dialogue.has_answers(self) -> Bool { not @exchanges.is_empty() }
 
-// Says whether this has lines above an answer that none of the others has above that answer.
-pub fn Dialogue.adds_to(self, others: [Dialogue]) -> Bool {
-  @exchanges.any(exchange => not others.any(other => other.shows(exchange)))
+// Finds, for each answer, the first of the others that has it under the same lines. Returns none if
+// this has lines above an answer that none of them has above that answer.
+pub fn Dialogue.find_among(self, others: [Dialogue]) -> List<Size>? {
+  var found = List<Size>()
+  for exchange in @exchanges {
+    found.push(try others.find_where(other => other.shows(exchange)))
+  }
+
+  found
+}
+
+// Says whether this has lines above an answer that the other has without them. Unless they're known
+// to be one letter, they may share a few words such as "Dear Ann," by chance.
+pub fn Dialogue.explains(self, other: Dialogue, is_same_letter: Bool) -> Bool {
+  @exchanges.any(exchange => {
+    (is_same_letter or word_count(exchange.answer) >= distinctive_words)
+      and find_words(other.writing, exchange.answer) is not none
+      and not other.shows(exchange)
+  })
 }
 
 // Copies may be cut short, or divided into paragraphs differently.

@@ -1,5 +1,7 @@
 import ./mailboxes { Message }
-import ./samples { bodies, farm, farm_letter, mail, piano, printed, quoted, sold }
+import ./samples {
+  Printed, bodies, farm, farm_letter, mail, of_family, piano, printed, quoted, sold,
+}
 
 const ann_wrote = "On Thu, Mar 4, 2004 at 10:00 AM, Ann Hale <ann@example.org> wrote:"
 const never_liked = "I never liked that farm, to tell you the honest truth."
@@ -76,6 +78,47 @@ test "a reply under all of a shorter copy keeps it, as lines that were picked ou
   expect letters.size == 5 and letters[4].contains("> {yes_please}")
 }
 
+// Each copy is in a reply of its own, and only the last reply is family mail.
+fn rescued_for_last(copies: [Str]) -> List<Text> {
+  var messages: List<Message> = [farm_letter()]
+  for at, text in copies { messages.push(reply_with(text, 5 + at)) }
+  messages[copies.size].sender = "joe@example.org"
+  printed(messages, of_family("joe@example.org"))
+    .filter(letter => letter.title.contains("RESCUED"))
+    .map(letter => letter.body)
+}
+
+const about_farm = "> {sold}\n\n{never_liked}"
+const about_piano = "> {piano}\n\n{yes_please}"
+
+test "a chosen copy brings in those that have the lines above its answers, and no others" {
+  expect rescued_for_last([about_piano, fullest]) == [fullest, about_piano]
+  expect rescued_for_last([fullest, about_farm, about_piano]) == [about_piano]
+
+  both = "{about_farm}\n\n{yes_please}"
+  expect rescued_for_last([fullest, about_piano, both]) == [both, about_piano]
+}
+
+test "it brings in one whose lines a copy that's left out shows an answer to be under" {
+  longest = "{about_farm}\n\n{yes_please}\n\n{all_well}"
+  expect rescued_for_last([longest, about_piano]) == [about_piano]
+  expect rescued_for_last([longest, "> {sold}\n\n{yes_please}", about_piano])
+    == [longest, about_piano]
+}
+
+test "it brings in one that was rescued for words of its own" {
+  news = "Rose has lost a tooth, and she wants you to know that it did not hurt at all."
+  longest = "{fullest} {all_well}"
+  other = "{about_piano}\n\n{news}"
+  expect rescued_for_last([other, longest]).has(other)
+}
+
+test "it doesn't bring in another letter with the same greeting and ending" {
+  first = "> {sold}\n\nDear Mom,\n\n{never_liked} It was cold, and it was damp.\n\n{all_well}"
+  second = "> {piano}\n\nDear Mom,\n\n{yes_please} Rose wants to learn.\n\n{all_well}"
+  expect rescued_for_last([first, second]) == [second]
+}
+
 // What one copy has of a question and its answer.
 type Kept = both | only_answer | only_question | neither
 
@@ -125,20 +168,17 @@ fn shows(letter: Str, lines: [Text], answer: Str) -> Bool {
   }
 }
 
-test "each answer in any copy is rescued under its lines, in no more letters than it takes" (
-  first: Copy,
-  others: Copies,
-  is_dated: Bool,
-  has_original: Bool,
-) {
-  // The fullest has every answer, and an ending that the others lack.
+// The fullest has every answer, and an ending that the others lack.
+fn with_fullest(first: Copy, others: [Copy]) -> List<Copy> {
   var whole = first
   for edit kept in whole.kept {
     if kept is not :both { kept = :only_answer }
   }
 
-  copies = [whole] + others
+  [whole] + others
+}
 
+fn replies_with(copies: [Copy], is_dated: Bool, has_original: Bool) -> List<Message> {
   var messages = List<Message>()
   if has_original {
     messages.push(mail("Mom", 3, List.filled_by(3, at => question(at)).join("\n\n")))
@@ -151,10 +191,24 @@ test "each answer in any copy is rescued under its lines, in no more letters tha
     messages.push(mail("Bob", each_copy.day, "Reply {at}.\n\n{body}"))
   }
 
-  // If Mom's letter is lost as well, a question that its rescued copy lacks is marked +.
-  rescued = printed(messages)
+  messages
+}
+
+// If Mom's letter is lost as well, a question that its rescued copy lacks is marked +.
+fn anns_letters(letters: [Printed], has_original: Bool) -> List<Text> {
+  letters
     .filter(letter => letter.heading.contains("From: Ann"))
     .map(letter => if has_original { letter.body } else { letter.body.replace("+ ", "> ") })
+}
+
+test "each answer in any copy is rescued under its lines, in no more letters than it takes" (
+  first: Copy,
+  others: Copies,
+  is_dated: Bool,
+  has_original: Bool,
+) {
+  copies = with_fullest(first, others)
+  rescued = anns_letters(printed(replies_with(copies, is_dated, has_original)), has_original)
   expect rescued[0].ends_with(all_well)
 
   for each_copy in copies {
@@ -168,5 +222,27 @@ test "each answer in any copy is rescued under its lines, in no more letters tha
     expect exchanges_in(rescued[at]).any(((lines, answered)) => {
       not rescued[..at].any(letter => shows(letter, lines, answered))
     })
+  }
+}
+
+test "whichever reply is chosen, each answer that's printed is also printed under its lines" (
+  first: Copy,
+  others: Copies,
+  is_dated: Bool,
+  has_original: Bool,
+  pick: u8,
+) {
+  copies = with_fullest(first, others)
+  chosen = Int(pick) % copies.size
+  var messages = replies_with(copies, is_dated, has_original)
+  messages[messages.size - copies.size + chosen].sender = "rose@example.org"
+  rescued = anns_letters(printed(messages, of_family("rose@example.org")), has_original)
+
+  for at, each_copy in copies {
+    for (lines, answered) in exchanges_in(each_copy.text()) {
+      if at == chosen or rescued.any(letter => letter.contains(answered)) {
+        expect rescued.any(letter => shows(letter, lines, answered))
+      }
+    }
   }
 }

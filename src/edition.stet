@@ -22,6 +22,8 @@ pub type Edition {
   writing: List<List<Size>>,  // each voice's paragraphs
   // For each shorter copy of a lost letter that's rescued too, the fullest. Fuller ones come first.
   pub readonly fullest_copies: Map<Size, Size>,
+  // For any copy of a lost letter, the rescued ones that keep the lines above its answers.
+  pub readonly line_keepers: Map<Size, List<Size>>,
 }
   claim @standings.size == @ledger.voices.size and @writing.size == @ledger.voices.size
 
@@ -56,6 +58,7 @@ pub fn Edition.new(archive: [Filed]) -> Edition {
   var edition = Edition.undecided(transcribe(archive)), sources = Sources()
   edition.print_messages(archive, edit sources)
   edition.match_or_rescue(archive, edit sources)
+  edition.link_rescued_copies(archive, sources)
   edition.remove_repetitions(sources)
   edition.remove_introductions()
   edition.remove_signatures()
@@ -92,7 +95,13 @@ fn Edition.undecided(take transcript: Transcript) -> Edition {
 
   standings =
     transcript.voices.map(voice => if voice.level == 0 { Standing.message } else { :wordless })
-  Edition { ledger: Ledger(transcript), standings, writing, fullest_copies: Map() }
+  Edition {
+    ledger: Ledger(transcript),
+    standings,
+    writing,
+    fullest_copies: Map(),
+    line_keepers: Map(),
+  }
 }
 
 fn Edition.print_messages(edit self, archive: [Filed], edit sources: Sources) {
@@ -132,7 +141,8 @@ fn Edition.match_or_rescue(edit self, archive: [Filed], edit sources: Sources) {
     quotation = @quotation(archive, voice)
     identity = copy quotation.identity
     if sources.identify(quotation) is some(found) {
-      if not @adds_answered_lines(archive, sources, voice, found.voice) {
+      if @find_line_keepers(archive, sources, voice, found.voice) is some(keepers) {
+        if not keepers.is_empty() { @line_keepers[voice] = keepers }
         @standings[voice] = :repeats(found)
         continue
       }
@@ -147,18 +157,32 @@ fn Edition.match_or_rescue(edit self, archive: [Filed], edit sources: Sources) {
 
 fn Edition.fullest_copy(self, letter: Size) -> Size { @fullest_copies.get(letter) else letter }
 
-// Says whether a copy of a lost letter would keep lines above an answer that no rescued copy does.
-fn Edition.adds_answered_lines(
+// Lists the rescued copies that keep the lines above this copy's answers. Returns none if it would
+// keep some that no rescued copy does.
+fn Edition.find_line_keepers(
   self,
   archive: [Filed],
   sources: Sources,
   voice: Size,
   original: Size,
-) -> Bool {
-  if @standings[original] is not :rescued { return false }
+) -> List<Size>? {
+  if @standings[original] is not :rescued { return [] }
   dialogue = @dialogue(archive, sources, voice)
-  if not dialogue.has_answers() { return false }
+  if not dialogue.has_answers() { return [] }
 
+  // The original comes first, since it has to be printed with this copy anyway.
+  rescued = @rescued_copies(archive, sources, voice, original).sorted_by(at => at != original)
+  found = try dialogue.find_among(rescued.map(letter => @dialogue(archive, sources, letter)))
+  found.map(at => rescued[at])
+}
+
+fn Edition.rescued_copies(
+  self,
+  archive: [Filed],
+  sources: Sources,
+  voice: Size,
+  original: Size,
+) -> List<Size> {
   fullest = @fullest_copy(original)
   var rescued = Set.of([fullest])
   for shorter, its_fullest in @fullest_copies {
@@ -169,7 +193,33 @@ fn Edition.adds_answered_lines(
   rescued.extend(
     sources.sharing_words(@quotation(archive, voice)).filter(at => @standings[at] is :rescued)
   )
-  dialogue.adds_to(rescued.map(letter => @dialogue(archive, sources, letter)))
+  rescued.keys()
+}
+
+// A rescued copy may have an answer whose lines are only in another. The fullest stands for the
+// whole letter, so it relies on every shorter one.
+fn Edition.link_rescued_copies(edit self, archive: [Filed], sources: Sources) {
+  var dialogues = Map<Size, Dialogue>()
+  for voice, standing in @standings {
+    if standing is :rescued { dialogues[voice] = @dialogue(archive, sources, voice) }
+  }
+
+  answering = dialogues.keys().filter(voice => dialogues[voice].has_answers())
+  for voice in answering + @line_keepers.keys() {
+    original = if @standings[voice] is :repeats(found) { found.voice } else { voice }
+    rescued = @rescued_copies(archive, sources, voice, original)
+    if rescued.size == 1 { continue }
+
+    dialogue = @dialogue(archive, sources, voice)
+    keepers: List<Size> = if original == voice { [voice] } else { @line_keepers[voice] }
+    for other in rescued {
+      is_same_letter = @fullest_copy(other) == @fullest_copy(original)
+      if @fullest_copies.get(voice) == other
+          or dialogue.explains(dialogues[other], is_same_letter) {
+        @line_keepers.get_or_insert(other, []).extend(keepers)
+      }
+    }
+  }
 }
 
 // Works out what a quotation shows as a rescued letter, going by the letters that are known so far.
