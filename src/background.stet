@@ -5,9 +5,12 @@ import ./edition { Edition }
 pub fn letters_to_print(edition: Edition, contents: [List<Size>], chosen: [Size]) -> Set<Size> {
   var printed = Set<Size>(), waiting = copy chosen
   while waiting.pop() is some(letter) {
-    if printed.has(letter) { continue }
-    printed.add(letter)
-    waiting.extend(needed_for(edition, contents[letter]).keys())
+    if not printed.has(letter) {
+      printed.add(letter)
+      waiting.extend(needed_for(edition, contents[letter]).keys())
+    }
+
+    if waiting.is_empty() { waiting = needed_for_introductions(edition, printed) }
   }
 
   printed
@@ -26,6 +29,23 @@ fn needed_for(edition: Edition, inside: [Size]) -> Set<Size> {
   }
 
   needed
+}
+
+// An introduction that was removed may have someone's own words in it. Unrelated letters often have
+// the same one, so the first of those is needed only if no printed letter has it.
+fn needed_for_introductions(edition: Edition, printed: Set<Size>) -> List<Size> {
+  passages = edition.ledger.passages
+  var in_print = Set<Text>(), removed = List<Size>()
+  for at, passage in passages {
+    if passage.role is not :introduction or not printed.has(edition.home(passage.voice)) {
+      continue
+    }
+
+    if edition.ledger.is_printed(at) { in_print.add(passage.words) }
+    if edition.ledger.fates[at] is :removed(_) { removed.push(at) }
+  }
+
+  removed.filter(at => not in_print.has(passages[at].words)).map(at => edition.printing_letter(at))
 }
 
 // Lists the passages that are printed at the end, for the signatures that the letters have or

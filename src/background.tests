@@ -51,6 +51,21 @@ test "so is the letter that prints what was typed into a quotation" {
   ]).map(body => body.contains("+ YES")) == [false, true]
 }
 
+test "so is the first letter with a repeated introduction, unless a printed letter has that too" {
+  thanks = "Thanks Mom wrote:\n> {sold}"
+  messages: List<Message> = [
+    mail("Mom", 2, sold),
+    mail("Joe", 3, "Well done.\n\n{thanks}"),
+    mail("Bob", 5, "Yes.\n\n{quoted("{piano}\n\n{thanks}")}", year: 2005),
+  ]
+
+  without = manuscript_of(messages + [mail("Ann", 4, piano)], in_year(2005))
+  expect without.contains("Thanks Mom") and without.contains("Well done.")
+
+  with_it = manuscript_of(messages + [mail("Ann", 4, "{piano}\n\n{thanks}")], in_year(2005))
+  expect with_it.contains("Thanks Mom") and not with_it.contains("Well done.")
+}
+
 test "only the signatures that printed letters have or quote are listed, under new numbers" {
   var messages = List<Message>()
   for at, name in ["Joe", "Joe", "Mom", "Mom", "Ann"] {
