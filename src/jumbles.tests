@@ -1,7 +1,8 @@
 // These check the rules in NOTES.md on the finished manuscript of jumbled mail. They read the mail
 // in their own plain way, and call none of the code that parses or matches it.
+import ./choice { Choice }
 import ./mailboxes { Message }
-import ./samples { Printed, mail, manuscript_of, plain_words, printed }
+import ./samples { Printed, mail, manuscript_of, of_family, plain_words, printed }
 
 // With so few lines to choose from, they often repeat, overlap and end letters.
 table Scrap   | text: Str {
@@ -123,9 +124,13 @@ fn paragraphs_of(mailbox: [List<Row>], message: Int) -> List<List<Text>> {
   paragraphs.filter(lines => not lines.is_empty())
 }
 
+fn signature_texts(manuscript: Str) -> List<Text> {
+  manuscript.split_text("\n[Signature ").list()[1..].map(entry => entry.lines()[1..].join("\n"))
+}
+
 fn signatures_in(manuscript: Str) -> List<Text> {
-  manuscript.split_text("\n[Signature ").list()[1..].map(entry => {
-    plain_words(entry.lines()[1..].filter(line => is_writing(line)).join(" "))
+  signature_texts(manuscript).map(text => {
+    plain_words(text.lines().filter(line => is_writing(line)).join(" "))
   })
 }
 
@@ -165,10 +170,17 @@ test "every paragraph is printed in one piece, though its signature may be moved
   jumbles: Jumbles,
 ) {
   mailbox = rows_of(jumbles)
-  manuscript = manuscript_of(messages_of(mailbox))
+  expect_paragraphs(
+    manuscript_of(messages_of(mailbox)),
+    mailbox,
+    List.filled_by(mailbox.size, at => Int(at)),
+  )
+}
+
+fn expect_paragraphs(manuscript: Str, mailbox: [List<Row>], messages: [Int]) {
   words = plain_words(manuscript)
   signatures = signatures_in(manuscript)
-  for message in 0..mailbox.size {
+  for message in messages {
     for lines in paragraphs_of(mailbox, message) {
       expect any end in 0..=lines.size {
         (end == 0 or words.contains(plain_words(lines[..end].join(" "))))
@@ -261,4 +273,96 @@ test "each message is one letter, and a rescued one is where its note says" (jum
   }
 
   expect sent == mailbox.size
+}
+
+// The messages that aren't to be chosen go to an outsider.
+fn addressed(mailbox: [List<Row>], is_chosen: [Bool]) -> List<Message> {
+  messages = messages_of(mailbox)
+  List.filled_by(messages.size, at => {
+    Message { ..messages[at], recipients: if is_chosen[at] { "" } else { "shop@example.org" } }
+  })
+}
+
+fn only_mom() -> Choice { of_family("mom@example.org") }
+
+// Returns the position of the message that a letter is, or is rescued from.
+fn source_of(letter: Printed) -> Int {
+  rest = letter.note.cut_text("inbox, message ").1 else panic("the note names a message")
+  (rest.first_bytes(1).to_int() else panic("a message has a number")) - 1
+}
+
+// Changes each number that follows the noun, as in "letters 1, 2 and 3", to its item of `numbers`.
+fn renumbered(text: Str, noun: Str, numbers: [Int]) -> Text {
+  var words = List<Text>(), is_listing = false
+  for word in text.split(' ') {
+    rest = word.trim_start_chars(ascii_set("0123456789"))
+    if is_listing and word[..word.size - rest.size].to_int() is some(number) {
+      words.push("{numbers[number - 1]}{rest}")
+      is_listing = rest == "" or rest == ","
+    } else {
+      words.push(word)
+      is_listing = word.trim_suffix("s") == noun or (is_listing and word == "and")
+    }
+  }
+
+  words.join(" ")
+}
+
+// This is all that tells one letter from another, apart from numbers.
+fn likeness(letter: Printed) -> Text {
+  lines = letter.body.lines().filter(line => not line.starts_with("[Quotation: "))
+  "{source_of(letter)} {letter.title.contains("RESCUED")} {lines}"
+}
+
+test "the chosen letters are all printed, and read as they do in the full manuscript" (
+  jumbles: Jumbles,
+  is_chosen: [Bool; 8],
+) {
+  messages = addressed(rows_of(jumbles), is_chosen)
+  full = printed(messages)
+  letters = printed(messages, only_mom())
+  expect letters.filter(letter => not letter.title.contains("BACKGROUND")).map(likeness)
+    == full.filter(letter => is_chosen[source_of(letter)]).map(likeness)
+
+  var numbers = List<Int>()
+  for at, letter in full {
+    if letters.get(numbers.size).map(likeness) == likeness(letter) { numbers.push(at + 1) }
+  }
+
+  expect numbers.size == letters.size
+
+  manuscript = manuscript_of(messages, only_mom())
+  expect manuscript.lines()[3] == "Left out: {(full.size - letters.size).with_noun("letter")}."
+  all_signatures = signature_texts(manuscript_of(messages))
+  signature_numbers = signature_texts(manuscript).map(text => {
+    1 + (all_signatures.find(text) else panic("the full manuscript has every signature"))
+  })
+
+  expect signature_numbers.is_sorted()
+
+  for at, letter in letters {
+    original = full[numbers[at] - 1]
+    expect letter.heading.cut(':').1 == original.heading.cut(':').1
+    expect renumbered(letter.body, "letter", numbers) == original.body
+
+    var note = copy original.note
+    for number in 1..=full.size {
+      if not numbers.has(number) {
+        note = note.replace("in letter {number} (", "in a message that's left out (")
+      }
+    }
+
+    expect renumbered(renumbered(letter.note, "letter", numbers), "signature", signature_numbers)
+      == note
+  }
+}
+
+test "every paragraph of a printed message is in the same manuscript, whatever is chosen" (
+  jumbles: Jumbles,
+  is_chosen: [Bool; 8],
+) {
+  mailbox = rows_of(jumbles)
+  messages = addressed(mailbox, is_chosen)
+  sent = printed(messages, only_mom()).filter(letter => not letter.title.contains("RESCUED"))
+  expect_paragraphs(manuscript_of(messages, only_mom()), mailbox, sent.map(source_of))
 }

@@ -1,7 +1,7 @@
 // These check the rules in NOTES.md on the finished manuscript, for generated mailboxes. They
 // compare words in their own plain way, and call none of the code that matches them.
 import ./mailboxes { Message }
-import ./samples { mail, manuscript_of, plain_words, printed }
+import ./samples { mail, manuscript_of, of_family, plain_words, printed }
 
 type Writer = ann | bob | mom
 type Style = fresh | above | outlook | inline | under_attribution
@@ -120,6 +120,25 @@ test "a correspondence comes out as each surviving letter, once and in order" (t
 
     expect plain_words(letter.body.replace("--\nThe Hales, Springfield", ""))
       == plain_words(expected)
+  }
+}
+
+test "a chosen reply comes with the letters that led up to it, and no others" (
+  turns: Turns,
+  writer: Writer,
+) {
+  var is_printed = turns.map(turn => turn.writer == writer), expected = List<(Int, Bool)>()
+  for at, turn in reverse turns {
+    if not is_printed[at] { continue }
+    expected.insert(0, (at, turn.writer != writer))
+    if target_of(turns, at) is some(target) { is_printed[target] = true }
+  }
+
+  letters = printed(correspondence(turns), of_family("{writer.name}@example.org"))
+  expect letters.size == expected.size
+  for index, (at, is_background) in expected {
+    expect letters[index].title.ends_with(", {at + 1} March 2004")
+    expect letters[index].title.contains("BACKGROUND") == is_background
   }
 }
 

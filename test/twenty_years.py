@@ -33,7 +33,7 @@ def written(body):
     return "".join(f"{marks}{line}\n" for marks, text in body for line in [*text.split("\n"), ""])
 
 
-expected, rescued, previous = [], 0, None
+expected, kept, rescued, previous = [], [], 0, None
 with open("family.mbox", "w") as mbox:
     for number in range(COUNT):
         writer = rng.choice(WRITERS)
@@ -51,6 +51,7 @@ with open("family.mbox", "w") as mbox:
         if number % 10 < 9 and number + 1 < COUNT and rng.random() < 0.1:
             rescued += 1
             continue
+        kept.append((number, writer, sent.year))
         mbox.write(f"From {writer} {sent.ctime()}\nFrom: {sender}\nSubject: News {number // 10}\n")
         mbox.write(f"Date: {email.utils.format_datetime(sent)}\n\n{written(body)}")
 
@@ -64,3 +65,23 @@ assert printed == expected, "the letters are in order"
 assert manuscript.count("(RESCUED)") == rescued
 assert manuscript.count("[Source: ") == manuscript.count("Love,\n") == COUNT
 assert manuscript.count("Hale of Springfield") == len(WRITERS)
+
+
+def output(*options):
+    return subprocess.check_output([os.environ["PROGRAM"], "family.mbox", *options], text=True)
+
+
+people = output("--people").splitlines()
+assert sum(int(line.split()[3].replace(",", "")) for line in people) == COUNT - rescued
+with open("family.txt", "w") as file:
+    file.write("\n".join(line for line in people if not line.startswith("joe@")))
+
+# Each letter quotes all of its conversation so far.
+chosen = output("--family", "family.txt", "--years", "2005-2014")
+letters = re.findall(r"(?m)^Letter \d+(.*): .*\nFrom: (.*)\n(?:.+\n)*\nParagraph (\d+)-0", chosen)
+wanted = {int(number) for label, _, number in letters if "BACKGROUND" not in label}
+needed = {earlier for number in wanted for earlier in range(number - number % 10, number + 1)}
+assert [int(number) for *_, number in letters] == sorted(needed)
+assert [(int(number), sender) for label, sender, number in letters if not label] == [
+    (number, writer) for number, writer, year in kept if writer != "Joe" and 2005 <= year <= 2014
+]
