@@ -52,13 +52,14 @@ spec fn has_every_writer(voices: [Voice], message_count: Int) -> Bool {
   }
 }
 
-pub fn Edition.new(archive: [Filed]) -> Edition {
+// `line_keepers` is slow to complete, so that's done only if letters may be left out.
+pub fn Edition.new(archive: [Filed], may_leave_out: Bool) -> Edition {
   claim has_every_writer(result.ledger.voices, archive.size)
 
   var edition = Edition.undecided(transcribe(archive)), sources = Sources()
   edition.print_messages(archive, edit sources)
   edition.match_or_rescue(archive, edit sources)
-  edition.link_rescued_copies(archive, sources)
+  if may_leave_out { edition.link_rescued_copies(archive, sources) }
   edition.remove_repetitions(sources)
   edition.remove_introductions()
   edition.remove_signatures()

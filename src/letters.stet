@@ -12,7 +12,7 @@ import ./manuscript { Heading, Letter, Manuscript }
 import ./rules
 
 pub fn untangle(archive: [Filed], choice: Choice) -> Manuscript {
-  compose(archive, Edition(archive), choice)
+  compose(archive, Edition(archive, may_leave_out: not choice.is_everything()), choice)
 }
 
 fn compose(archive: [Filed], edition: Edition, choice: Choice) -> Manuscript {
