@@ -57,6 +57,8 @@ fn Years.has(self, letter: Voice, message: Message) -> Bool {
 }
 
 pub fn Choice.named_sender(self, heading: Str) -> Text {
+  claim if @family is none { result == heading }
+
   family = @family else return heading
   family.renamed(heading, addresses.senders(heading))
 }

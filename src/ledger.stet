@@ -37,6 +37,11 @@ pub type Ledger {
     }
   }
 
+  // A signature is listed whole, so it's never pieced together from two.
+  claim every at, fate in @fates {
+    if fate is :removed(place) and @passages[at].role is :signature { place.end == place.start + 1 }
+  }
+
   claim every at, fate in @fates {
     if fate is :superseded { @passages[at].role is :introduction }
   }
@@ -105,6 +110,7 @@ pub fn Ledger.supersede(edit self, at: Size) {
 pub fn Ledger.remove(edit self, at: Size, place: Place) -> Bool {
   require at < @fates.size and @fates[at] is :undecided
   require place.start <= place.end <= @fates.size
+  require @passages[at].role is not :signature or place.end == place.start + 1
   claim if result { @fates[at] == :removed(place) } else { @fates == old @fates }
 
   passage = @passages[at]

@@ -16,30 +16,31 @@ pub fn untangle(archive: [Filed], choice: Choice) -> Manuscript {
 }
 
 fn compose(archive: [Filed], edition: Edition, choice: Choice) -> Manuscript {
-  // **Every message and every rescued letter is in the manuscript, and keeps the rules.**
+  // **Every chosen letter is in the manuscript.**
   claim every voice in 0..edition.standings.size {
-    if edition.is_letter(voice) {
-      any letter in result.letters { rules.is_letter_of(archive, edition, voice, letter) }
+    if edition.is_letter(voice)
+        and (choice.is_everything() or rules.is_chosen(archive, edition, choice, voice)) {
+      any letter in result.letters { letter.voice == voice }
     }
   }
 
-  // Nothing else is there, so no other letter can have an invented date or lack a source note.
+  // **Every printed letter keeps the rules,** so one that wasn't chosen is labeled as background.
   claim every letter in result.letters {
-    any voice in 0..edition.standings.size {
-      edition.is_letter(voice) and rules.is_letter_of(archive, edition, voice, letter)
-    }
+    letter.voice < edition.standings.size
+      and edition.is_letter(letter.voice)
+      and rules.is_letter_of(archive, edition, choice, letter.voice, letter)
   }
 
-  // **Whatever the ledger takes to be in print is in the manuscript.** Its own claim says that it
-  // removes text only if the same words are in such passages.
+  // **Whatever the ledger takes to be in print, for a printed letter, is in this manuscript.** Its
+  // own claim says that it removes text only if the same words are in such passages.
   claim every at, passage in edition.ledger.passages {
-    if edition.ledger.is_printed(at) and passage.role is :writing {
+    if passage.role is :writing and rules.is_relied_on(edition, choice, result.letters, at) {
       any letter in result.letters { rules.has_text(letter.paragraphs, passage.text) }
     }
   }
 
   claim every at, passage in edition.ledger.passages {
-    if edition.ledger.is_printed(at) and passage.role is :signature {
+    if passage.role is :signature and rules.is_relied_on(edition, choice, result.letters, at) {
       result.signatures.has(passage.text)
     }
   }
@@ -59,7 +60,7 @@ fn compose(archive: [Filed], edition: Edition, choice: Choice) -> Manuscript {
   for at, voice in order {
     invariant letters.size == at
     invariant every done in 0..at {
-      rules.is_letter_of(archive, edition, order[done], letters[done])
+      rules.is_letter_of(archive, edition, choice, order[done], letters[done])
     }
 
     letters.push(letter_of(archive, edition, choice, voice, contents[voice], numbering))
@@ -67,17 +68,31 @@ fn compose(archive: [Filed], edition: Edition, choice: Choice) -> Manuscript {
 
   // A printed passage is in its home letter.
   prove every at, passage in edition.ledger.passages {
-    if edition.ledger.is_printed(at) and passage.role is :writing {
+    if passage.role is :writing and rules.is_relied_on(edition, choice, letters, at) {
       any letter in letters { rules.has_text(letter.paragraphs, passage.text) }
     }
   } by {
     home = edition.home_of(passage.voice)
+    prove edition.ledger.is_printed(at)
+    prove printed.has(home)
     prove order.has(home)
     if order.find(home) is some(index) {
-      prove rules.is_letter_of(archive, edition, home, letters[index])
+      prove rules.is_letter_of(archive, edition, choice, home, letters[index])
       prove rules.has_passage(letters[index].paragraphs, at)
       prove rules.has_text(letters[index].paragraphs, passage.text)
     }
+  }
+
+  prove every at, passage in edition.ledger.passages {
+    if passage.role is :signature and rules.is_relied_on(edition, choice, letters, at) {
+      numbering.signatures.has(at)
+    }
+  } by {
+    home = edition.home_of(passage.voice)
+    prove edition.ledger.is_printed(at)
+    prove rules.relies_on(edition, home, at)
+    prove if choice.is_everything() { order.has(home) }
+    prove any letter in order { rules.relies_on(edition, letter, at) }
   }
 
   Manuscript {
@@ -97,7 +112,7 @@ fn letter_of(
 ) -> Letter {
   proved require letter < edition.standings.size and edition.is_letter(letter)
   proved require edition.lists(letter, inside, edition.ledger.passages.size)
-  claim rules.is_letter_of(archive, edition, letter, result)
+  claim rules.is_letter_of(archive, edition, choice, letter, result)
 
   voice = edition.ledger.voices[letter]
   filed = archive[voice.message]
@@ -110,6 +125,7 @@ fn letter_of(
   }
 
   Letter {
+    voice: letter,
     heading: Heading { ..heading, is_background: not choice.has(voice, filed.message) },
     notes: notes + editing_notes(body),
     paragraphs: body.paragraphs,

@@ -27,7 +27,8 @@ pub data Heading {
 // which one the text is from, and is none for the editor's own marks.
 pub data Paragraph { margin: Text, text: Text, passage: Size? = none }
 
-pub data Letter { heading: Heading, paragraphs: List<Paragraph>, notes: List<Text> }
+// `voice` says which one it is in the edition.
+pub data Letter { voice: Size, heading: Heading, paragraphs: List<Paragraph>, notes: List<Text> }
 
 pub data Manuscript {
   letters: List<Letter>,

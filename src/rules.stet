@@ -1,34 +1,50 @@
 // States the rules in NOTES.md about a finished letter, for the claims in bodies.stet and
 // letters.stet. A letter is known by its voice, and a passage by its position in the ledger.
 import ./archive { Filed }
+import ./choice { Choice }
 import ./dates
 import ./edition { Edition }
 import ./manuscript { Heading, Letter, Paragraph }
 import ./transcript { Voice, is_within }
 
 // Says whether `letter` is this voice's, and keeps all of the rules below.
-pub spec fn is_letter_of(archive: [Filed], edition: Edition, at: Int, letter: Letter) -> Bool {
+pub spec fn is_letter_of(
+  archive: [Filed],
+  edition: Edition,
+  choice: Choice,
+  at: Int,
+  letter: Letter,
+) -> Bool {
   voice = edition.ledger.voices.get(at) else return false
   filed = archive.get(voice.message) else return false
-  has_true_heading(filed, voice, letter.heading)
+  letter.voice == at
+    and has_true_heading(filed, voice, choice, letter.heading)
+    and letter.heading.is_background == not is_chosen(archive, edition, choice, at)
     and names_source(filed, letter.notes)
     and loses_nothing(edition, at, letter.paragraphs)
     and is_faithful(edition, at, letter.paragraphs)
     and keeps_answered_lines(edition, at, letter.paragraphs)
 }
 
+// Rule 10: a letter is labeled as background just if this is false.
+pub spec fn is_chosen(archive: [Filed], edition: Edition, choice: Choice, at: Int) -> Bool {
+  voice = edition.ledger.voices.get(at) else return false
+  filed = archive.get(voice.message) else return false
+  choice.has(voice, filed.message)
+}
+
 // Rules 4 and 5: a letter is labeled just if it was quoted. Its date is then the one in its
 // introduction, and otherwise the one that its Date header spells out, or else it has none.
-spec fn has_true_heading(filed: Filed, voice: Voice, heading: Heading) -> Bool {
+spec fn has_true_heading(filed: Filed, voice: Voice, choice: Choice, heading: Heading) -> Bool {
   heading.is_rescued == (voice.level > 0)
     and if heading.is_rescued {
       heading.day == dates.written_in(voice.label.date)
         and heading.date_as_written == voice.label.date
-        and heading.sender == voice.label.writer
+        and heading.sender == choice.named_sender(voice.label.writer)
     } else {
       heading.day == filed.message.sent?.day
         and heading.date_as_written == filed.message.date_header
-        and heading.sender == filed.message.sender
+        and heading.sender == choice.named_sender(filed.message.sender)
         and if heading.day is some(day) { dates.is_in_header(filed.message.date_header, day) }
     }
 }
@@ -55,6 +71,27 @@ pub spec fn is_owed(edition: Edition, letter: Int, at: Int) -> Bool {
   edition.ledger.fates[at] is :undecided | :pinned
     and edition.home_of(passage.voice) == letter
     and (passage.role is :writing or (passage.role is :introduction and passage.voice != letter))
+}
+
+// Rule 1: says whether a manuscript with these letters has to print a passage.
+pub spec fn is_relied_on(edition: Edition, choice: Choice, letters: [Letter], at: Int) -> Bool {
+  (choice.is_everything() and edition.ledger.fates.get(at) is some(:undecided | :pinned))
+    or any letter in letters { relies_on(edition, letter.voice, at) }
+}
+
+// Says whether the ledger counts on a passage for words that a letter has, or quotes at any depth.
+pub spec fn relies_on(edition: Edition, letter: Int, at: Int) -> Bool {
+  any inside, passage in edition.ledger.passages {
+    is_within(edition.ledger.voices, passage.voice, letter) and stands_for(edition, at, inside)
+  }
+}
+
+pub spec fn stands_for(edition: Edition, printed: Int, at: Int) -> Bool {
+  match edition.ledger.fates.get(at) {
+    some(:removed(place)) => place.start <= printed < place.end
+    some(:undecided | :pinned) => printed == at
+    else => false
+  }
 }
 
 // Rules 1, 2 and 4: the letter has all its own writing, and all that's printed nowhere else.
