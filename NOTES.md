@@ -47,6 +47,7 @@
   marks, commas, colons or semicolons. So "Ann Hale" and "undisclosed-recipients:;" have none.
 - If a name looks like an address, the one in `<>` or `[]` after it is the address.
 - In "ann@example.org (Ann Hale)", the words in parentheses are the name.
+- Words after both a name and its address, such as "On Behalf Of Dad", stay in the heading.
 - In "Hale, Bob <bob@example.org>", "Hale" is part of the name in a From line, in a name that the
   message's header encodes, and in a list with semicolons between its addresses. Anywhere else it may
   be another recipient, so it stays in the heading.

@@ -58,8 +58,11 @@ fn mention_of(heading: Str, entry: [Token]) -> Mention? {
     else candidates.last_where(token => token.kind is :word)
     else candidates.last())
   start = entry[0].start
-  end = entry[entry.size - 1].end
   before = heading[start..chosen.start]
+
+  // Words after both a name and an address, such as "On Behalf Of Bob", are about someone else.
+  last = entry[entry.size - 1]
+  end = if before.is_empty() or last.kind is :aside { last.end } else { chosen.end }
   after = heading[chosen.end..end].trim()
   name = if before.is_empty() { unwrapped(after, "(", ")") } else { before }
   Mention { address: try chosen.address, name: unquoted(name), start, end }

@@ -22,5 +22,6 @@ test with_names {
   "Robert <Bob@x>, supermom@x, mom@x.org" => "Robert <Bob@x>, supermom@x, mom@x.org"
   `"mom@x" <prize@y>`                     => `"mom@x" <prize@y>`
   "Hales: mom@x, <ann@x>;, Joe <joe@x>"   => "Hales: Mom, Ann;, Joe <joe@x>"
+  "M [mailto:mom@x] On Behalf Of Dad"     => "Mom On Behalf Of Dad"
   "Grandma, Margaret [mailto:mom@x]"      => "Grandma, Mom"
 }
