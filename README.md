@@ -20,11 +20,55 @@ can't read one or save the manuscript, and with 2 for a wrong command line. Ten 
 `--out` replaces an ordinary file only if it's empty or begins with "FAMILY LETTERS". So keep your
 own edits to a manuscript under another name.
 
+## Choosing the letters
+
+Most of a mailbox is bills, newsletters and work. To print just the family's letters, first list
+everyone in it:
+
+    tmp/main example/family.mbox --people --out tmp/family.txt
+
+Each address in a From, To or Cc gets a line, with any name that it last sent under:
+
+    ann@example.org Ann Hale # 3 messages, 2004
+    margaret@example.org Margaret Hale # 3 messages, 2004
+    bob@example.org # 1 message, 2004
+
+Delete the lines that aren't family, but keep your own addresses. Give each the name that you want in
+headings, or none to leave it as the mail has it. Several addresses may share a name. Blank lines are
+ignored, and so is the rest of a line from a word that begins with `#`.
+
+    ann@example.org Ann
+    margaret@example.org Mom
+    bob@example.org Uncle Bob
+
+Then make the manuscript, for all the years or just some:
+
+    tmp/main example/family.mbox --family tmp/family.txt --years 2004-2006 --out tmp/letters.txt
+
+- `--family` chooses a message if its sender is listed, and so is one of its To or Cc addresses, if
+  it has any. Addresses match whole, ignoring case. A rescued letter is family mail if its message is,
+  or if its own heading has a listed sender and a listed recipient.
+- `--years 2004` or `--years 2004-2006` goes by the year in a letter's heading. A rescued letter with
+  no certain date goes by its message, and a message with none belongs to every year.
+- With both, a letter has to pass both. Neither can be used with `--people`.
+
+The program exits with 1 if it can't read the list, or if a line doesn't begin with an address or
+repeats one. `--out` won't replace a list that's already there.
+
+Choosing has limits:
+- People are known only by address. List every address that someone has used. Two people who share
+  one get one name, and "Mom wrote:" with no address matches nobody.
+- A letter that isn't chosen is still printed, as background, if a printed letter quotes it or relies
+  on it for quoted words or the lines above an answer. That brings in whole letters, outsiders' too,
+  and whole chains of replies. So read the background before you pass a manuscript on.
+
 ## Reading the manuscript
 
 | You see | It means |
 |-|-|
 | `Letter 3 (RESCUED)` | The letter was found only as a quotation. It may be only part of the original. A shorter copy is printed too if only that one shows what an answer was to. |
+| `Letter 2 (BACKGROUND)`, `(RESCUED, BACKGROUND)` | The letter wasn't chosen, but a printed letter quotes it or relies on it. |
+| `Left out: 3 letters.` | That many were neither chosen nor needed as background. |
 | `Undated`, `Date uncertain ("3/4/05")` | The mail gives no date, or one that could be read in more than one way. |
 | `> Do you want the piano?` | These are quoted lines that the letter answers. |
 | `+ YES` | This was inside a quotation, but isn't in the quoted letter. Someone typed it in or changed it. |
@@ -72,10 +116,13 @@ network. Everything else is in Stet.
 These start from the mail as it was divided into paragraphs, each with its writer, and hold however
 quotations are matched. They cover the runs that finish. src/rules.stet has their exact terms.
 - A quoted paragraph or a signature is left out only if its words, in the same order, are in a letter
-  or in the list of signatures (src/ledger.stet, src/letters.stet). The lines that introduce a
-  quotation, such as "Ann wrote:", are the one exception.
-- Every message that was read has a letter, and so does every quotation that's chosen for rescue. A
-  letter has all its own writing apart from signatures, word for word, once and in order. Apart from
+  or in the list of signatures (src/ledger.stet, src/letters.stet). With `--family` or `--years`, that
+  holds for each printed letter, within the same manuscript. The lines that introduce a quotation,
+  such as "Ann wrote:", are the one exception.
+- With neither option, every message that was read has a letter, and so does every quotation that's
+  chosen for rescue. With them, every chosen letter is printed, and a printed letter is labeled as
+  background just if it wasn't chosen. Deciding which are chosen is only tested.
+- A letter has all its own writing apart from signatures, word for word, once and in order. Apart from
   introductions, anything that it quotes has a margin.
 - In a letter, an answer between quoted paragraphs keeps the one just above it, even if that or the
   one below is a signature. Back to the previous answer or `+` paragraph, it also keeps all the
@@ -112,6 +159,12 @@ quotations are matched. They cover the runs that finish. src/rules.stet has thei
   sets of copies. The proofs cover only the copies that were chosen for rescue.
 - That a quotation with no answer is left out, and what stays above a reply's last answer. The choice
   is proved in src/answers.stet, but not its effect on the finished letter.
+- Finding addresses, listing people, reading a family list, putting its names in headings, and which
+  letters `--family` and `--years` choose (test/choosing.sh has whole examples).
+- That choosing changes nothing in a letter's text but letter numbers. src/jumbles.tests compares
+  generated choices with the full manuscript.
+- That the background has every letter that's quoted, the lines above a lost letter's answers, and
+  nothing more, and that no other signatures are listed.
 - That `--out` does write new files, earlier manuscripts, devices and pipes (test/saving.py).
 - Wrapping lines, spelling out a heading's date, and the few calls that join the proved steps.
 
