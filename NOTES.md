@@ -1,9 +1,10 @@
 # Notes
 
 ## Open questions
-- **Should a lost letter bring in a shorter copy that no printed letter quotes?** Today it does, as
-  background, if that copy has lines above an answer. Otherwise the answer would be printed without
-  them, against rule 9. But the copy may come from an outsider's message.
+- **Should a short note be printed if a printed letter quotes it?** The ticket says that
+  `--min-words` leaves it out, but then the words that were taken out of the reply would be printed
+  nowhere, against rule 1, and putting them back would break rule 11. So today it's printed as
+  background, as with `--family` and `--years`.
 
 ## Rules that must always hold
 1. Quoted text is removed only when the same words are printed elsewhere in this same manuscript.
@@ -18,10 +19,12 @@
 9. If any copy of a lost letter shows an answer between quoted lines, a rescued letter shows that
    answer under its lines.
 10. Every chosen letter is printed, and any other printed letter is labeled as background. With
-    neither `--family` nor `--years`, every letter is chosen. Rules 2, 3, 4 and 9 don't ask for a
-    letter that's neither chosen nor background.
+    none of `--family`, `--years` and `--min-words`, every letter is chosen. Rules 2, 3, 4 and 9 don't
+    ask for a letter that's neither chosen nor background.
 11. Choosing never changes a letter's text. Apart from letter numbers, it reads as in the full
     manuscript.
+12. A letter that's long enough for `--min-words` or is rescued, and that passes the other options,
+    is chosen.
 
 ## Other rules
 **Mail**
@@ -58,10 +61,14 @@
 
 **Choosing**
 - A year in `--years` has exactly four digits.
+- The number in `--min-words` is written in digits alone, with no sign or commas.
+- For `--min-words`, a tab, a no-break space and a zero-width one are spaces. An ending that doesn't
+  recur isn't a signature, so it's printed in the letter, and its words count.
 - A list's names don't reach source notes, or introductions that stay in a letter.
-- A lost letter's fullest copy brings in its shorter rescued copies as background. Any other copy
-  brings in those that keep lines above one of its answers, where it doesn't print them itself. If
-  the two were rescued as different letters, that takes an answer of eight words or more.
+- A lost letter's fullest copy brings in its shorter rescued copies as background, even those that no
+  printed letter quotes, or that come from an outsider's message. Any other copy brings in those that
+  keep lines above one of its answers, where it doesn't print them itself. If the two were rescued as
+  different letters, that takes an answer of eight words or more.
 - An introduction that was left out as a repetition brings in the first letter that has it, unless a
   printed letter has it too.
 
