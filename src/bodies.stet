@@ -1,5 +1,6 @@
 // Lays out the text of one letter: its own writing, and the quoted lines that stay with it.
 import ./edition { Edition }
+import ./lines { written_word_count }
 import ./manuscript { Paragraph }
 import ./rules
 import ./selection
@@ -72,6 +73,32 @@ pub fn body_of(edition: Edition, letter: Size, inside: [Size], numbering: Number
   body
 }
 
+// Counts the words of a letter's own writing, and of the paragraphs that it marks with a +.
+pub fn word_count(edition: Edition, letter: Size, inside: [Size]) -> Int {
+  proved require letter < edition.standings.size and edition.is_letter(letter)
+  proved require edition.lists(letter, inside, edition.ledger.passages.size)
+
+  shown = selection.shown_passages(edition, letter, inside)
+  var count = 0
+  for at in inside {
+    passage = edition.ledger.passages[at]
+    is_own = passage.voice == letter and passage.role is :writing
+    if shown.has(at) and (is_own or is_added(edition, at)) {
+      count += written_word_count(passage.text)
+    }
+  }
+
+  count
+}
+
+// Says whether a paragraph was inside a quotation, but isn't in the quoted letter.
+fn is_added(edition: Edition, at: Size) -> Bool {
+  passage = edition.ledger.passages[at]
+  passage.role is :writing
+    and edition.standings[passage.voice] is :repeats(_)
+    and edition.ledger.is_printed(at)
+}
+
 // Returns the numbers of the letters that have these passages' words. Older quotations inside them
 // are left for those letters' own notes.
 fn printed_in(edition: Edition, quoted: [Size], numbers: Map<Size, Size>) -> List<Size> {
@@ -107,9 +134,7 @@ fn Body.add(edit self, edition: Edition, letter: Size, at: Size) {
   passage = edition.ledger.passages[at]
   depth = voices[passage.voice].level - voices[letter].level
   is_introduction = passage.role is :introduction
-  is_addition = passage.role is :writing
-    and edition.standings[passage.voice] is :repeats(_)
-    and edition.ledger.is_printed(at)
+  is_addition = is_added(edition, at)
   margin = if is_addition {
     "+ "
   } else {

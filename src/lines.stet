@@ -74,6 +74,17 @@ pub fn word_count(words: Str) -> Int {
   count
 }
 
+// Counts whatever stands between spaces or line breaks, even if it's only punctuation.
+pub fn written_word_count(text: Str) -> Size {
+  var count: Size = 0, follows_gap = true
+  for c in text.chars {
+    if follows_gap and not is_gap(c) { count += 1 }
+    follows_gap = is_gap(c)
+  }
+
+  count
+}
+
 // The last two are a zero-width space and a byte-order mark.
 fn is_gap(c: Char) -> Bool { c.is_space() or c is '\u{200b}' | '\u{feff}' }
 

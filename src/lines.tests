@@ -35,6 +35,16 @@ test words_of {
   " "                        => ""
 }
 
+test written_word_count {
+  ""                           => 0
+  " \n "                       => 0
+  "mother-in-law :-)"          => 2
+  "  Love,\nMom "              => 2
+  "3 > 2 + 0 ... [sic] !"      => 8
+  "déjà\tvu\u{a0}again"        => 3
+  "\u{feff} Thanks! \u{200b} " => 1
+}
+
 test "a line is blank just if it has no words" (text: Text) {
   for line in lines_of(text) { expect line.is_blank() == words_of(line.text).is_empty() }
 }
