@@ -1,5 +1,7 @@
 import ./mailboxes { Message }
-import ./samples { farm, in_year, mail, manuscript_of, piano, printed, quoted, sold }
+import ./samples {
+  farm, in_year, mail, manuscript_of, piano, printed, quoted, sold, with_min_words,
+}
 
 // Lists the letters that come with those of 2005.
 fn background_of(messages: List<Message>) -> List<Text> {
@@ -64,6 +66,23 @@ test "so is the first letter with a repeated introduction, unless a printed lett
 
   with_it = manuscript_of(messages + [mail("Ann", 4, "{piano}\n\n{thanks}")], in_year(2005))
   expect with_it.contains("Thanks Mom") and not with_it.contains("Well done.")
+}
+
+test "a short note is background if a printed letter quotes it, so that its words aren't lost" {
+  letters = printed(
+    [
+      mail("Bob", 1, "Any word?"),
+      mail("Joe", 2, "Call me."),
+      mail("Ann", 3, "Will do.\n\n> Call me."),
+      mail("Mom", 4, "{sold}\n\n> Any word?"),
+    ],
+    with_min_words(5),
+  )
+
+  expect letters.map(letter => "{letter.title.cut(':').0} {letter.body} {letter.note}") == [
+    "Letter 1 (BACKGROUND) Any word? [Source: inbox, message 1.]",
+    "Letter 2 {sold} [Source: inbox, message 4. It quotes letter 1.]",
+  ]
 }
 
 test "only the signatures that printed letters have or quote are listed, under new numbers" {

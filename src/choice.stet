@@ -26,13 +26,31 @@ fn year_of(digits: Str) -> Int? {
   if digits.size == 4 { Int(try digits.to_u64()) } else { none }
 }
 
-pub data Choice { family: Family? = none, years: Years? = none }
+pub data MinWords { count: Size } where count >= 1
 
-pub fn Choice.is_everything(self) -> Bool { @family is none and @years is none }
+pub MinWords is Shown {
+  fn text(self) -> Text { "{@count}" }
+}
+
+pub MinWords is FromText {
+  misfit = "must be a whole number, 1 or more"
+
+  fn read(text: Str) -> MinWords? {
+    // No letter has as many words as the largest Size, so any larger number means the same.
+    count = try text.bytes.parse_size_clamped()
+    if count >= 1 { MinWords { count } } else { none }
+  }
+}
+
+pub data Choice { family: Family? = none, years: Years? = none, min_words: MinWords? = none }
+
+pub fn Choice.is_everything(self) -> Bool {
+  @family is none and @years is none and @min_words is none
+}
 
 // `message` is the one that the letter is, or is rescued from.
-pub fn Choice.has(self, letter: Voice, message: Message) -> Bool {
-  claim if @is_everything() { result }
+pub fn Choice.has_people_and_year(self, letter: Voice, message: Message) -> Bool {
+  claim if @family is none and @years is none { result }
 
   (@family is not some(family) or is_family_mail(family, letter, message))
     and (@years is not some(years) or years.has(letter, message))

@@ -1,4 +1,4 @@
-import ./samples { in_year, mail, of_family, printed, sold }
+import ./samples { in_year, mail, of_family, printed, sold, with_min_words }
 
 fn range_in(text: Str) -> (Int, Int)? { Years.read(text).map(years => (years.first, years.last)) }
 
@@ -66,4 +66,18 @@ test "a list's name replaces all of a name that has a comma" {
 
   expect printed([message], of_family(hales))[0].heading
     == "Letter 1: Undated\nFrom: Mother\nTo: Mother"
+}
+
+test "a number of words is a whole number, 1 or more" {
+  expect MinWords.read("1")?.count == 1 and MinWords.read("020")?.count == 20
+  expect MinWords.read("9".repeat(30))?.count == Size.largest()
+  expect MinWords.read(each("0", "00", "-1", "+5", "", "2.5", "1e3", "1,000", " 5", "five")) is none
+}
+
+test "a message with just enough words is chosen, and a rescued letter always is" {
+  messages = [mail("Ann", 2, "What wonderful news!\n\nJoe wrote:\n> Twins!")]
+  expect printed(messages, with_min_words(3)).map(letter => letter.title.cut(':').0)
+    == ["Letter 1 (RESCUED)", "Letter 2"]
+  expect printed(messages, with_min_words(4)).map(letter => letter.title.cut(':').0)
+    == ["Letter 1 (RESCUED)"]
 }

@@ -45,10 +45,9 @@ fn compose(archive: [Filed], edition: Edition, choice: Choice) -> Manuscript {
     }
   }
 
-  voices = edition.ledger.voices
   contents = edition.passages_by_letter()
   all_letters = chronology.letters_in_order(archive, edition)
-  chosen = all_letters.filter(at => choice.has(voices[at], archive[voices[at].message].message))
+  chosen = all_letters.filter(voice => is_chosen(archive, edition, choice, voice, contents[voice]))
   printed = background.letters_to_print(edition, contents, chosen)
   order = all_letters.filter(voice => printed.has(voice))
 
@@ -102,6 +101,25 @@ fn compose(archive: [Filed], edition: Edition, choice: Choice) -> Manuscript {
   }
 }
 
+fn is_chosen(
+  archive: [Filed],
+  edition: Edition,
+  choice: Choice,
+  letter: Size,
+  inside: [Size],
+) -> Bool {
+  proved require letter < edition.standings.size and edition.is_letter(letter)
+  proved require edition.lists(letter, inside, edition.ledger.passages.size)
+
+  voice = edition.ledger.voices[letter]
+  if not choice.has_people_and_year(voice, archive[voice.message].message) { return false }
+  min_words = choice.min_words else return true
+
+  // A rescued letter may be only part of the original, so it's never too short.
+  edition.standings[letter] is :rescued
+    or bodies.word_count(edition, letter, inside) >= min_words.count
+}
+
 fn letter_of(
   archive: [Filed],
   edition: Edition,
@@ -124,9 +142,10 @@ fn letter_of(
     (heading_of(filed, choice), source_notes(filed))
   }
 
+  is_background = not is_chosen(archive, edition, choice, letter, inside)
   Letter {
     voice: letter,
-    heading: Heading { ..heading, is_background: not choice.has(voice, filed.message) },
+    heading: Heading { ..heading, is_background },
     notes: notes + editing_notes(body),
     paragraphs: body.paragraphs,
   }

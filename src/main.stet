@@ -1,11 +1,11 @@
-// untangle MAILBOX... [--people] [--family FILE] [--years YEARS] [--out FILE]
+// untangle MAILBOX... [--people] [--family FILE] [--years YEARS] [--min-words N] [--out FILE]
 import cli
 import file_details
 import grants
 import io
 import system
 import ./archive { Archive }
-import ./choice { Choice, Years }
+import ./choice { Choice, MinWords, Years }
 import ./family { BadLine, Family }
 import ./letters
 import ./mailboxes { Mailboxes, Message }
@@ -18,10 +18,12 @@ data Options {
   people: Bool,            // list every address, in place of the manuscript
   family: cli.File?,       // choose the mail between the people in this list
   years: Years?,           // choose the letters of a year or a range, such as 2004-2006
+  min_words: MinWords?,    // leave out the messages that have fewer than N words
   out: cli.File?,          // save the manuscript or the list here, instead of printing it
 }
   where not people or (family is none and years is none),
-    "--people can't go with --family or --years"
+    "--people can't go with --family or --years",
+    not people or min_words is none, "--people can't go with --min-words"
 
 type MailboxList = List<cli.File> where it.size > 0, "name at least one mailbox"
 
@@ -29,6 +31,7 @@ Options is cli.Cli {
   mailboxes as "MAILBOX",
   family as "--family FILE",
   years as "--years YEARS",
+  min_words as "--min-words N",
   out as "-o --out FILE"
 }
 
@@ -108,7 +111,12 @@ fn run(options: Options) {
     }
   }
 
-  choice = Choice { family: options.family.map(list => read_family(list)), years: options.years }
+  choice = Choice {
+    family: options.family.map(list => read_family(list)),
+    years: options.years,
+    min_words: options.min_words,
+  }
+
   var archive = Archive.new()
   for mailbox in options.mailboxes {
     if options.out is some(out) { refuse_to_overwrite(mailbox, out) }

@@ -30,7 +30,7 @@ pub spec fn is_letter_of(
 pub spec fn is_chosen(archive: [Filed], edition: Edition, choice: Choice, at: Int) -> Bool {
   voice = edition.ledger.voices.get(at) else return false
   filed = archive.get(voice.message) else return false
-  choice.has(voice, filed.message)
+  choice.has_people_and_year(voice, filed.message)
 }
 
 // Rules 4 and 5: a letter is labeled just if it was quoted. Its date is then the one in its

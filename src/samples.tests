@@ -1,7 +1,7 @@
 // Builds messages and manuscripts for the tests.
 import time
 import ./archive { Archive, Filed }
-import ./choice { Choice, Years }
+import ./choice { Choice, MinWords, Years }
 import ./family { Family }
 import ./letters
 import ./mailboxes { Message, Sent }
@@ -36,6 +36,8 @@ pub fn archive_of(messages: List<Message>) -> List<Filed> {
 pub fn in_year(year: Int) -> Choice { Choice { years: Years { first: year, last: year } } }
 
 pub fn of_family(list: Str) -> Choice { Choice { family: Family.read(list) } }
+
+pub fn with_min_words(count: Size) -> Choice { Choice { min_words: MinWords { count } } }
 
 pub fn manuscript_of(messages: List<Message>, choice: Choice = Choice {}) -> Text {
   manuscript.typeset(letters.untangle(archive_of(messages), choice))

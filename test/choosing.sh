@@ -32,3 +32,12 @@ gives shops family --family family.txt
 printf 'mom@example.org Mom\r\nann@example.org Ann\r\nbob@example.org\r\n' > family.txt
 gives clinic family --family family.txt
 gives farm both --family family.txt --years 2004
+
+gives thanks words --min-words 5
+gives snow words --min-words 6
+gives inline words --min-words 6
+gives baby words --min-words 10
+gives house words --min-words 1
+
+printf 'mom@example.org Mom\nann@example.org Ann\n' > family.txt
+gives office all --min-words 5 --family family.txt --years 2004

@@ -52,6 +52,10 @@ refuses 1 "isn't a Maildir" sent/cur
 refuses 2 'MAILBOX'
 refuses 2 '--years' inbox --years 2006-2004
 refuses 2 '--people' inbox --people --years 2004
+refuses 2 '--min-words' inbox --min-words 0
+refuses 2 '--min-words' inbox --min-words -3
+refuses 2 '--min-words' inbox --min-words
+refuses 2 '--min-words' inbox --min-words 5 --people
 
 # `--out *.mbox` names a mailbox that isn't being read.
 cp inbox a.mbox

@@ -1,0 +1,23 @@
+From x@example.org Thu Jan  1 00:00:00 2004
+From: Ann Hale <ann@example.org>
+To: Bob Hale <bob@example.org>
+Subject: Re: News
+Date: 2 Mar 2004 10:00:00 -0500
+
+Wonderful!
+
+On March 1, 2004, Bob Hale <bob@example.org> wrote:
+> It's a girl!
+
+From x@example.org Thu Jan  1 00:00:00 2004
+From: Margaret Hale <mom@example.org>
+To: Ann Hale <ann@example.org>
+Subject: House
+Date: 5 Mar 2004 10:00:00 -0500
+
+We sold the house on Elm Street on Tuesday, to a young couple.
+
+Do you want the piano, or should I offer it to the church?
+
+Your father has been out in the garden all week.
+
