@@ -1,6 +1,6 @@
 // These check the rules in NOTES.md on the finished manuscript of jumbled mail. They read the mail
 // in their own plain way, and call none of the code that parses or matches it.
-import ./choice { Choice }
+import ./choice { Choice, MinWords }
 import ./mailboxes { Message }
 import ./samples { Printed, mail, manuscript_of, of_family, plain_words, printed }
 
@@ -319,10 +319,15 @@ test "the chosen letters are all printed, and read as they do in the full manusc
   is_chosen: [Bool; 8],
 ) {
   messages = addressed(rows_of(jumbles), is_chosen)
+  expect_choice(messages, only_mom(), letter => is_chosen[source_of(letter)])
+}
+
+// `is_chosen` is asked about each letter of the full manuscript.
+fn expect_choice(messages: List<Message>, choice: Choice, is_chosen: fn(Printed) -> Bool) {
   full = printed(messages)
-  letters = printed(messages, only_mom())
+  letters = printed(messages, choice)
   expect letters.filter(letter => not letter.title.contains("BACKGROUND")).map(likeness)
-    == full.filter(letter => is_chosen[source_of(letter)]).map(likeness)
+    == full.filter(is_chosen).map(likeness)
 
   var numbers = List<Int>()
   for at, letter in full {
@@ -331,7 +336,7 @@ test "the chosen letters are all printed, and read as they do in the full manusc
 
   expect numbers.size == letters.size
 
-  manuscript = manuscript_of(messages, only_mom())
+  manuscript = manuscript_of(messages, choice)
   expect manuscript.lines()[3] == "Left out: {(full.size - letters.size).with_noun("letter")}."
   all_signatures = signature_texts(manuscript_of(messages))
   signature_numbers = signature_texts(manuscript).map(text => {
@@ -362,7 +367,50 @@ test "every paragraph of a printed message is in the same manuscript, whatever i
   is_chosen: [Bool; 8],
 ) {
   mailbox = rows_of(jumbles)
-  messages = addressed(mailbox, is_chosen)
-  sent = printed(messages, only_mom()).filter(letter => not letter.title.contains("RESCUED"))
-  expect_paragraphs(manuscript_of(messages, only_mom()), mailbox, sent.map(source_of))
+  expect_whole_messages(mailbox, addressed(mailbox, is_chosen), only_mom())
+}
+
+fn expect_whole_messages(mailbox: [List<Row>], messages: List<Message>, choice: Choice) {
+  sent = printed(messages, choice).filter(letter => not letter.title.contains("RESCUED"))
+  expect_paragraphs(manuscript_of(messages, choice), mailbox, sent.map(source_of))
+}
+
+// Counts a message's words as a reader of the manuscript would.
+fn words_on_page(letter: Printed, rows: [Row]) -> Int {
+  var lines = unmarked_lines(letter)
+  for line in letter.body.lines() {
+    if line.strip_prefix("+ ") is some(added) { lines.push(added) }
+  }
+
+  // A message's last line introduces nothing, whatever it looks like.
+  if rows.last_where(row => not row.text.is_empty()) is some(last)
+      and last.depth == 0
+      and is_introduction(last.text)
+      and letter.body.lines().last() == last.text {
+    lines.push(last.text)
+  }
+
+  lines.join(" ").words().count()
+}
+
+type FewWords = Int where 1 <= it <= 30
+
+test "just the letters that are long enough or rescued are chosen, and none changes or loses words" (
+  jumbles: Jumbles,
+  count: FewWords,
+  is_family_mail: [Bool; 8],
+  has_list: Bool,
+) {
+  mailbox = rows_of(jumbles)
+  messages = addressed(mailbox, is_family_mail)
+  var choice = if has_list { only_mom() } else { Choice {} }
+  choice.min_words = MinWords { count }
+
+  expect_choice(messages, choice, letter => {
+    source = source_of(letter)
+    (is_family_mail[source] or not has_list)
+      and (letter.title.contains("RESCUED") or words_on_page(letter, mailbox[source]) >= count)
+  })
+
+  expect_whole_messages(mailbox, messages, choice)
 }

@@ -85,3 +85,10 @@ assert [int(number) for *_, number in letters] == sorted(needed)
 assert [(int(number), sender) for label, sender, number in letters if not label] == [
     (number, writer) for number, writer, year in kept if writer != "Joe" and 2005 <= year <= 2014
 ]
+
+# Each letter has 158 words, so only the rescued ones are chosen, and they bring in what they quote.
+chosen = output("--min-words", "159")
+letters = re.findall(r"(?m)^Letter \d+(.*): .*\n(?:.+\n)*\nParagraph (\d+)-0", chosen)
+lost = set(range(COUNT)) - {number for number, *_ in kept}
+needed = {earlier for number in lost for earlier in range(number - number % 10, number + 1)}
+assert letters == [(" (RESCUED)" if number in lost else " (BACKGROUND)", str(number)) for number in sorted(needed)]
