@@ -29,6 +29,7 @@ pub fn body_of(edition: Edition, letter: Size, inside: [Size], numbering: Number
   claim rules.loses_nothing(edition, letter, result.paragraphs)
   claim rules.is_faithful(edition, letter, result.paragraphs)
   claim rules.keeps_answered_lines(edition, letter, result.paragraphs)
+  claim rules.words_in(edition, result.paragraphs) == words_shown(edition, letter, inside)
 
   passages = edition.ledger.passages
   numbers = numbering.letters
@@ -46,6 +47,9 @@ pub fn body_of(edition: Edition, letter: Size, inside: [Size], numbering: Number
         rules.has_passage(body.paragraphs, done)
       }
     }
+
+    invariant rules.words_in(edition, body.paragraphs)
+      == words_among(edition, letter, inside[..index], shown)
 
     if passages[at].voice == letter and passages[at].role is :introduction {
       body.introductions.push(passages[at].text.words().list().join(" "))
@@ -77,10 +81,17 @@ pub fn body_of(edition: Edition, letter: Size, inside: [Size], numbering: Number
 pub fn word_count(edition: Edition, letter: Size, inside: [Size]) -> Int {
   proved require letter < edition.standings.size and edition.is_letter(letter)
   proved require edition.lists(letter, inside, edition.ledger.passages.size)
+  claim result == words_shown(edition, letter, inside)
+
+  // Whatever a letter quotes, it never passes for shorter than what its sender wrote.
+  claim result >= inside.sum(at => rules.own_words(edition, letter, at))
 
   shown = selection.shown_passages(edition, letter, inside)
   var count = 0
-  for at in inside {
+  for index, at in inside {
+    invariant count == words_among(edition, letter, inside[..index], shown)
+    invariant count >= inside[..index].sum(done => rules.own_words(edition, letter, done))
+
     passage = edition.ledger.passages[at]
     is_own = passage.voice == letter and passage.role is :writing
     if shown.has(at) and (is_own or is_added(edition, at)) {
@@ -89,6 +100,21 @@ pub fn word_count(edition: Edition, letter: Size, inside: [Size]) -> Int {
   }
 
   count
+}
+
+// `word_count` gives this, and so does a count of the paragraphs that `body_of` lays out.
+pub spec fn words_shown(edition: Edition, letter: Size, inside: [Size]) -> Int {
+  words_among(edition, letter, inside, selection.shown_passages(edition, letter, inside))
+}
+
+spec fn words_among(edition: Edition, letter: Int, inside: [Size], shown: Set<Size>) -> Int {
+  inside.sum(at => if shown.has(at) { words_if_shown(edition, letter, at) } else { 0 })
+}
+
+spec fn words_if_shown(edition: Edition, letter: Int, at: Size) -> Int {
+  passage = edition.ledger.passages.get(at) else return 0
+  is_own = passage.voice == letter and passage.role is :writing
+  if is_own or is_added(edition, at) { written_word_count(passage.text) } else { 0 }
 }
 
 // Says whether a paragraph was inside a quotation, but isn't in the quoted letter.
@@ -129,6 +155,8 @@ fn Body.add(edit self, edition: Edition, letter: Size, at: Size) {
     and @paragraphs == old @paragraphs + [added]
     and added.passage == at
     and rules.is_copy(edition, letter, at, added)
+  claim rules.words_in(edition, @paragraphs)
+    == rules.words_in(edition, old @paragraphs) + words_if_shown(edition, letter, at)
 
   voices = edition.ledger.voices
   passage = edition.ledger.passages[at]

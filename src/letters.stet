@@ -47,7 +47,7 @@ fn compose(archive: [Filed], edition: Edition, choice: Choice) -> Manuscript {
 
   contents = edition.passages_by_letter()
   all_letters = chronology.letters_in_order(archive, edition)
-  chosen = all_letters.filter(voice => is_chosen(archive, edition, choice, voice, contents[voice]))
+  chosen = chosen_among(archive, edition, choice, all_letters, contents)
   printed = background.letters_to_print(edition, contents, chosen)
   order = all_letters.filter(voice => printed.has(voice))
 
@@ -63,6 +63,18 @@ fn compose(archive: [Filed], edition: Edition, choice: Choice) -> Manuscript {
     }
 
     letters.push(letter_of(archive, edition, choice, voice, contents[voice], numbering))
+  }
+
+  prove every voice in 0..edition.standings.size {
+    if edition.is_letter(voice)
+        and (choice.is_everything() or rules.is_chosen(archive, edition, choice, voice)) {
+      any letter in letters { letter.voice == voice }
+    }
+  } by {
+    prove all_letters.has(voice)
+    prove chosen.has(voice)
+    prove order.has(voice)
+    if order.find(voice) is some(index) { prove letters[index].voice == voice }
   }
 
   // A printed passage is in its home letter.
@@ -101,6 +113,32 @@ fn compose(archive: [Filed], edition: Edition, choice: Choice) -> Manuscript {
   }
 }
 
+fn chosen_among(
+  archive: [Filed],
+  edition: Edition,
+  choice: Choice,
+  letters: [Size],
+  contents: [List<Size>],
+) -> List<Size> {
+  proved require contents == edition.passages_by_letter()
+  proved require every letter in letters {
+    letter < edition.standings.size and edition.is_letter(letter)
+  }
+
+  claim every letter in letters {
+    if choice.is_everything() or rules.is_chosen(archive, edition, choice, letter) {
+      result.has(letter)
+    }
+  }
+
+  var chosen = List<Size>()
+  for letter in letters {
+    if is_chosen(archive, edition, choice, letter, contents[letter]) { chosen.push(letter) }
+  }
+
+  chosen
+}
+
 fn is_chosen(
   archive: [Filed],
   edition: Edition,
@@ -110,6 +148,9 @@ fn is_chosen(
 ) -> Bool {
   proved require letter < edition.standings.size and edition.is_letter(letter)
   proved require edition.lists(letter, inside, edition.ledger.passages.size)
+  proved require inside == edition.passages_by_letter()[letter]
+  claim result == rules.is_chosen(archive, edition, choice, letter)
+  claim if choice.is_everything() { result }
 
   voice = edition.ledger.voices[letter]
   if not choice.has_people_and_year(voice, archive[voice.message].message) { return false }
@@ -130,6 +171,7 @@ fn letter_of(
 ) -> Letter {
   proved require letter < edition.standings.size and edition.is_letter(letter)
   proved require edition.lists(letter, inside, edition.ledger.passages.size)
+  proved require inside == edition.passages_by_letter()[letter]
   claim rules.is_letter_of(archive, edition, choice, letter, result)
 
   voice = edition.ledger.voices[letter]
