@@ -63,7 +63,9 @@
 - A year in `--years` has exactly four digits.
 - The number in `--min-words` is written in digits alone, with no sign or commas.
 - For `--min-words`, a tab, a no-break space and a zero-width one are spaces. An ending that doesn't
-  recur isn't a signature, so it's printed in the letter, and its words count.
+  recur isn't a signature, so it's printed in the letter, and its words count. So do those of an
+  "Ann wrote:" that ends a message, since it introduces nothing. Words that are taken for part of an
+  introduction, as in "Thanks Mom wrote:", don't count even where it's printed.
 - A list's names don't reach source notes, or introductions that stay in a letter.
 - A lost letter's fullest copy brings in its shorter rescued copies as background, even those that no
   printed letter quotes, or that come from an outsider's message. Any other copy brings in those that

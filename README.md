@@ -62,6 +62,21 @@ Choosing has limits:
   on it for quoted words or the lines above an answer. That brings in whole letters, outsiders' too,
   and whole chains of replies. So read the background before you pass a manuscript on.
 
+## Leaving out the one-line notes
+
+    tmp/main example/family.mbox --min-words 20
+
+This leaves out each message that has fewer than 20 words, such as "Thanks!" or "See you at six."
+- It counts what the letter shows in the full manuscript: its own writing, with greeting and sign-off,
+  and any paragraphs marked `+`. It doesn't count the heading, a recurring signature, attachments,
+  quoted lines, their introductions, or the program's own marks and remarks.
+- A word is anything between spaces or line breaks, so "mother-in-law" is one, and so is ":-)".
+- A rescued letter is never too short, however short the message that it's rescued from.
+- With `--family` or `--years`, a letter has to pass each option.
+- A short note is still printed, as background, if a printed letter quotes it or relies on it.
+
+The number is a whole one, 1 or more. The option can't be used with `--people`.
+
 ## Reading the manuscript
 
 | You see | It means |
@@ -116,12 +131,15 @@ network. Everything else is in Stet.
 These start from the mail as it was divided into paragraphs, each with its writer, and hold however
 quotations are matched. They cover the runs that finish. src/rules.stet has their exact terms.
 - A quoted paragraph or a signature is left out only if its words, in the same order, are in a letter
-  or in the list of signatures (src/ledger.stet, src/letters.stet). With `--family` or `--years`, that
-  holds for each printed letter, within the same manuscript. The lines that introduce a quotation,
-  such as "Ann wrote:", are the one exception.
-- With neither option, every message that was read has a letter, and so does every quotation that's
-  chosen for rescue. With them, every chosen letter is printed, and a printed letter is labeled as
-  background just if it wasn't chosen. Deciding which are chosen is only tested.
+  or in the list of signatures (src/ledger.stet, src/letters.stet). With `--family`, `--years` or
+  `--min-words`, that holds for each printed letter, within the same manuscript. The lines that
+  introduce a quotation, such as "Ann wrote:", are the one exception.
+- With none of those options, every message that was read has a letter, and so does every quotation
+  that's chosen for rescue. With them, every chosen letter is printed, and a printed letter is labeled
+  as background just if it wasn't chosen.
+- A letter that passes `--family` and `--years` is chosen just if it's rescued or has the words that
+  `--min-words` asks for. What's counted is the letter's own writing and `+` paragraphs, as it would be
+  printed. Counting the words in one paragraph, and deciding what passes the other two, are only tested.
 - A letter has all its own writing apart from signatures, word for word, once and in order. Apart from
   introductions, anything that it quotes has a margin.
 - In a letter, an answer between quoted paragraphs keeps the one just above it, even if that or the
@@ -161,8 +179,8 @@ quotations are matched. They cover the runs that finish. src/rules.stet has thei
   is proved in src/answers.stet, but not its effect on the finished letter.
 - Finding addresses, listing people, reading a family list, putting its names in headings, and which
   letters `--family` and `--years` choose (test/choosing.sh has whole examples).
-- That choosing changes nothing in a letter's text but letter numbers. src/jumbles.tests compares
-  generated choices with the full manuscript.
+- That choosing, by any of the three options, changes nothing in a letter's text but letter numbers.
+  src/jumbles.tests compares generated choices with the full manuscript.
 - That the background has every letter that's quoted, the lines above a lost letter's answers, and
   nothing more, and that no other signatures are listed.
 - That `--out` does write new files, earlier manuscripts, devices and pipes (test/saving.py).
