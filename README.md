@@ -128,32 +128,40 @@ network. Everything else is in Stet.
 
 **Proved**
 
-These start from the mail as it was divided into paragraphs, each with its writer, and hold however
-quotations are matched. They cover the runs that finish. src/rules.stet has their exact terms.
-- A quoted paragraph or a signature is left out only if its words, in the same order, are in a letter
-  or in the list of signatures (src/ledger.stet, src/letters.stet). With `--family`, `--years` or
-  `--min-words`, that holds for each printed letter, within the same manuscript. The lines that
-  introduce a quotation, such as "Ann wrote:", are the one exception.
-- With none of those options, every message that was read has a letter, and so does every quotation
-  that's chosen for rescue. With them, every chosen letter is printed, and a printed letter is labeled
-  as background just if it wasn't chosen.
-- A letter that passes `--family` and `--years` is chosen just if it's rescued or has the words that
-  `--min-words` asks for. What's counted is the letter's own writing and `+` paragraphs, as it would be
-  printed. Counting the words in one paragraph, and deciding what passes the other two, are only tested.
-- A letter has all its own writing apart from signatures, word for word, once and in order. Apart from
-  introductions, anything that it quotes has a margin.
-- In a letter, an answer between quoted paragraphs keeps the one just above it, even if that or the
-  one below is a signature. Back to the previous answer or `+` paragraph, it also keeps all the
-  writing from the letter just above it, and from the letter that it replies to.
-- A letter is labeled as rescued just if it came from a quotation.
+The proofs begin once the mail has been read and divided into paragraphs, each with its writer. That
+division is only tested, and it can be wrong. An answer that's mistaken for quoted text is treated as
+quoted text, so it can be left out, or printed under the wrong name. REVIEWS.md has examples.
+
+These hold for any run that finishes. src/rules.stet has the exact terms of those about letters.
+
+*Which letters are printed*
+- With no `--family`, `--years` or `--min-words`, every message that was read has a letter. So does
+  every quotation that the program decides to rescue.
+- With any of those, every letter that they choose is printed. Any other that's printed is labeled as
+  background, and a chosen one never is.
+- `--min-words N` chooses the rescued letters and those with at least N words, among the letters that
+  pass the other two options. It counts a letter's own writing and its `+` paragraphs, as printed.
+
+*What's in a letter*
+- A letter has all its own writing apart from signatures, word for word, once and in order. What it
+  quotes is marked, apart from introductions such as "Ann wrote:".
+- A quoted paragraph or a signature is left out only if the same words, in the same order, are
+  somewhere in this manuscript. That isn't proved of introductions.
+- An answer between quoted paragraphs or signatures keeps the one just above it. Back to the previous
+  answer or `+` paragraph, it also keeps all that's quoted from that letter and from the one that it
+  replies to, apart from signatures. That isn't proved of an answer that's itself marked `+`.
+- The finished text has every letter's number, label, paragraphs and notes, and every listed signature.
+
+*Labels, dates and sources*
+- A letter is labeled as rescued if it came from a quotation, and never otherwise.
 - A message's letter has a date only if that passed a check against its own Date header.
-- A rescued letter has the date in its introduction, or none. A date is read there only if its day,
-  month and year stand together, and have one reading (src/dates.stet).
-- Every letter has a source note, with every place where its message, or the one quoting it, is kept.
-- The finished text has every letter's heading, paragraphs and notes, and every listed signature
-  (src/manuscript.stet). The proof stops at setting one paragraph or line.
+- A rescued letter's date comes only from its introduction. The day, month and year have to stand
+  together there, and have one reading.
+- Every letter has a source note, with every place where its message, or the one quoting it, was found.
+
+*Saving*
 - The program saves only the file that `--out` names or links to, and only after the system has said
-  that it isn't any of the mailboxes being read, or inside one (src/main.stet).
+  that it isn't any of the mailboxes being read, or inside one.
 - It replaces an ordinary file only if it found that file empty, or beginning with "FAMILY LETTERS".
   Another program could still change the file between that look and the save. /dev/stdout and
   /dev/stderr are written wherever the shell has sent them.
@@ -161,7 +169,9 @@ quotations are matched. They cover the runs that finish. src/rules.stet has thei
 **Only tested**
 - Finding every message in a mailbox, and decoding it. The scripts in test/ generate mbox files,
   Maildirs, trees of MIME parts and blockquotes for the real Python.
-- Splitting text into words and numbers, and dividing it into paragraphs.
+- Splitting text into words and numbers, counting a paragraph's words, and dividing text into
+  paragraphs.
+- Picking the date out of an introduction, and reading the names of months.
 - That an introduction is left out only if it says no more than a heading does, apart from a
   nickname. The proofs would let any of them go, along with words that were mistaken for one.
 - Telling writing, quotations, introductions and signatures apart, and so whose a paragraph is and
@@ -177,6 +187,7 @@ quotations are matched. They cover the runs that finish. src/rules.stet has thei
   sets of copies. The proofs cover only the copies that were chosen for rescue.
 - That a quotation with no answer is left out, and what stays above a reply's last answer. The choice
   is proved in src/answers.stet, but not its effect on the finished letter.
+- Which quoted paragraphs are marked `+`, and reading the number after `--min-words`.
 - Finding addresses, listing people, reading a family list, putting its names in headings, and which
   letters `--family` and `--years` choose (test/choosing.sh has whole examples).
 - That choosing, by any of the three options, changes nothing in a letter's text but letter numbers.
@@ -184,7 +195,8 @@ quotations are matched. They cover the runs that finish. src/rules.stet has thei
 - That the background has every letter that's quoted, the lines above a lost letter's answers, and
   nothing more, and that no other signatures are listed.
 - That `--out` does write new files, earlier manuscripts, devices and pipes (test/saving.py).
-- Wrapping lines, spelling out a heading's date, and the few calls that join the proved steps.
+- Printing a heading's date and its From, To and Subject lines, printing and wrapping the lines of a
+  paragraph or a note, and the few calls that join the proved steps.
 
 **Checked at run time**
 - Python proposes each message's date, and it's dropped unless the Date header spells it out.
