@@ -1,0 +1,1 @@
+// Reads the << and >> that AOL puts around a quotation.
