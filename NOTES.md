@@ -85,8 +85,13 @@
 - A number just before a month's name is its day, so "3 Mar 04 2130" isn't read as 4 March 2130.
 
 **Quotations**
-- A quotation is marked by `>`, by HTML's blockquote, or by a mail program's English introduction.
-  Anything else is the sender's own writing, as is a blockquote whose left border is turned off.
+- A quotation is marked by `>`, by HTML's blockquote, by AOL's brackets, or by a mail program's English
+  introduction. Anything else is the sender's own writing, as is a blockquote whose left border is
+  turned off.
+- AOL's introduction makes brackets count in its own letter and in those that it quotes, but not in a
+  letter that quotes it. One line may open or close several pairs.
+- A line with fewer `>` marks than the one with the `<<` is an answer. It isn't enclosed, and doesn't
+  close the pair unless it could be the overflow of the line above.
 - If a line ends with three or more `<`, and at least that many `>` stand together just before its
   words, the last that many are writing, as in ">>> BRING A DISH <<<". Any others are marks.
 - A quotation with no `>` runs to the end of the message, so whatever is typed into a lost letter's

@@ -108,6 +108,11 @@ Words can be printed under the wrong name, or in the wrong letter:
   greeting is above that line. So is one typed between "Original Message" headers and `>` lines.
 - If `>` lines come right under "Original Message" headers, the answers between them are taken for
   the sender's, though they may belong to the quoted letter.
+- AOL's brackets make a quotation only below "In a message dated ... writes:", from a line that begins
+  with `<<` and a space to the matching one that ends with a space and `>>`. Any others are ordinary
+  text: `<<hugs>>`, one with no partner, or a pair with no such introduction above it. So a reply under
+  a quotation that's never closed is taken for the quoted writer's, and a pair with no introduction for
+  the sender's own.
 - Whatever is typed into a lost letter's copy that has no `>` marks is printed as part of that letter.
 - Words that run into a lost letter's introduction, like the "Thanks" in "Thanks Mom
   <mom@example.org> wrote:", end up in the rescued letter's From line.

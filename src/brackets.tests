@@ -53,3 +53,40 @@ test "what's written after a quotation is in its sender's letter, and no other" 
     expect letter.body.lines().has("Yes please.") == letter.heading.contains("From: Ann")
   }
 }
+
+test "any other brackets are left as they are" {
+  body = each(
+    "{aol}\n<<hugs>>",
+    "{aol}\n<< a>>\n<<b",
+    "{aol}\na >>\n<< b",
+    "{aol}\nSo << a >>",
+    "<< a >>\n{aol}",
+    "On 3 March 2004 at 9:05, Mom wrote:\n<< a >>",
+    "In a message dated long ago, your father writes:\n<< a >>",
+    "{quoted(aol)}\n> a\n\n<< grin >>",
+    "{quoted(aol)}\n> a\n\nJoe wrote:\n> << grin >>",
+    "{quoted(aol)}\n> << a\nLook >>",
+  )
+
+  expect marked_lines(body) == lines_of(body)
+}
+
+test "each bracket goes with its nearest partner, and an answer between them isn't enclosed" {
+  (bracketed, marked) = each(
+    ("<< a\n<< b >>\nc", "<< a\n> b\nc"),
+    ("<< a >>\nb >>", "> a\nb >>"),
+    ("<< << a >>", "> << a"),
+    ("<< \na\n >>\nb", "> \n> a\n>\nb"),
+    ("<< a >> \nb", "> a\nb"),
+    ("> << a\nYes.\n> b >>\n> c", "> > a\nYes.\n> > b\n> c"),
+  )
+
+  expect marked_lines("{aol}\n{bracketed}") == lines_of("{aol}\n{marked}")
+}
+
+test "a pair is still read when the next reply rewraps it" {
+  reply = "{aol}\n\n<< {piano} >>\n\nYes please."
+  rewrapped = quoted(reply).replace(" left.", "\nleft.").replace("> mom@", "mom@")
+  expect bodies([farm_letter(), mail("Ann", 4, reply), mail("Bob", 5, "Yes.\n\n{rewrapped}")])
+    == [samples.farm, "{aol}\n\n> {piano}\n\nYes please.", "Yes."]
+}

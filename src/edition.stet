@@ -1,9 +1,10 @@
 // Decides what each voice is, and takes the repeated passages out through the ledger.
 import ./archive { Filed }
+import ./brackets
 import ./copies { Dialogue }
 import ./identity { Identity }
 import ./ledger { Ledger, Place }
-import ./lines { lines_of, word_count }
+import ./lines { word_count }
 import ./rewrapping { EarlierWriting }
 import ./selection
 import ./signatures
@@ -73,7 +74,7 @@ fn transcribe(archive: [Filed]) -> Transcript {
   for at, filed in archive {
     writer = transcript.voices.size
     first = transcript.passages.size
-    transcript.add_message(at, earlier.mend(lines_of(filed.message.body)))
+    transcript.add_message(at, earlier.mend(brackets.marked_lines(filed.message.body)))
     earlier.add(transcript.passages[first..].filter_map(passage => {
       is_new = passage.voice == writer
         or (passage.role is :introduction and transcript.voices[passage.voice].parent == writer)

@@ -118,11 +118,13 @@ fn attribution(lines: [Line]) -> Introduction? {
   Introduction { form: :attribution, label, line_count: last + 1 }
 }
 
+pub const aol_start = "In a message dated "
+
 fn attribution_label(text: Str, has_dashes: Bool = false) -> Label? {
   subject = try (text.strip_suffix(" wrote:") else text.strip_suffix(" writes:"))
   dated = subject.strip_prefix("On ")
     else subject.strip_prefix("At ")
-    else subject.strip_prefix("In a message dated ")
+    else subject.strip_prefix(aol_start)
   words = unicode.words(dated else subject)
   date_size = if dated is none { 0 } else { date_word_count(words) }
   name = words[date_size..]

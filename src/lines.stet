@@ -11,7 +11,7 @@ pub fn Line.is_blank(self) -> Bool { @text.is_empty() }
 
 pub fn lines_of(body: Str) -> List<Line> { body.lines().map(text => line_of(text)) }
 
-fn line_of(text: Str) -> Line {
+pub fn line_of(text: Str) -> Line {
   marks = marks_of(text)
   depth = marks.bytes.count(byte => byte == '>')
   var rest = text[marks.size..]

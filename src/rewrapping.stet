@@ -75,7 +75,7 @@ fn last_words(text: Str) -> Text {
   text.last_bytes(2 * narrowest_wrap).words().list().last_items(lead_words).join(" ")
 }
 
-fn could_overflow(above: Line, line: Line) -> Bool {
+pub fn could_overflow(above: Line, line: Line) -> Bool {
   if above.is_blank() or line.is_blank() or line.depth >= above.depth { return false }
   first_word = line.text.words().first() else ""
   2 * above.depth + above.text.size + 1 + first_word.size > narrowest_wrap
