@@ -37,6 +37,8 @@
 - Of two files with one name in a Maildir folder, such as `cur/1` and `new/1`, only one is read.
 - Plain text is preferred to HTML and enriched text. Attachments are named and not printed, but an
   attached message is treated as forwarded.
+- Flowed lines are joined, apart from a banner such as "Original Message" or "Forwarded message". It
+  keeps its own line, and each header under it begins one, whichever lines end in a space.
 - A message that's damaged or can't be decoded is still printed, and its note says so.
 - Lines of over 80 characters are wrapped, and control characters are replaced.
 

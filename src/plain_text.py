@@ -6,6 +6,11 @@ from html.parser import HTMLParser
 HIDDEN = {"script", "style", "title"}
 LINES = {"div", "li", "tr", "dt", "dd", "center"}
 PARAGRAPHS = {"p", "blockquote", "pre", "hr", "table", "ul", "ol", "h1", "h2", "h3", "h4", "h5", "h6"}
+SPACED_MARKS = re.compile(r">+(?: >)+ *")  # a blank line, in a quotation of mail that wasn't flowed
+
+# These are the banners and headers that introductions.stet knows.
+BANNER = re.compile(r"(?i:--[-\s]*(?:original|forwarded) message[-\s]*)|Begin forwarded message:")
+HEADER = re.compile(r"(?i)\*?(?:from|sent|date|to|cc|subject|reply-to|importance) *:")
 
 
 def marked(depth, text):
@@ -15,14 +20,35 @@ def marked(depth, text):
 def unflowed(text, deletes_space):
     """Joins the lines that RFC 3676 says were only wrapped for sending."""
     lines, is_open = [], False
-    for line in text.split("\n"):
+    for line, must_begin, must_end in with_fixed_breaks(text.split("\n")):
         unmarked = line.lstrip(">")
         depth, words = len(line) - len(unmarked), unmarked.removeprefix(" ")
-        if not is_open or depth != lines[-1][0] or words in ("", "-- "):
+        is_break = words in ("", "-- ") or SPACED_MARKS.fullmatch(line)
+        if must_begin or is_break or not is_open or depth != lines[-1][0]:
             lines.append((depth, []))
-        is_open = words.endswith(" ") and words != "-- " and not words.isspace()
+        is_open = not (must_end or is_break) and words.endswith(" ") and not words.isspace()
         lines[-1][1].append(words[:-1] if is_open and deletes_space else words)
     return "\n".join(marked(depth, "".join(pieces)) for depth, pieces in lines)
+
+
+def with_fixed_breaks(lines):
+    """Yields each line, and whether an introduction needs a break before it and after it.
+
+    Outlook Express leaves a space after a banner or a header, though it didn't wrap the line there.
+    A long header may really be wrapped, so it goes on until the next one or a blank line.
+    """
+    above = "writing"
+    for line in lines:
+        words = line.lstrip("> \t").rstrip()
+        if BANNER.fullmatch(words) or above != "writing" and not words:
+            above = "banner or gap"
+            yield line, True, True
+        elif above != "writing" and HEADER.match(words):
+            above = "header"
+            yield line, True, False
+        else:
+            above = "header" if above == "header" else "writing"
+            yield line, False, False
 
 
 def enriched_to_text(source):
