@@ -19,3 +19,77 @@ test topic_of {
   "RE: Fwd: re:The Farm " => "the farm"
   "Recipe: soup"          => "recipe: soup"
 }
+
+type Order = Int where 0 <= it < 6
+type NearNewYear = Int where -3 <= it <= 70  // This reaches past the end of February.
+
+table Era     | year: Int {
+  no_leap_day | 1900
+  millennium  | 2000
+  leap_year   | 2004
+  year_after  | 2005
+}
+
+data Written { era: Era, day: NearNewYear, order: Order, has_century: Bool }
+
+fn Written.date(self) -> time.Date {
+  time.Date.of(@era.year, 1, 1)?.plus_days(@day) else panic("that's in range")
+}
+
+fn spellings(date: time.Date, has_century: Bool) -> List<Text> {
+  year = if has_century { "{date.year}" } else { (date.year % 100).zero_pad(2) }
+  ["d/m/y", "m/d/y", "y/m/d", "y/d/m", "d/y/m", "m/y/d"].map(order => {
+    order.replace("d", date.day.zero_pad(2)).replace("m", date.month.zero_pad(2)).replace("y", year)
+  })
+}
+
+fn Written.text(self) -> Text { spellings(@date(), @has_century)[@order] }
+
+// Lists the days of five centuries that someone could write in this way.
+fn Written.meanings(self) -> List<time.Date> {
+  text = @text()
+
+  // Everyone reads 2004/03/04 in the same way.
+  if time.Date.parse(text.replace("/", "-")) is some(certain) { return [certain] }
+
+  numbers = text.split('/').filter_map(digits => digits.to_int())
+  var days = List<time.Date>()
+  for year in 1700..2200 {
+    if not numbers.has(if @has_century { year } else { year % 100 }) { continue }
+    for month in numbers {
+      days.append(numbers.filter_map(day => time.Date.of(year, month, day)))
+    }
+  }
+
+  days.filter(day => spellings(day, @has_century).has(text))
+}
+
+fn are_apart(days: [time.Date], others: [time.Date]) -> Bool {
+  days.all(day => others.all(other => time.days_between(day, other).abs() > 1))
+}
+
+fn dates_differ(first: Str, second: Str) -> Bool {
+  carrier = mail("Ann", 10, "")
+  Identity.of_quotation(Label { date: first }, carrier)
+    .contradicts(Identity.of_quotation(Label { date: second }, carrier))
+}
+
+type Shift = Int where -2 <= it <= 2
+
+test "three numbers say that the day differs just if no meaning is within a day of the other's" (
+  first: Written,
+  other: Written,
+  shift: Shift?,
+) {
+  second = Written {
+    ..other,
+    day: shift.map(days => NearNewYear.of(first.day + days) else first.day) else other.day,
+  }
+
+  text = first.text().replace("/", each("/", "-", ".")) + each("", " 10:00 AM")
+  expect dates_differ(text, second.text()) == are_apart(first.meanings(), second.meanings())
+
+  certain = "{second.date()}"
+  expect dates_differ(text, certain) == are_apart(first.meanings(), [second.date()])
+  expect dates_differ(certain, text) == dates_differ(text, certain)
+}
