@@ -85,6 +85,11 @@
 - A rescued letter's date needs a four-digit year. With none, the letter goes just before the first
   one that quotes it, and its heading shows whatever was written.
 - A number just before a month's name is its day, so "3 Mar 04 2130" isn't read as 4 March 2130.
+- An uncertain date of three numbers, such as 12/25/08, says that the day differs if no reading of it
+  is within a day of any reading of the other letter's date. It then counts as a certain date that
+  differs does, but its letter is still headed, placed and chosen as one with an uncertain date.
+- Those readings are in any order, and a two-digit year is in any century. A year has two digits or
+  four. If either date has no reading, like 13/14/2004 or "March 3", nothing says that the day differs.
 
 **Quotations**
 - A quotation is marked by `>`, by HTML's blockquote, by AOL's brackets, or by a mail program's English

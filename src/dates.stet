@@ -133,3 +133,68 @@ fn date_at(tokens: [Token], at: Size) -> Date? {
     else => none
   }
 }
+
+// One day that an uncertain date could mean. A year under 100 may be in any century.
+pub type Reading { year: Int, month: Int, day: Int }
+
+pub fn Reading.of_day(date: Date) -> Reading {
+  Reading { year: date.year, month: date.month, day: date.day }
+}
+
+// Lists what a date of three numbers, such as 3/4/05, could mean. Beside a month's name, three
+// numbers are a time.
+pub fn numeric_readings(text: Str) -> List<Reading> {
+  words = text.split_in(separators)
+  if words.any(word => month_named(word) is not none) { return [] }
+  words.flat_map(word => in_any_order(word.trim_suffix(".").split_in(numeric_separators)))
+}
+
+// Lists what a date with a month's name, such as 3 Mar 04, could mean.
+pub fn named_readings(text: Str) -> List<Reading> {
+  words = text.split_in(separators).flat_map(word => header_words(word))
+  var readings = List<Reading>()
+  for at in 0..words.size - 2 {
+    parts = words[at..at + 3]
+    if parts.any(word => month_named(word) is not none) { readings.append(in_any_order(parts)) }
+  }
+
+  readings
+}
+
+const orders = [(0, 1, 2), (0, 2, 1), (1, 0, 2), (1, 2, 0), (2, 0, 1), (2, 1, 0)]
+
+fn in_any_order(parts: [Str]) -> List<Reading> {
+  if parts.size != 3 { return [] }
+  orders.filter_map(((year, month, day)) => reading_of(parts[year], parts[month], parts[day]))
+}
+
+fn reading_of(year_word: Str, month_word: Str, day_word: Str) -> Reading? {
+  year = match number_token(year_word) {
+    :year(whole) => whole
+    :day(short) if year_word.size == 2 => short
+    else => return none
+  }
+
+  :day(month) | :month(month) = token(month_word) else return none
+  :day(day) = token(day_word) else return none
+  reading = Reading { year, month, day }
+  if reading.days().is_empty() { none } else { reading }
+}
+
+// These two centuries stand for all, since only one begins with a leap year.
+fn Reading.days(self) -> List<Date> {
+  years: List<Int> = if @year < 100 { [1900 + @year, 2000 + @year] } else { [@year] }
+  years.filter_map(year => Date.of(year, @month, @day))
+}
+
+fn Reading.may_be(self, date: Date) -> Bool {
+  @day == date.day and @month == date.month and (@year == date.year or @year == date.year % 100)
+}
+
+pub fn Reading.is_within_a_day(self, other: Reading) -> Bool {
+  // If either gives its century, that's the one to look in.
+  if other.year > @year { return other.is_within_a_day(self) }
+  @days().any(date => {
+    any shift in -1..=1 { date.plus_days(shift) is some(near) and other.may_be(near) }
+  })
+}

@@ -1,7 +1,7 @@
 // Compares what's known about a quotation with what's known about a letter, apart from their words.
 import time
 import unicode
-import ./dates
+import ./dates { Reading }
 import ./introductions { Label }
 import ./mailboxes { Message }
 
@@ -11,7 +11,9 @@ pub type Identity {
   may_be_nickname: Bool = false,  // The name looks like one from an address book.
   pub readonly day: time.Date?,
   date_as_written: Text,
-  pub readonly topic: Text,  // the subject, without "Re:"
+  readings: List<Reading>,     // the days that the date could mean, if it has all three parts
+  is_uncertain_numbers: Bool,  // The date is like 3/4/05.
+  pub readonly topic: Text,    // the subject, without "Re:"
 }
 
 pub fn Identity.of_message(message: Message) -> Identity {
@@ -41,11 +43,17 @@ const address_ends = ascii_set(" <>[]():\"',")
 fn identity(writer: Str, day: time.Date?, date_as_written: Str, subject: Str) -> Identity {
   folded = unicode.lower(writer)
   parts = folded.split_in(address_ends).filter(part => not part.is_empty() and part != "mailto")
+  numeric: List<Reading> = if day is none { dates.numeric_readings(date_as_written) } else { [] }
   Identity {
     address: parts.last_where(part => part.has('@')) else "",
     name: parts.filter(part => not part.has('@')).map(part => copy part),
     day,
     date_as_written,
+    is_uncertain_numbers: not numeric.is_empty(),
+    readings: match day {
+      some(certain) => [Reading.of_day(certain)]
+      none => numeric + dates.named_readings(date_as_written)
+    },
     topic: topic_of(subject),
   }
 }
@@ -68,7 +76,13 @@ pub fn Identity.contradicts(self, other: Identity) -> Bool {
 
 // A quotation's date is in the quoter's time zone, so it may be a day off.
 fn Identity.is_another_day(self, other: Identity) -> Bool {
-  @day is some(day) and other.day is some(other_day) and time.days_between(day, other_day).abs() > 1
+  if @day is some(day) and other.day is some(other_day) {
+    return time.days_between(day, other_day).abs() > 1
+  }
+
+  (@is_uncertain_numbers or other.is_uncertain_numbers)
+    and not (@readings.is_empty() or other.readings.is_empty())
+    and not @readings.any(own => other.readings.any(reading => reading.is_within_a_day(own)))
 }
 
 pub fn Identity.tells_more_than(self, other: Identity) -> Bool {

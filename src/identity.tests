@@ -74,6 +74,34 @@ fn dates_differ(first: Str, second: Str) -> Bool {
     .contradicts(Identity.of_quotation(Label { date: second }, carrier))
 }
 
+test dates_differ {
+  "12/31/99", "1/1/00"                      => false
+  "2/28/00", "3/1/00"                       => false
+  "2/28/00", "1 March 2000"                 => true
+  "3/4/04", "5 March 1804"                  => false
+  "3/4/09", "9 March 2004"                  => true
+  "10:32 AM 12/25/08 -0500", "3 March 2004" => true
+  "Thu, 25.12.08.", "3 Mar 04"              => true
+  "3/4/04", "3-Mar-04"                      => false
+  "12/25/08", ""                            => false
+  "12/25/08", "March 3"                     => false
+  "13/14/2008", "3 March 2004"              => false
+  "25 Dec 08", "3 March 2004"               => false
+  "March 3 at 10.12.15", "3 March 2004"     => false
+}
+
+test "a message's own date may be the uncertain one" {
+  letter = Message {
+    ..mail("Ann", 10, ""),
+    sent: none,
+    date_header: each("3/10/04 10:00", "10 Mar 2004"),
+  }
+
+  (date, differs) = each(("10/3/04", false), ("12/25/08", true))
+  expect Identity.of_quotation(Label { date }, letter).contradicts(Identity.of_message(letter))
+    == differs
+}
+
 type Shift = Int where -2 <= it <= 2
 
 test "three numbers say that the day differs just if no meaning is within a day of the other's" (
