@@ -1,0 +1,69 @@
+import ./mailboxes { Message }
+import ./samples { bodies, mail, manuscript_of }
+
+const news =
+  "We have had snow up to the sills all week, and have seen nobody but the man who brings the oil."
+
+const questions = [
+  "Who can come to the reunion at the lake on Saturday?",
+  "Can anyone drive?",
+  "Somebody has to bring the folding chairs down from the attic.",
+]
+
+fn headers(writer: Str) -> Text { "-----Original Message-----\nFrom: {writer}" }
+
+fn paragraphs(texts: [Text]) -> Text { texts.join("\n\n") }
+
+type Question = Int where 0 <= it < 3
+
+data Reply {
+  to: u8,  // any earlier message
+  answers: [Bool; 3],
+  cuts: Question?,  // It's left out of this copy, with its answers.
+  has_own_words: Bool,
+}
+
+type Replies = List<Reply> where it.size <= 6
+
+// A message's text down to Mom's questions, and each question with the answers under it.
+data Draft { top: Text, sections: List<List<Text>> }
+
+// Everyone types their answers into Mom's letter, at the foot of the message that they reply to.
+fn conversation(replies: [Reply], answer: fn(Int) -> Text) -> List<Message> {
+  var drafts: List<Draft> = [
+    Draft { top: news, sections: questions.map(question => List.filled(1, copy question)) },
+  ]
+  var references: List<List<Text>> = [[]]
+  for at, reply in replies {
+    to = Int(reply.to) % drafts.size
+    var draft = copy drafts[to]
+    own = if reply.has_own_words { "See below.\n\n" } else { "" }
+    draft.top = "{own}{headers("Hale{to}")}\n\n{draft.top}"
+    if reply.cuts is some(question) { draft.sections[question].clear() }
+    for question, edit section in draft.sections {
+      if reply.answers[question] and not section.is_empty() { section.push(answer(at)) }
+    }
+
+    drafts.push(draft)
+    references.push(["<{to}>"])
+  }
+
+  List.filled_by(drafts.size, at => {
+    body = paragraphs(
+      [copy drafts[at].top] + drafts[at].sections.flat_map(section => section) + ["Love, Mom"]
+    )
+    Message { ..mail("Hale{at}", at + 1, body), id: "<{at}>", references: references[at] }
+  })
+}
+
+test "an answer reads the same whoever else has used its words, and is marked + just once" (
+  replies: Replies,
+) {
+  var expected = manuscript_of(conversation(replies, at => "Yes{at}"))
+  for at, reply in replies {
+    expect expected.count("+ Yes{at}") <= reply.answers.count(is_given => is_given)
+    expected = expected.replace("Yes{at}", "Yes")
+  }
+
+  expect manuscript_of(conversation(replies, _ => "Yes")) == expected
+}
