@@ -10,7 +10,7 @@
 1. Quoted text is removed only when the same words are printed elsewhere in this same manuscript.
 2. What someone wrote in their own message stays in their letter, apart from a recurring signature.
 3. An answer written between quoted lines keeps the lines it answers in the finished manuscript,
-   whether or not any of those lines is a recurring signature.
+   whether or not any of those lines is a recurring signature, and whoever else has used its words.
 4. A letter that survives only inside someone's reply is printed, and is labeled as rescued.
 5. No date is invented.
 6. Every letter has a source note that says where to find it in the mailbox.
@@ -129,6 +129,11 @@
   answer before it.
 - A paragraph marked `+` counts as an answer, unless it's where a quotation resumes under an answer.
   There it counts as quoted lines.
+- A paragraph that was typed into a letter isn't marked `+` again when it's only quoted again: when
+  the message that's quoted or replied to has it under the same lines, as many times. If neither is in
+  the mailbox with a copy of that letter, any earlier message will do.
+- It's also only quoted again if at most a greeting is left above it. So it is if the same lines
+  follow it, and its question was changed or cut short. Under any other lines it's a new answer.
 - An introduction such as "On Monday, Ann wrote:" is the mail program's label, and isn't quoted text.
   It's left out with its quotation.
 - A line isn't an introduction if a sentence runs into its name, as in "Not me. Ann wrote:". It's

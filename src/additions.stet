@@ -1,1 +1,142 @@
-// Tells a paragraph that was typed into a quotation from one that's only being quoted again.
+// Tells a paragraph that was typed into a quotation from one that's only being quoted again. Two
+// people may each type "Yes", so it goes by where the paragraph is, as well as by its words.
+import ./ledger { Ledger, Place }
+import ./transcript { Passage }
+
+// A position in a printed passage's words, in bytes.
+type Point { passage: Size, offset: Size }
+
+// `above` is where the nearest quoted lines above a paragraph end, in the letter that they're from.
+// `rank` counts the paragraphs with these words under those lines, as far as this one.
+type Spot { words: Text, above: Point?, rank: Int }
+
+// A paragraph that's in a copy of a letter, but isn't in the letter.
+pub type Addition {
+  pub readonly passage: Size,
+  spot: Spot,
+  is_right_under: Bool,  // No other addition is between it and the lines above.
+  below: Point? = none,  // where the quoted lines resume
+}
+
+// Lists the additions among one quotation's paragraphs, once the ledger has decided all the others.
+pub fn among(ledger: Ledger, paragraphs: [Size]) -> List<Addition> {
+  if not paragraphs.any(at => ledger.fates[at] is :undecided) { return [] }
+
+  // The lines above an answer may be those of a letter that this one quotes.
+  passages = ledger.passages
+  voice = passages[paragraphs[0]].voice
+  start = 1 + (passages[..paragraphs[0]].find_last_where(each => each.voice <= voice) else -1)
+
+  var added = List<Addition>(), closed: Size = 0, ranks = Map<(Text, Point?), Int>()
+  var above: Point? = none, is_right_under = false
+  for at in start..=paragraphs[paragraphs.size - 1] {
+    passage = passages[at]
+    if passage.role is not :writing { continue }
+    if ledger.fates[at] is not :undecided {
+      (first, last) = ends_in_print(ledger, at)
+      for edit addition in added[closed..] { addition.below = first }
+      closed = added.size
+
+      // Nobody answers "Dear Ann,".
+      is_greeting = above is none and passages[last.passage].words.ends_with(",")
+      if not is_greeting { above = last }
+    } else if passage.voice == voice {
+      ranks.increment((passage.words, above))
+      spot = Spot { words: passage.words, above, rank: ranks[(passage.words, above)] }
+      added.push(Addition { passage: at, spot, is_right_under })
+    }
+
+    is_right_under = ledger.fates[at] is not :undecided
+  }
+
+  added
+}
+
+fn ends_in_print(ledger: Ledger, at: Size) -> (Point, Point) {
+  place = if ledger.fates[at] is :removed(printed) { printed } else { Place.of_passage(at) }
+  last = place.end - 1
+  skipped = ledger.passages[place.start..last].sum(each => each.words.size)
+  (
+    Point { passage: place.start, offset: place.offset },
+    Point { passage: last, offset: place.offset + ledger.passages[at].words.size - skipped },
+  )
+}
+
+// One copy of `letter`, in the message at that position in the archive. `carried_from` lists the
+// messages that it's known to be quoted from, and is none if it's a letter's own quotation.
+pub data LetterCopy {
+  letter: Size,
+  message: Size,
+  carried_from: List<Size>?,
+  added: List<Addition>,
+}
+
+// An addition that a message has, and the passage in which it's printed.
+type Sighting { addition: Addition, message: Size, printed: Size }
+
+// The copies so far. Both keys begin with the letter that's copied.
+pub type History { sightings: Map<(Size, Text), List<Sighting>>, holders: Set<(Size, Size)> }
+
+pub fn History.new() -> History { History { sightings: Map(), holders: Set() } }
+
+// Returns the passage that prints each of the copy's additions. For a new one, that's its own.
+pub fn History.add(edit self, quoted: LetterCopy, passages: [Passage]) -> List<Size> {
+  printed = @trace(quoted, passages)
+  for index, addition in quoted.added {
+    sighting = Sighting { addition, message: quoted.message, printed: printed[index] }
+    @sightings.get_or_insert((quoted.letter, addition.spot.words), []).push(sighting)
+  }
+
+  @holders.add((quoted.letter, quoted.message))
+  printed
+}
+
+// Each earlier addition accounts for one paragraph, and one that's in its very spot comes first.
+fn History.trace(self, quoted: LetterCopy, passages: [Passage]) -> List<Size> {
+  unmoved = quoted.added.map(addition => {
+    @latest(quoted, addition, earlier => earlier.spot == addition.spot)?.printed
+  })
+
+  var printed = List<Size>(), taken = Set.of(quoted.added.map(addition => addition.spot))
+  for index, addition in quoted.added {
+    // A new paragraph above it may stand for its question, as "[snip]" does.
+    is_under_new = not addition.is_right_under and (index == 0 or unmoved[index - 1] is none)
+    if unmoved[index] is some(first) {
+      printed.push(first)
+    } else if @latest(quoted, addition, earlier => {
+      addition.may_be(earlier, is_under_new, passages) and not taken.has(earlier.spot)
+    }) is some(moved) {
+      taken.add(moved.addition.spot)
+      printed.push(moved.printed)
+    } else {
+      printed.push(addition.passage)
+    }
+  }
+
+  printed
+}
+
+// Finds the addition's words in a message that the copy could have come from. If none of those that
+// are known has a copy, that's any message.
+fn History.latest(
+  self,
+  quoted: LetterCopy,
+  addition: Addition,
+  fits: fn(Addition) -> Bool,
+) -> Sighting? {
+  origins = (try quoted.carried_from).filter(message => @holders.has((quoted.letter, message)))
+  sightings = try @sightings.get((quoted.letter, addition.spot.words))
+  sightings.last_where(
+    each => (origins.is_empty() or origins.has(each.message)) and fits(each.addition)
+  )
+}
+
+// Says whether this could be the earlier one, with the lines that it answered cut out, changed or
+// cut short. Under any other lines, it's an answer to those.
+fn Addition.may_be(self, earlier: Addition, is_under_new: Bool, passages: [Passage]) -> Bool {
+  above = @spot.above else return true
+  if @below != earlier.below { return false }
+  is_under_new
+    or (above.passage == earlier.spot.above?.passage
+      and passages[above.passage].words.count("?") == 1)
+}

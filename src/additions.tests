@@ -67,3 +67,62 @@ test "an answer reads the same whoever else has used its words, and is marked + 
 
   expect manuscript_of(conversation(replies, _ => "Yes")) == expected
 }
+
+const come = "Ann, can you come to the reunion on Saturday?"
+const drive = "Bob, can you drive your father to the hospital on Monday?"
+
+// Mom writes `letter`, and Ann types into it. Returns what's marked + in Bob's reply to Ann, under
+// the paragraph above each. A / stands between paragraphs.
+fn added_by_bob(letter: Str, anns_copy: Str, bobs_copy: Str) -> List<Text> {
+  top = "Mine is below./{headers("Mom")}"
+  texts = [copy letter, "{top}/{anns_copy}", "Added mine./{headers("Ann")}/{top}/{bobs_copy}"].map(
+    text => text.replace("/", "\n\n")
+  )
+  letters = bodies([mail("Mom", 3, texts[0]), mail("Ann", 4, texts[1]), mail("Bob", 5, texts[2])])
+  expect letters.size == 3
+  exchanges(letters[2])
+}
+
+fn exchanges(body: Str) -> List<Text> {
+  shown = body.split_text("\n\n")
+  var found = List<Text>()
+  for at, paragraph in shown {
+    if paragraph.starts_with("+ ") {
+      found.push(samples.plain_words("{shown[at - 1]} {paragraph}").trim())
+    }
+  }
+
+  found
+}
+
+test "two questions in one paragraph each keep their own answer" {
+  expect added_by_bob(
+    "{come} {drive}",
+    "{come}/Yes/{drive}",
+    each("{come}/Yes/{drive}/Yes", "{drive}/Yes"),
+  ) == ["{drive} Yes"]
+  expect added_by_bob(
+    "{drive} {come}",
+    "{drive} {come}/Yes",
+    each("{drive}/Yes/{come}/Yes", "{drive}/Yes"),
+  ) == ["{drive} Yes"]
+}
+
+test "an answer that's quoted again isn't repeated, though its question is cut or changed" {
+  letter = "Dear all,/{drive}/{come} It is at noon./Love, Mom"
+  above = each(
+    "Dear all,/{drive} {come}/It is at noon.",
+    "Dear all,/{drive}/{come}",
+    "Dear all,/{drive}/[snip]",
+    "Dear all,/{drive}/{come} It is at noon./Me too.",
+  )
+
+  expect not added_by_bob(letter, letter.replace("/Love", "/Yes/Love"), "{above}/Yes/Love, Mom")
+    .any(exchange => exchange.ends_with("Yes"))
+
+  expect added_by_bob(
+    "Dear all,/{come}/{drive}",
+    "Dear all,/{come}/Yes/{drive}",
+    "{each("", "Dear all,/")}Yes/{drive}",
+  ) == []
+}

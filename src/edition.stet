@@ -1,4 +1,5 @@
 // Decides what each voice is, and takes the repeated passages out through the ledger.
+import ./additions { History, LetterCopy }
 import ./archive { Filed }
 import ./brackets
 import ./copies { Dialogue }
@@ -62,6 +63,7 @@ pub fn Edition.new(archive: [Filed], may_leave_out: Bool) -> Edition {
   edition.match_or_rescue(archive, edit sources)
   if may_leave_out { edition.link_rescued_copies(archive, sources) }
   edition.remove_repetitions(sources)
+  edition.remove_repeated_additions(archive, sources)
   edition.remove_introductions()
   edition.remove_signatures()
   edition
@@ -274,27 +276,51 @@ fn Edition.paragraphs(self, voice: Size) -> List<Str> {
   @writing[voice].map(at => @ledger.passages[at].words[..])
 }
 
-// A paragraph that isn't in the quoted letter is printed where it was added. Later replies that
-// carry it along repeat it from there.
 fn Edition.remove_repetitions(edit self, sources: Sources) {
-  var additions = Map<(Size, Text), Size>()
   for voice in 0..@standings.size {
     :repeats(found) = @standings[voice] else continue
     places = sources.locate(found, @paragraphs(voice))
-
-    // Two people may each type "Yes" into the same letter, so a letter's own quotation is all new.
-    is_carried_along = not @is_letter(@parent(voice))
     for index, at in @writing[voice] {
-      key = (found.voice, @ledger.passages[at].words)
-      added = if is_carried_along { additions.get(key) } else { none }
-      place = places[index] else added.map(first => whole_passage(first))
-      if place is not some(printed) or not @ledger.remove(at, printed) { @ledger.pin(at) }
-    }
-
-    for at in @writing[voice] {
-      if @ledger.is_printed(at) { additions[(found.voice, @ledger.passages[at].words)] = at }
+      if places[index] is some(printed) and not @ledger.remove(at, printed) { @ledger.pin(at) }
     }
   }
+}
+
+// A paragraph that isn't in the quoted letter is printed where it was added. Later replies that
+// carry it along repeat it from there.
+fn Edition.remove_repeated_additions(edit self, archive: [Filed], sources: Sources) {
+  var history = History()
+  for voice in 0..@standings.size {
+    :repeats(found) = @standings[voice] else continue
+    quoted = LetterCopy {
+      letter: found.voice,
+      message: @ledger.voices[voice].message,
+      carried_from: @carried_from(archive, sources, voice),
+      added: additions.among(@ledger, @writing[voice]),
+    }
+
+    for index, first in history.add(quoted, @ledger.passages) {
+      at = quoted.added[index].passage
+      if not @ledger.remove(at, Place.of_passage(first)) { @ledger.pin(at) }
+    }
+  }
+}
+
+// Lists the messages that a quotation came along with: the one that its letter quotes, and the one
+// that's replied to. Returns none for a letter's own quotation.
+fn Edition.carried_from(self, archive: [Filed], sources: Sources, voice: Size) -> List<Size>? {
+  var outermost = voice
+  while not @is_letter(@parent(outermost)) { outermost = @parent(outermost) }
+  if outermost == voice { return none }
+
+  voices = @ledger.voices
+  var messages = List<Size>()
+  if @standings[outermost] is :repeats(found) and @standings[found.voice] is :message {
+    messages.push(voices[found.voice].message)
+  }
+
+  if sources.replied_to(archive[voices[voice].message].message) is some(at) { messages.push(at) }
+  messages
 }
 
 // An introduction that says more than a heading does may have someone's own words in it. So it
@@ -327,10 +353,8 @@ fn Edition.remove_signatures(edit self) {
 
 fn Edition.print_once(edit self, at: Size, edit firsts: Map<Text, Size>) {
   first = firsts.get_or_insert(@ledger.passages[at].words, at)
-  if not @ledger.remove(at, whole_passage(first)) { @ledger.pin(at) }
+  if not @ledger.remove(at, Place.of_passage(first)) { @ledger.pin(at) }
 }
-
-fn whole_passage(at: Size) -> Place { Place { start: at, end: at + 1, offset: 0 } }
 
 fn Edition.parent(self, voice: Size) -> Size {
   @ledger.voices[voice].parent else panic("a quotation is quoted by another voice")

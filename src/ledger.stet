@@ -5,6 +5,8 @@ import ./transcript { Passage, Transcript, Voice, is_nested }
 // Where some words begin, in bytes, among the words of the passages `start..end`.
 pub data Place { start: Size, end: Size, offset: Size }
 
+pub fn Place.of_passage(at: Size) -> Place { Place { start: at, end: at + 1, offset: 0 } }
+
 pub type Fate =
   | undecided       // It's printed, unless it's removed later.
   | pinned          // It's printed, and can't be removed.

@@ -100,6 +100,11 @@ pub fn Sources.sharing_words(self, quotation: Quotation) -> List<Size> {
   sharing.map(at => @sources[at].voice)
 }
 
+// Returns the position in the archive of the message that this one replies to.
+pub fn Sources.replied_to(self, reply: Message) -> Size? {
+  @sources[try @by_id.get(try reply.references.last())].message
+}
+
 fn Sources.exact_sources(self, quotation: Quotation) -> List<Size> {
   is_distinctive = quotation.paragraphs.sum(words => word_count(words)) >= distinctive_words
   candidates = @phrases.candidates(quotation.paragraphs) else @conversation(quotation)
