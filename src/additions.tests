@@ -126,3 +126,47 @@ test "an answer that's quoted again isn't repeated, though its question is cut o
     "{each("", "Dear all,/")}Yes/{drive}",
   ) == []
 }
+
+// Mom's letter, with a mark before her own paragraphs, and each answer under its question.
+fn answered(mark: Str, answers: [(Int, Str)]) -> Text {
+  var texts: List<Text> = ["{mark}{news}"]
+  for at, question in questions {
+    texts.push("{mark}{question}")
+    for (under, answer) in answers {
+      if under == at { texts.push(answer) }
+    }
+  }
+
+  paragraphs(texts + ["{mark}Love, Mom"])
+}
+
+test "an answer isn't taken for one to another question, that's printed as part of a letter" {
+  (hers, his) = (each(0..3), each(0..3))
+  if hers == his { return }
+
+  // Ann's is her own writing, or else it's in the rescued copy of Mom's letter.
+  is_lost = each(false, true)
+  manuscripts = ["Yes", "Yep"].map(
+    word => manuscript_of(
+      if is_lost {
+        [
+          mail("Ann", 4, "{headers("Mom")}\n\n{answered("", [(hers, "Yes")])}"),
+          mail("Bob", 5, "{headers("Mom")}\n\n{answered("", [(his, word)])}"),
+        ]
+      } else {
+        [
+          mail("Mom", 3, answered("", [])),
+          mail("Ann", 4, "Mine is below.\n\n{answered("> ", [(hers, "Yes")])}"),
+          mail(
+            "Bob",
+            5,
+            "{headers("Ann")}\n\nMine is below.\n\n{answered("> ", [(hers, "Yes"), (his, word)])}",
+          ),
+        ]
+      }
+    )
+  )
+
+  expect manuscripts[1].contains("+ Yep")
+  expect manuscripts[0] == manuscripts[1].replace("Yep", "Yes")
+}
