@@ -134,6 +134,8 @@
   the mailbox with a copy of that letter, any earlier message will do.
 - It's also only quoted again if at most a greeting is left above it. So it is if the same lines
   follow it, and its question was changed or cut short. Under any other lines it's a new answer.
+- A paragraph of under eight words isn't taken for a later one of the quoted letter, if the quotation
+  goes straight on and only then comes to the question that the later one is under.
 - An introduction such as "On Monday, Ann wrote:" is the mail program's label, and isn't quoted text.
   It's left out with its quotation.
 - A line isn't an introduction if a sentence runs into its name, as in "Not me. Ann wrote:". It's

@@ -1,7 +1,45 @@
 // Tells a paragraph that was typed into a quotation from one that's only being quoted again. Two
 // people may each type "Yes", so it goes by where the paragraph is, as well as by its words.
 import ./ledger { Ledger, Place }
+import ./lines { word_count }
+import ./phrases { distinctive_words }
 import ./transcript { Passage }
+
+// Says whether the short quoted paragraph at `at` can't be the printed `answer`, because the
+// quotation doesn't come to that one's question until later.
+pub fn is_ahead_of_question(ledger: Ledger, at: Size, answer: Size) -> Bool {
+  passages = ledger.passages
+  own = passages[at]
+  question = passages.get(answer - 1) else return false
+
+  // A rescued copy has its questions and answers in one voice, so the longer is the question.
+  is_question = is_in_letter(ledger, question, passages[answer].voice)
+    and (question.voice != passages[answer].voice or question.words.size > own.words.size)
+  if not is_question or word_count(own.words) >= distinctive_words { return false }
+
+  not comes_to(ledger, at, question.words, step: -1)
+    and comes_to(ledger, at, question.words, step: 1)
+}
+
+// Says whether a quotation runs on from `from` to a paragraph of these words, with no interruption.
+fn comes_to(ledger: Ledger, from: Size, words: Str, step: Int) -> Bool {
+  var at = from + step
+  while ledger.passages.get(at) is some(next)
+      and is_in_letter(ledger, next, ledger.passages[from].voice) {
+    if next.words == words { return true }
+    at += step
+  }
+
+  false
+}
+
+// Says whether a passage beside a voice's own is more of that voice, or of something that it
+// quotes.
+fn is_in_letter(ledger: Ledger, passage: Passage, voice: Size) -> Bool {
+  inner = ledger.voices[passage.voice]
+  outer = ledger.voices[voice]
+  passage.voice == voice or (inner.message == outer.message and inner.level > outer.level)
+}
 
 // A position in a printed passage's words, in bytes.
 type Point { passage: Size, offset: Size }

@@ -170,3 +170,8 @@ test "an answer isn't taken for one to another question, that's printed as part 
   expect manuscripts[1].contains("+ Yep")
   expect manuscripts[0] == manuscripts[1].replace("Yep", "Yes")
 }
+
+test "questions that are answered out of order are still the letter's own" {
+  reply = "> {questions[1]}\n\nI can.\n\n> {questions[0]}\n\nAll of us."
+  expect bodies([mail("Mom", 3, answered("", [])), mail("Ann", 4, reply)])[1] == reply
+}

@@ -232,7 +232,7 @@ fn Edition.dialogue(self, archive: [Filed], sources: Sources, voice: Size) -> Di
     quotation = @quotation(archive, quoted)
     found = sources.identify(quotation) else return @is_all_of_a_long_letter(quoted, quoted)
     @is_all_of_a_long_letter(quoted, found.voice)
-      and sources.locate(found, quotation.paragraphs).all(place => place is not none)
+      and @places(sources, quoted, found).all(place => place is not none)
   })
 
   Dialogue(voice, @ledger.passages, shown)
@@ -276,10 +276,16 @@ fn Edition.paragraphs(self, voice: Size) -> List<Str> {
   @writing[voice].map(at => @ledger.passages[at].words[..])
 }
 
+fn Edition.places(self, sources: Sources, voice: Size, found: Match) -> List<Place?> {
+  sources.locate(found, @paragraphs(voice), (index, place) => {
+    additions.is_ahead_of_question(@ledger, @writing[voice][index], place.start)
+  })
+}
+
 fn Edition.remove_repetitions(edit self, sources: Sources) {
   for voice in 0..@standings.size {
     :repeats(found) = @standings[voice] else continue
-    places = sources.locate(found, @paragraphs(voice))
+    places = @places(sources, voice, found)
     for index, at in @writing[voice] {
       if places[index] is some(printed) and not @ledger.remove(at, printed) { @ledger.pin(at) }
     }

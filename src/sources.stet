@@ -157,16 +157,23 @@ fn Sources.likeliest(self, quotation: Quotation, candidates: [Size]) -> Size? {
   })
 }
 
-// Returns a place for each paragraph that's printed, in the matched letter or in another.
-pub fn Sources.locate(self, found: Match, paragraphs: [Str]) -> List<Place?> {
+// Returns a place for each paragraph that's printed, in the matched letter or in another. In an
+// altered copy, `is_typed_in` says whether a paragraph only happens to have the words at a place.
+pub fn Sources.locate(
+  self,
+  found: Match,
+  paragraphs: [Str],
+  is_typed_in: fn(Size, Place) -> Bool,
+) -> List<Place?> {
   source = @sources[found.source]
   if source.offsets_in_order(paragraphs) is some(offsets) {
     return List.filled_by(paragraphs.size, at => source.place(offsets[at], paragraphs[at].size))
   }
 
   var places = List<Place?>(), next: Size = 0
-  for words in paragraphs {
-    if source.find_among_changes(words, next) is some(offset) {
+  for index, words in paragraphs {
+    if source.find_among_changes(words, next) is some(offset)
+        and not is_typed_in(index, source.place(offset, words.size)) {
       places.push(source.place(offset, words.size))
       next = offset + words.size
     } else {

@@ -35,7 +35,7 @@ fn traced(writer: Str, subject: Str, quoted: Str) -> Text {
 
   found = sample().identify(quotation) else return "lost"
   places = sample()
-    .locate(found, quotation.paragraphs)
+    .locate(found, quotation.paragraphs, (_, _) => false)
     .map(place => if place is some(at) { "{at.start}" } else { "new" })
   "{if found.is_disputed { "disputed " } else { "" }}{found.voice}: {places.join(" ")}"
 }
