@@ -61,3 +61,12 @@ for escape, newline, separator in itertools.product(["", ">"], ["\n", "\r\n"], [
     for found, wanted in zip(letters("mbox")[1:], expected[1:], strict=True):
         assert found == wanted, f"the mbox file gave {found!r} for {wanted!r}"
     assert letters("maildir", "mbox") == expected, f"copies were printed twice with {(escape, newline, separator)}"
+
+# Relayed mail has more envelope lines, which are escaped. Each kind comes under each, anywhere in the file.
+relays = [f">{envelope}\n" for envelope in ENVELOPES] + [f">{ENVELOPES[0]}\n>>{ENVELOPES[4]}\n"]
+for newline in ["\n", "\r\n"]:
+    with open("mbox", "w", newline=newline) as mbox:
+        for (envelope, message), relay in zip(messages, itertools.cycle(reversed(relays))):
+            mbox.write(envelope + "\n" + relay + message.replace("\nFrom ", "\n>From ") + "\n")
+
+    assert letters("mbox") == expected, f"escaped envelope lines changed the letters, with {newline!r}"
