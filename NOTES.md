@@ -8,7 +8,8 @@
 
 ## Rules that must always hold
 1. Quoted text is removed only when the same words are printed elsewhere in this same manuscript.
-2. What someone wrote in their own message stays in their letter, apart from a recurring signature.
+2. Every message in a mailbox has its letter. What someone wrote in their own message stays in their
+   letter, under their name, apart from a recurring signature.
 3. An answer written between quoted lines keeps the lines it answers in the finished manuscript,
    whether or not any of those lines is a recurring signature, and whoever else has used its words.
 4. A letter that survives only inside someone's reply is printed, and is labeled as rescued.
@@ -33,6 +34,7 @@
 - A Maildir is read with all the folders of mail inside it, at any depth.
 - In an mbox file, a line that begins with "From " starts a message only if it's a sender and a date,
   or is some other envelope line above a message's headers. Otherwise it's part of the letter.
+- More envelope lines right under the first, escaped as ">From ann@example.org ...", are ignored.
 - In an mbox file, ">From there" is an escaped "From there", and not a quoted line.
 - Of two files with one name in a Maildir folder, such as `cur/1` and `new/1`, only one is read.
 - Plain text is preferred to HTML and enriched text. Attachments are named and not printed, but an

@@ -26,6 +26,7 @@ OTHER_ENVELOPE = re.compile(rb"From (?:\S*(?<!:)\s*|.*(?:@|\d:\d\d).*)")
 HEADERS = re.compile(rb"(?:[!-9;-~]+:.*\n(?:[ \t].*\n)*)*")
 MAIL_HEADER = re.compile(rb"(?im)^(?:from|received|return-path|message-id|mime-version|content-type|x-[\w-]+):")
 ESCAPED_FROM = re.compile(rb"^>(>*From )", re.MULTILINE)
+ESCAPED_LINES = re.compile(rb"(?:>+From .*\n)*")
 MESSAGE_ID = re.compile(r"<[^<>\s]+>")
 ENCODED_WORD = r"=\?[^?\s]+\?[bBqQ]\?[^?]*\?="
 ENCODED_WORDS = re.compile(rf"{ENCODED_WORD}(?:\s+{ENCODED_WORD})*")
@@ -49,7 +50,7 @@ def mbox_messages(path):
         file.seek(-len(first_line), os.SEEK_CUR)
         with contextlib.closing(mailbox.mbox(path, create=False)) as box:
             for number, raw in enumerate(rejoined(mbox_pieces(box, file)), start=1):
-                yield f"message {number}", ESCAPED_FROM.sub(rb"\1", raw.partition(b"\n")[2])
+                yield f"message {number}", ESCAPED_FROM.sub(rb"\1", split_envelope(raw)[1])
 
 
 def mbox_pieces(box, file):
@@ -64,7 +65,7 @@ def rejoined(pieces):
     """Undoes the splits that the mailbox module makes at any line of a letter that begins with "From "."""
     message = []
     for piece, gap in pieces:
-        if message and begins_message(piece):
+        if message and begins_message(*split_envelope(piece)):
             yield b"".join(message[:-1])
             message = []
         message += [piece, gap]
@@ -72,8 +73,18 @@ def rejoined(pieces):
         yield b"".join(message[:-1])
 
 
-def begins_message(piece):
+def split_envelope(piece):
+    """Returns a piece's first line, and what's under that and any escaped envelope lines that relaying left."""
     envelope, _, rest = piece.partition(b"\n")
+    escaped = ESCAPED_LINES.match(rest)[0]
+    below = rest[len(escaped) :]
+    is_above_headers = USUAL_ENVELOPE.fullmatch(envelope) and HEADERS.match(below)[0]
+    if is_above_headers or all(begins_message(line.lstrip(b">"), below) for line in escaped.splitlines()):
+        return envelope, below
+    return envelope, rest
+
+
+def begins_message(envelope, rest):
     headers = HEADERS.match(rest)[0]
     if USUAL_ENVELOPE.fullmatch(envelope):
         return bool(headers) or rest.startswith((b"\n", b"\r\n"))

@@ -32,6 +32,14 @@ test "a sentence isn't taken for the start of a message, nor that for a sentence
   ]
 }
 
+test "an escaped envelope line is dropped, and an escaped sentence isn't" {
+  expect messages_in(grants.readable("testdata/relayed.mbox")).map(message => message.body) == [
+    "The card says:\nFrom Rose\nFrom there to here, with love.\nFrom: all of us",
+    "It is a girl!",
+    "From there we take the train.",
+  ]
+}
+
 test "a damaged message keeps its words, and an impossible date is no date" {
   message = messages_in(grants.readable("testdata/encodings.mbox"))[1]
   expect message.body == "It cost £5." and message.attachments == ["barn.jpg"]
