@@ -44,15 +44,18 @@ fn is_in_letter(ledger: Ledger, passage: Passage, voice: Size) -> Bool {
 // A position in a printed passage's words, in bytes.
 type Point { passage: Size, offset: Size }
 
-// `above` is where the nearest quoted lines above a paragraph end, in the letter that they're from.
-// `rank` counts the paragraphs with these words under those lines, as far as this one.
-type Spot { words: Text, above: Point?, rank: Int }
+// This tells an addition from every other in its copy.
+type Spot {
+  words: Text,
+  above: Point?,  // where the nearest quoted lines above it end, in the letter that they're from
+  after: Text?,   // the words of the paragraph just above it, if that's an addition too
+  rank: Int = 0,  // how many earlier ones are alike in all of those
+}
 
 // A paragraph that's in a copy of a letter, but isn't in the letter.
 pub type Addition {
   pub readonly passage: Size,
   spot: Spot,
-  is_right_under: Bool,  // No other addition is between it and the lines above.
   below: Point? = none,  // where the quoted lines resume
 }
 
@@ -65,8 +68,8 @@ pub fn among(ledger: Ledger, paragraphs: [Size]) -> List<Addition> {
   voice = passages[paragraphs[0]].voice
   start = 1 + (passages[..paragraphs[0]].find_last_where(each => each.voice <= voice) else -1)
 
-  var added = List<Addition>(), closed: Size = 0, ranks = Map<(Text, Point?), Int>()
-  var above: Point? = none, is_right_under = false
+  var added = List<Addition>(), closed: Size = 0, ranks = Map<Spot, Int>()
+  var above: Point? = none, after: Text? = none
   for at in start..=paragraphs[paragraphs.size - 1] {
     passage = passages[at]
     if passage.role is not :writing { continue }
@@ -79,12 +82,12 @@ pub fn among(ledger: Ledger, paragraphs: [Size]) -> List<Addition> {
       is_greeting = above is none and passages[last.passage].words.ends_with(",")
       if not is_greeting { above = last }
     } else if passage.voice == voice {
-      ranks.increment((passage.words, above))
-      spot = Spot { words: passage.words, above, rank: ranks[(passage.words, above)] }
-      added.push(Addition { passage: at, spot, is_right_under })
+      spot = Spot { words: passage.words, above, after }
+      added.push(Addition { passage: at, spot: Spot { ..spot, rank: ranks.get(spot) else 0 } })
+      ranks.increment(spot)
     }
 
-    is_right_under = ledger.fates[at] is not :undecided
+    after = if ledger.fates[at] is :undecided { passage.words } else { none }
   }
 
   added
@@ -138,7 +141,7 @@ fn History.trace(self, quoted: LetterCopy, passages: [Passage]) -> List<Size> {
   var printed = List<Size>(), taken = Set.of(quoted.added.map(addition => addition.spot))
   for index, addition in quoted.added {
     // A new paragraph above it may stand for its question, as "[snip]" does.
-    is_under_new = not addition.is_right_under and (index == 0 or unmoved[index - 1] is none)
+    is_under_new = addition.spot.after is not none and (index == 0 or unmoved[index - 1] is none)
     if unmoved[index] is some(first) {
       printed.push(first)
     } else if @latest(quoted, addition, earlier => {
@@ -169,10 +172,12 @@ fn History.latest(
   )
 }
 
-// Says whether this could be the earlier one, with the lines that it answered cut out, changed or
-// cut short. Under any other lines, it's an answer to those.
+// Says whether this could be the earlier one, though a paragraph was typed above it, or the lines
+// that it answered were cut out, changed or cut short. Under any other lines, it's an answer to
+// those.
 fn Addition.may_be(self, earlier: Addition, is_under_new: Bool, passages: [Passage]) -> Bool {
   above = @spot.above else return true
+  if above == earlier.spot.above { return true }
   if @below != earlier.below { return false }
   is_under_new
     or (above.passage == earlier.spot.above?.passage

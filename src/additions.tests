@@ -108,6 +108,11 @@ test "two questions in one paragraph each keep their own answer" {
   ) == ["{drive} Yes"]
 }
 
+test "so do two questions that were themselves typed in" {
+  expect added_by_bob(news, "{news}/{drive}/{come}/Yes", "{news}/{drive}/Yes/{come}/Yes")
+    == ["{drive} Yes"]
+}
+
 test "an answer that's quoted again isn't repeated, though its question is cut or changed" {
   letter = "Dear all,/{drive}/{come} It is at noon./Love, Mom"
   above = each(
