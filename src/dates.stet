@@ -192,6 +192,9 @@ fn Reading.may_be(self, date: Date) -> Bool {
 }
 
 pub fn Reading.is_within_a_day(self, other: Reading) -> Bool {
+  // Most pairs are told apart here, which is much quicker than using the calendar.
+  if (@year - other.year).floor_mod(100) is 2..=98 { return false }
+
   // If either gives its century, that's the one to look in.
   if other.year > @year { return other.is_within_a_day(self) }
   @days().any(date => {
