@@ -1,10 +1,7 @@
 # Notes
 
 ## Open questions
-- **Should a short note be printed if a printed letter quotes it?** The ticket says that
-  `--min-words` leaves it out, but then the words that were taken out of the reply would be printed
-  nowhere, against rule 1, and putting them back would break rule 11. So today it's printed as
-  background, as with `--family` and `--years`.
+None.
 
 ## Rules that must always hold
 1. Quoted text is removed only when the same words are printed elsewhere in this same manuscript.
@@ -31,7 +28,9 @@
 **Mail**
 - A message that's in several places, with the same headers and text, is printed once. Line endings
   and blank lines at its end don't count.
-- A Maildir is read with all the folders of mail inside it, at any depth.
+- A Maildir is read with all the folders of mail inside it, at any depth. It's refused if it links to
+  a folder or a message outside itself, or has a folder with `cur` and no `new`.
+- An mbox file can't be piped in.
 - In an mbox file, a line that begins with "From " starts a message only if it's a sender and a date,
   or is some other envelope line above a message's headers. Otherwise it's part of the letter.
 - More envelope lines right under the first, escaped as ">From ann@example.org ...", are ignored.
@@ -160,6 +159,7 @@
 **Signatures**
 - An ending is a signature if two letters have it and it begins with `--`, a rule or "Sent from my",
   or if three have it and it's an address block or follows the sign-off. A postscript isn't one.
+- A paragraph of more than 12 lines, counting its `--`, isn't a signature.
 - A quotation doesn't count as another of those letters, if all that it has above the ending is in
   one that's counted, or if it ends alike or shares a paragraph of eight words with one. Nor does a
   letter that's sent again.

@@ -12,6 +12,9 @@ Building needs Python 3.11 or later and a C compiler.
     tmp/main example/family.mbox
     tmp/main example/family.mbox --out tmp/letters.txt
 
+**Close the mail program before a run.** If it compacts an mbox file that's being read, letters are
+lost or scrambled, usually with no warning.
+
 Keep the folder tmp/main.foreign beside the program. Name as many mailboxes as you like, such as an
 inbox and its sent mail. Each is an mbox file or a Maildir folder. The program exits with 1 if it
 can't read one or save the manuscript, and with 2 for a wrong command line. Ten thousand messages
@@ -92,16 +95,34 @@ The number is a whole one, 1 or more. The option can't be used with `--people`.
 
 NOTES.md has the finer rules.
 
-## Where words can be misplaced or left out
+## Where words can be left out, garbled, misplaced or misdated
 
-Mail doesn't always show who wrote what. Before you quote someone in these cases, look at the message
-that the source note names.
+Mail doesn't always show who wrote what, and the program has known bugs. Before you quote someone in
+these cases, look at the message that the source note names. A number in parentheses is a bug in
+REVIEWS.md.
 
 Words can be left out:
 - If two files in one Maildir folder have the same name, such as `cur/1` and `new/1`, only one is
   read, with no warning. They're normally copies of one message.
 - A word or two typed into the name in "On 3 March 2004, Mom <mom@example.org> wrote:" passes for
   part of a nickname, and goes with that line. So does a date that's typed before "Mom wrote:".
+- An answer that's typed into an unmarked quotation can be dropped, or pass for the quoted writer's,
+  if the quoted letter's own text has the same words (1). So can one of eight words or more that any
+  letter has, or one that's typed in place of someone else's same answer.
+- Nothing is read from an mbox file whose lines end in a carriage return alone (5).
+- A lost letter isn't rescued if it's taken for another with the same words (15). If it's nearly the
+  same, as a corrected one is, what differs is marked `+` in the reply.
+- `--family` can miss a recipient who's in a second To header, in a forward's wrapped To line (17), or
+  in a list with only spaces between its addresses. It also drops "(by way of Joe)" from a heading (24).
+- HTML loses its links' addresses, its lists' numbers and any emoji that are images. All of it is
+  dropped if there's a plain part, even one that only says "Your mail program does not support HTML".
+
+Words can be garbled:
+- A letter isn't decoded if a space follows its encoding's name (7). An attachment's name can lose its
+  accents (11), and a mark of writing direction is printed as a replacement character.
+- HTML can run words and numbers together, so that one and a half is "11/2" (21). Struck-out words read
+  as if they stood.
+- A uuencoded photograph is printed as text.
 
 Words can be printed under the wrong name, or in the wrong letter:
 - A reply typed between "On ..., Mom wrote:" and her `>` lines is taken for Mom's, if more than a
@@ -121,10 +142,26 @@ Words can be printed under the wrong name, or in the wrong letter:
 - In an mbox file, a quoted line that begins ">From ", with no space after the mark, passes for the
   sender's own. So does a line quoted with ">>>" that happens to end in "<<<".
 - A piece of a quoted signature, or a changed paragraph under one, is marked `+` as if someone had
-  typed it there.
+  typed it there. So is an unusual quoted header, such as "Organization:".
+- A long answer that's typed into part of an unmarked copy can be rescued as the asker's letter (3).
+- An unmarked copy passes for the sender's own under Outlook's headers if their From line is wrapped
+  (6), or under a "Mom wrote:" with no date. So does an inline text attachment (20).
+- A sender's own words are rescued as someone else's if they're indented in some HTML (10), begin with
+  `>`, or follow a line such as "On June 6, 1944 at 6:30 AM, Grandpa wrote:".
+- A sign-off with no comma (8), or a postscript or news that recurs (19), can be moved to the signatures.
+- A rewrapped word can pass for an answer if the replier's clock was slow (23). Short answers in lower
+  case can be run into a lost letter's lines.
+- Of two letters that are pasted in a row, the first is said to quote the second.
+- Drafts, and messages that are marked as deleted, are printed like any other letter.
 
-A letter can be out of order. A mistyped year such as 2130 is believed, and a message whose Date has
-no time goes at the end.
+A letter can be misdated, or out of order:
+- Some introductions aren't understood, so a lost letter has no date or writer (6, 9, 22). Nor has one
+  whose fullest copy has no introduction.
+- An answer such as "On June 5, 1971", right above an introduction, becomes the quoted letter's date (16).
+- An uncertain date that isn't three numbers, such as "25 Dec 08", doesn't keep a lost letter from being
+  taken for a similar one of another year.
+- A mistyped year such as 2130 is believed. A message goes at the end if its Date has no time, or is
+  like 2004-03-13. A Date's "8:00 PM" is sorted as if it were the morning (25).
 
 ## How sure it is
 
@@ -173,7 +210,7 @@ These hold for any run that finishes. src/rules.stet has the exact terms of thos
 
 **Only tested**
 - Finding every message in a mailbox, and decoding it. The scripts in test/ generate mbox files,
-  Maildirs, trees of MIME parts and blockquotes for the real Python.
+  Maildirs, trees of MIME parts, flowed replies and blockquotes for the real Python.
 - Splitting text into words and numbers, counting a paragraph's words, and dividing text into
   paragraphs.
 - Picking the date out of an introduction, and reading the names of months.
@@ -182,6 +219,11 @@ These hold for any run that finishes. src/rules.stet has the exact terms of thos
 - Telling writing, quotations, introductions and signatures apart, and so whose a paragraph is and
   which letter an introduction belongs to. src/jumbles.tests checks rules 1 to 6 of NOTES.md on
   generated jumbles of lines, and counts every copy of a sender's own.
+- That AOL's brackets read as `>` marks do. src/brackets.tests generates nests of both.
+- That a typed answer isn't taken for someone else's with the same words, which the proofs would allow.
+  src/additions.tests generates conversations in which everyone says "Yes".
+- That a date such as 12/25/08 tells two letters apart. src/identity.tests compares that with a search
+  of five centuries.
 - That the check of a Date header accepts whole dates and no others. src/archive.tests generates
   headers, and test/date_headers.py runs some 12,000 whole and partial ones through the real Python.
 - That what's moved as a signature really recurs.

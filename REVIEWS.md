@@ -1,5 +1,8 @@
 # Reviews
 
+Bugs 2, 4, 12 and 13 have since been fixed, and AOL's brackets are now read. The owner has settled the
+other questions as the program behaves, and hasn't asked for the other bugs to be fixed.
+
 ## 7 January 2027, at 538f7f1
 
 All of this was run through the built program.
