@@ -159,7 +159,7 @@ None.
 **Signatures**
 - An ending is a signature if two letters have it and it begins with `--`, a rule or "Sent from my",
   or if three have it and it's an address block or follows the sign-off. A postscript isn't one.
-- A paragraph of more than 12 lines, counting its `--`, isn't a signature.
+- A paragraph that begins with `--` stays in its letter if it has 12 or more lines under that.
 - A quotation doesn't count as another of those letters, if all that it has above the ending is in
   one that's counted, or if it ends alike or shares a paragraph of eight words with one. Nor does a
   letter that's sent again.
