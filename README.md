@@ -16,9 +16,9 @@ Building needs Python 3.11 or later and a C compiler.
 lost or scrambled, usually with no warning.
 
 Keep the folder tmp/main.foreign beside the program. Name as many mailboxes as you like, such as an
-inbox and its sent mail. Each is an mbox file or a Maildir folder. The program exits with 1 if it
-can't read one or save the manuscript, and with 2 for a wrong command line. Ten thousand messages
-(66 MB of text) take about 12 seconds and 400 MB of memory.
+inbox and its sent mail. Each is an mbox file or a Maildir folder, and can't be piped in. The program
+exits with 1 if it can't read one or save the manuscript, and with 2 for a wrong command line. Ten
+thousand messages (66 MB of text) take about 12 seconds and 400 MB of memory.
 
 `--out` replaces an ordinary file only if it's empty or begins with "FAMILY LETTERS". So keep your
 own edits to a manuscript under another name.

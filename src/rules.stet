@@ -29,7 +29,7 @@ pub spec fn is_letter_of(
     and words_in(edition, letter.paragraphs) == length_of(edition, at)
 }
 
-// Rules 10 and 12: a letter is labeled as background just if this is false.
+// Rule 10: a letter is labeled as background just if this is false.
 pub spec fn is_chosen(archive: [Filed], edition: Edition, choice: Choice, at: Int) -> Bool {
   voice = edition.ledger.voices.get(at) else return false
   filed = archive.get(voice.message) else return false
@@ -46,7 +46,7 @@ pub spec fn length_of(edition: Edition, letter: Int) -> Int {
   bodies.words_shown(edition, letter, edition.passages_by_letter()[letter])
 }
 
-// Rule 12: the words that count are the writing that has no margin, or is marked +.
+// Rule 10: the words that count are the writing that has no margin, or is marked +.
 pub spec fn words_in(edition: Edition, paragraphs: [Paragraph]) -> Int {
   paragraphs.sum(paragraph => words_in_paragraph(edition, paragraph))
 }
