@@ -236,7 +236,7 @@ These hold for any run that finishes. src/rules.stet has the exact terms of thos
   is proved in src/answers.stet, but not its effect on the finished letter.
 - Which quoted paragraphs are marked `+`, and reading the number after `--min-words`.
 - Finding addresses, listing people, reading a family list, putting its names in headings, and which
-  letters `--family` and `--years` choose (test/choosing.sh has whole examples).
+  letters `--family` and `--years` choose (testdata/manuscripts has whole examples).
 - That choosing, by any of the three options, changes nothing in a letter's text but letter numbers.
   src/jumbles.tests compares generated choices with the full manuscript.
 - That the background has every letter that's quoted, the lines above a lost letter's answers, and

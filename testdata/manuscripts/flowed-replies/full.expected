@@ -1,3 +1,4 @@
+$ untangle m.mbox
 FAMILY LETTERS
 
 3 letters.

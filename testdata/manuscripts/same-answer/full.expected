@@ -1,3 +1,4 @@
+$ untangle m.mbox
 FAMILY LETTERS
 
 4 letters.

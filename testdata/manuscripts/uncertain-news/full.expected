@@ -1,3 +1,4 @@
+$ untangle m.mbox
 FAMILY LETTERS
 
 3 letters, including 1 rescued from quotations.

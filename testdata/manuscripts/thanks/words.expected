@@ -1,3 +1,4 @@
+$ untangle m.mbox --min-words 5
 FAMILY LETTERS
 
 2 letters.

@@ -1,3 +1,4 @@
+$ untangle m.mbox --people
 ann@example.org Ann Reed # 7 messages, 2003-2004
 mom@example.org Margaret Hale # 2 messages, 2004
 news@shop.example Seed Shop # 2 messages, 2003-2004

@@ -1,3 +1,4 @@
+$ untangle m.mbox --family family.txt
 FAMILY LETTERS
 
 3 letters.

@@ -1,3 +1,4 @@
+$ untangle m.mbox --min-words 6
 FAMILY LETTERS
 
 2 letters.

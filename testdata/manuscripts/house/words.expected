@@ -1,12 +1,13 @@
+$ untangle m.mbox --min-words 1
 FAMILY LETTERS
 
 1 letter.
-Left out: 3 letters.
+Left out: 0 letters.
 
 ========================================================================
 Letter 1: Monday, 1 March 2004
-From: Mom
-To: Ann
+From: Margaret Hale <mom@example.org>
+To: Ann Hale <ann@example.org>
 Subject: House
 
 We sold the house on Elm Street on Tuesday, to a young couple.
@@ -15,4 +16,4 @@ Do you want the piano, or should I offer it to the church?
 
 Your father has been out in the garden all week.
 
-[Source: m.mbox, message 2.]
+[Source: m.mbox, message 1.]

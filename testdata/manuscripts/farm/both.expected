@@ -1,3 +1,4 @@
+$ untangle m.mbox --family family.txt --years 2004
 FAMILY LETTERS
 
 3 letters, including 2 rescued from quotations.

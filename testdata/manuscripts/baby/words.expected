@@ -1,3 +1,4 @@
+$ untangle m.mbox --min-words 10
 FAMILY LETTERS
 
 2 letters, including 1 rescued from quotations.

@@ -1,3 +1,4 @@
+$ untangle m.mbox --years 2010
 FAMILY LETTERS
 
 4 letters, including 2 rescued from quotations.

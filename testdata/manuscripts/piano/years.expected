@@ -1,3 +1,4 @@
+$ untangle m.mbox --years 2004-2005
 FAMILY LETTERS
 
 4 letters.

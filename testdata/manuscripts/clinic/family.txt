@@ -1,0 +1,3 @@
+mom@example.org Mom
+ann@example.org Ann
+bob@example.org

@@ -1,0 +1,2 @@
+mom@example.org Mom
+ann@example.org Ann
