@@ -1,8 +1,8 @@
 #!/usr/bin/env python3
 """Checks that a blockquote is a quotation, unless its style leaves it with no bar down the side."""
 import itertools
-import os
-import subprocess
+
+import program
 
 # Each says whether there's a bar after it, or is None if it leaves that alone.
 DECLARATIONS = {
@@ -21,7 +21,7 @@ with open("styles.mbox", "w") as mbox:
         mbox.write(f"From ann Wed Mar  3 10:00:00 2004\nSubject: {number}\nContent-Type: text/html\n\n")
         mbox.write(f"<blockquote style='{';'.join(style)}'>Line {number}?</blockquote>Yes.\n\n")
 
-manuscript = subprocess.run([os.environ["PROGRAM"], "styles.mbox"], check=True, stdout=subprocess.PIPE, text=True).stdout
+manuscript = program.output("styles.mbox")
 for number, style in enumerate(styles):
     bars = [True, *(DECLARATIONS[each] for each in style if DECLARATIONS[each] is not None)]
     assert (f"\n> Line {number}?\n" in manuscript) == bars[-1], f"the style {style} was misread"
@@ -31,5 +31,5 @@ with open("arrows.mbox", "w") as mbox:
     mbox.write("From ann Wed Mar  3 10:00:00 2004\nContent-Type: text/html\n\n&gt;&gt;&gt; MINE &lt;&lt;&lt;")
     mbox.write(f"{'<blockquote>' * 3}Theirs &lt;&lt;&lt;{'</blockquote>' * 3}Yes.\n")
 
-manuscript = subprocess.run([os.environ["PROGRAM"], "arrows.mbox"], check=True, stdout=subprocess.PIPE, text=True).stdout
+manuscript = program.output("arrows.mbox")
 assert "\n>>> MINE <<<\n\n> > > Theirs <<<\n\nYes.\n" in manuscript, manuscript

@@ -49,6 +49,8 @@ refuses 1 'would change the mailbox' inbox sent --out unsent
 refuses 1 'no such file' missing --out saved
 refuses 1 "isn't an mbox file" printed --out saved
 refuses 1 "isn't a Maildir" sent/cur
+echo 'Ask Bob about the platter.' > notes.txt
+refuses 1 'notes.txt' inbox notes.txt
 refuses 2 'MAILBOX'
 refuses 2 '--years' inbox --years 2006-2004
 refuses 2 '--people' inbox --people --years 2004

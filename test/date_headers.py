@@ -4,9 +4,9 @@
 Python's parser takes whatever stands where it expects a year, so this needs the real one.
 """
 import itertools
-import os
 import re
-import subprocess
+
+import program
 
 LAYOUTS = [
     "{weekday}, {day} {month} {year} {time} {zone}",
@@ -36,7 +36,7 @@ with open("dates.mbox", "w") as mbox:
         mbox.write("" if header is None else f"Date: {header}\n")
         mbox.write(f"From: Ann\nSubject: {number}\n\nToday is 9 June 2007.\n\n")
 
-manuscript = subprocess.run([os.environ["PROGRAM"], "dates.mbox"], check=True, stdout=subprocess.PIPE, text=True).stdout
+manuscript = program.output("dates.mbox")
 found = re.findall(r"^Letter \d+: (.*?)\nFrom: Ann\nSubject: (\d+)$", manuscript, re.MULTILINE | re.DOTALL)
 titles = {int(number): title.replace("\n", " ") for title, number in found}
 

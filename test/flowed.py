@@ -1,8 +1,8 @@
 #!/usr/bin/env python3
 """Checks that a reply reads the same when it's flowed, whichever lines of its introduction end in a space."""
 import itertools
-import os
-import subprocess
+
+import program
 
 BANNERS = [
     "----- Original Message -----",
@@ -42,7 +42,7 @@ def letters(parameters, soft_break):
         for number, case in enumerate(cases):
             mbox.write(f"From ann Thu Mar  4 10:00:00 2004\nSubject: {number}\n")
             mbox.write(f"Content-Type: text/plain{parameters}\n\n{body(number, soft_break, *case)}\n\n")
-    return subprocess.check_output([os.environ["PROGRAM"], "mbox"], text=True).split("=" * 72)[1:]
+    return program.output("mbox").split("=" * 72)[1:]
 
 
 # Deeper marks under a forward's headers are a quotation in that letter, with no writer of its own.

@@ -3,7 +3,8 @@
 import itertools
 import os
 import re
-import subprocess
+
+import program
 
 # The last two hold folders of mail, but have none of their own.
 NAMES = ["Sent", ".Sent", "Old mail", "Years", ".index"]
@@ -21,6 +22,6 @@ for path in (path for depth in range(4) for path in itertools.product(NAMES, rep
 
 os.symlink("..", "mail/Years/loop")
 
-manuscript = subprocess.run([os.environ["PROGRAM"], "mail"], check=True, stdout=subprocess.PIPE, text=True).stdout
+manuscript = program.output("mail")
 found = re.findall(r"\[Source: mail, file (.*)\.\]", manuscript)
 assert sorted(found) == sorted(places), f"{len(found)} of {len(places)} messages were read"

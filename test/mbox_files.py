@@ -3,7 +3,8 @@
 import itertools
 import os
 import re
-import subprocess
+
+import program
 
 ENVELOPES = [
     "From ann@example.org Wed Mar  3 10:00:00 2004",
@@ -39,9 +40,7 @@ messages = [
 
 def letters(*mailboxes):
     """Returns the manuscript's sections, without their source notes."""
-    command = [os.environ["PROGRAM"], *mailboxes]
-    manuscript = subprocess.run(command, check=True, stdout=subprocess.PIPE, text=True).stdout
-    return re.sub(r"\[Source: [^]]*\]", "", manuscript).split("=" * 72)
+    return re.sub(r"\[Source: [^]]*\]", "", program.output(*mailboxes)).split("=" * 72)
 
 
 os.makedirs("maildir/cur")

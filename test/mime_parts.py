@@ -3,11 +3,11 @@
 import base64
 import collections
 import itertools
-import os
 import quopri
 import random
 import re
-import subprocess
+
+import program
 
 rng = random.Random(1)
 numbers = itertools.count()
@@ -67,7 +67,7 @@ with open("parts.mbox", "w", encoding="utf-8") as mbox:
     for _ in range(500):
         mbox.write(f"From ann Wed Mar  3 10:00:00 2004\n{message(3)}\n\n")
 
-manuscript = subprocess.run([os.environ["PROGRAM"], "parts.mbox"], check=True, stdout=subprocess.PIPE).stdout.decode()
+manuscript = program.output("parts.mbox")
 for pattern, expected in (r"(?m)^Café.*", sentences), (r"photo\d+\.jpg", files):
     found, wanted = collections.Counter(re.findall(pattern, manuscript)), collections.Counter(expected)
     assert found == wanted, f"{(wanted - found).total()} of {len(expected)} are missing, and {found - wanted} extra"

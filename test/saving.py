@@ -2,7 +2,8 @@
 """Checks what --out does to each kind of thing that may already be there, however it's named."""
 import os
 import pathlib
-import subprocess
+
+import program
 
 MANUSCRIPT = b"FAMILY LETTERS\n\n0 letters.\n"
 REPLACEABLE = [b"", b"FAMILY LETTERS", b"FAMILY LETTERS, with my notes", MANUSCRIPT * 50_000]
@@ -11,8 +12,7 @@ file = pathlib.Path("kept").absolute()
 
 
 def save(out, **streams):
-    streams = {"stdout": subprocess.PIPE, "stderr": subprocess.PIPE, **streams}
-    return subprocess.run([os.environ["PROGRAM"], "inbox", "--out", out], timeout=60, **streams)
+    return program.run("inbox", "--out", out, timeout=60, **streams)
 
 
 pathlib.Path("inbox").touch()

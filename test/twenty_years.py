@@ -5,13 +5,13 @@ An argument sets the number of messages.
 """
 import collections
 import email.utils
-import os
 import random
 import re
-import subprocess
 import sys
 import textwrap
 from datetime import datetime, timedelta, timezone
+
+import program
 
 COUNT = int(sys.argv[1]) if len(sys.argv) > 1 else 10_000
 WRITERS = ["Ann", "Bob", "Joe", "Mom", "Rose"]
@@ -55,7 +55,7 @@ with open("family.mbox", "w") as mbox:
         mbox.write(f"From {writer} {sent.ctime()}\nFrom: {sender}\nSubject: News {number // 10}\n")
         mbox.write(f"Date: {email.utils.format_datetime(sent)}\n\n{written(body)}")
 
-subprocess.run([os.environ["PROGRAM"], "family.mbox", "--out", "manuscript.txt"], check=True)
+assert program.output("family.mbox", "--out", "manuscript.txt") == ""
 with open("manuscript.txt") as file:
     manuscript = file.read()
 
@@ -66,18 +66,13 @@ assert manuscript.count("(RESCUED)") == rescued
 assert manuscript.count("[Source: ") == manuscript.count("Love,\n") == COUNT
 assert manuscript.count("Hale of Springfield") == len(WRITERS)
 
-
-def output(*options):
-    return subprocess.check_output([os.environ["PROGRAM"], "family.mbox", *options], text=True)
-
-
-people = output("--people").splitlines()
+people = program.output("family.mbox", "--people").splitlines()
 assert sum(int(line.split()[3].replace(",", "")) for line in people) == COUNT - rescued
 with open("family.txt", "w") as file:
     file.write("\n".join(line for line in people if not line.startswith("joe@")))
 
 # Each letter quotes all of its conversation so far.
-chosen = output("--family", "family.txt", "--years", "2005-2014")
+chosen = program.output("family.mbox", "--family", "family.txt", "--years", "2005-2014")
 letters = re.findall(r"(?m)^Letter \d+(.*): .*\nFrom: (.*)\n(?:.+\n)*\nParagraph (\d+)-0", chosen)
 wanted = {int(number) for label, _, number in letters if "BACKGROUND" not in label}
 needed = {earlier for number in wanted for earlier in range(number - number % 10, number + 1)}
@@ -87,7 +82,7 @@ assert [(int(number), sender) for label, sender, number in letters if not label]
 ]
 
 # Each letter has 158 words, so only the rescued ones are chosen, and they bring in what they quote.
-chosen = output("--min-words", "159")
+chosen = program.output("family.mbox", "--min-words", "159")
 letters = re.findall(r"(?m)^Letter \d+(.*): .*\n(?:.+\n)*\nParagraph (\d+)-0", chosen)
 lost = set(range(COUNT)) - {number for number, *_ in kept}
 needed = {earlier for number in lost for earlier in range(number - number % 10, number + 1)}

@@ -1,0 +1,2 @@
+peg.o'hara@example.org Aunt Peg
+ann@example.org Ann

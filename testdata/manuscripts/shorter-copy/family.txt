@@ -1,0 +1,3 @@
+mom@example.org
+ann@example.org
+bob@example.org
