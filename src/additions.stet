@@ -1,5 +1,7 @@
 // Tells a paragraph that was typed into a quotation from one that's only being quoted again. Two
 // people may each type "Yes", so it goes by where the paragraph is, as well as by its words.
+import ./archive { Filed }
+import ./edition { Edition }
 import ./ledger { Ledger, Place }
 import ./lines { word_count }
 import ./phrases { distinctive_words }
@@ -60,7 +62,7 @@ pub type Addition {
 }
 
 // Lists the additions among one quotation's paragraphs, once the ledger has decided all the others.
-pub fn among(ledger: Ledger, paragraphs: [Size]) -> List<Addition> {
+fn among(ledger: Ledger, paragraphs: [Size]) -> List<Addition> {
   if not paragraphs.any(at => ledger.fates[at] is :undecided) { return [] }
 
   // The lines above an answer may be those of a letter that this one quotes.
@@ -105,11 +107,42 @@ fn ends_in_print(ledger: Ledger, at: Size) -> (Point, Point) {
 
 // One copy of `letter`, in the message at that position in the archive. `carried_from` lists the
 // messages that it's known to be quoted from, and is none if it's a letter's own quotation.
-pub data LetterCopy {
+pub type LetterCopy {
   letter: Size,
   message: Size,
   carried_from: List<Size>?,
-  added: List<Addition>,
+  pub readonly added: List<Addition>,
+}
+
+// `voice` is a quotation that repeats `letter`.
+pub fn LetterCopy.new(archive: [Filed], edition: Edition, voice: Size, letter: Size) -> LetterCopy {
+  LetterCopy {
+    letter,
+    message: edition.ledger.voices[voice].message,
+    carried_from: carried_from(archive, edition, voice),
+    added: among(edition.ledger, edition.writing[voice]),
+  }
+}
+
+// Lists the messages that a quotation came along with: the one that its letter quotes, and the one
+// that's replied to. Returns none for a letter's own quotation.
+fn carried_from(archive: [Filed], edition: Edition, voice: Size) -> List<Size>? {
+  var outermost = voice
+  while not edition.is_letter(edition.parent(outermost)) { outermost = edition.parent(outermost) }
+  if outermost == voice { return none }
+
+  voices = edition.ledger.voices
+  var messages = List<Size>()
+  if edition.standings[outermost] is :repeats(found)
+      and edition.standings[found.voice] is :message {
+    messages.push(voices[found.voice].message)
+  }
+
+  if edition.sources.replied_to(archive[voices[voice].message].message) is some(at) {
+    messages.push(at)
+  }
+
+  messages
 }
 
 // An addition that a message has, and the passage in which it's printed.

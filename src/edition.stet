@@ -21,7 +21,8 @@ pub type Standing =
 pub type Edition {
   pub readonly ledger: Ledger,
   pub readonly standings: List<Standing>,
-  writing: List<List<Size>>,  // each voice's paragraphs
+  pub readonly writing: List<List<Size>>,  // each voice's paragraphs
+  pub readonly sources: Sources,           // the letters, indexed for looking up quotations
   // For each shorter copy of a lost letter that's rescued too, the fullest. Fuller ones come first.
   pub readonly fullest_copies: Map<Size, Size>,
   // For any copy of a lost letter, the rescued ones that keep the lines above its answers.
@@ -58,12 +59,12 @@ spec fn has_every_writer(voices: [Voice], message_count: Int) -> Bool {
 pub fn Edition.new(archive: [Filed], may_leave_out: Bool) -> Edition {
   claim has_every_writer(result.ledger.voices, archive.size)
 
-  var edition = Edition.undecided(transcribe(archive)), sources = Sources()
-  edition.print_messages(archive, edit sources)
-  edition.match_or_rescue(archive, edit sources)
-  if may_leave_out { edition.link_rescued_copies(archive, sources) }
-  edition.remove_repetitions(sources)
-  edition.remove_repeated_additions(archive, sources)
+  var edition = Edition.undecided(transcribe(archive))
+  edition.print_messages(archive)
+  edition.match_or_rescue(archive)
+  if may_leave_out { edition.link_rescued_copies(archive) }
+  edition.remove_repetitions()
+  edition.remove_repeated_additions(archive)
   edition.remove_introductions()
   edition.remove_signatures()
   edition
@@ -103,31 +104,39 @@ fn Edition.undecided(take transcript: Transcript) -> Edition {
     ledger: Ledger(transcript),
     standings,
     writing,
+    sources: Sources(),
     fullest_copies: Map(),
     line_keepers: Map(),
   }
 }
 
-fn Edition.print_messages(edit self, archive: [Filed], edit sources: Sources) {
+fn Edition.print_messages(edit self, archive: [Filed]) {
   for voice in 0..@standings.size {
     if @ledger.voices[voice].level > 0 { continue }
     message = archive[@ledger.voices[voice].message].message
-    @print(voice, message.id, Identity.of_message(message), edit sources)
+    @print(voice, message.id, Identity.of_message(message))
   }
 }
 
-fn Edition.print(edit self, voice: Size, id: Text?, identity: Identity, edit sources: Sources) {
+fn Edition.print(edit self, voice: Size, id: Text?, identity: Identity) {
   claim @standings == old @standings and @writing == old @writing
   claim every at in @writing[voice] { @ledger.fates[at] is :pinned }
 
   for at in @writing[voice] { @ledger.pin(at) }
-  sources.add(voice, @ledger.voices[voice].message, id, identity, @ledger.passages, @writing[voice])
+  @sources.add(
+    voice,
+    @ledger.voices[voice].message,
+    id,
+    identity,
+    @ledger.passages,
+    @writing[voice],
+  )
 }
 
 // The fullest copy of a lost letter goes first, so that it's the one that's rescued, and the others
 // repeat it. Of two with as many words, that's the one that still has the lines that it answers. A
 // later one is rescued too if its answers would otherwise lose their lines.
-fn Edition.match_or_rescue(edit self, archive: [Filed], edit sources: Sources) {
+fn Edition.match_or_rescue(edit self, archive: [Filed]) {
   var quotations = List<Size>()
   for voice, quoted in @ledger.voices {
     if quoted.level > 0 and not @writing[voice].is_empty() { quotations.push(voice) }
@@ -144,8 +153,8 @@ fn Edition.match_or_rescue(edit self, archive: [Filed], edit sources: Sources) {
 
     quotation = @quotation(archive, voice)
     identity = copy quotation.identity
-    if sources.identify(quotation) is some(found) {
-      if @find_line_keepers(archive, sources, voice, found.voice) is some(keepers) {
+    if @sources.identify(quotation) is some(found) {
+      if @find_line_keepers(archive, voice, found.voice) is some(keepers) {
         if not keepers.is_empty() { @line_keepers[voice] = keepers }
         @standings[voice] = :repeats(found)
         continue
@@ -154,7 +163,7 @@ fn Edition.match_or_rescue(edit self, archive: [Filed], edit sources: Sources) {
       @fullest_copies[voice] = @fullest_copy(found.voice)
     }
 
-    @print(voice, none, identity, edit sources)
+    @print(voice, none, identity)
     @standings[voice] = :rescued
   }
 }
@@ -163,30 +172,18 @@ fn Edition.fullest_copy(self, letter: Size) -> Size { @fullest_copies.get(letter
 
 // Lists the rescued copies that keep the lines above this copy's answers. Returns none if it would
 // keep some that no rescued copy does.
-fn Edition.find_line_keepers(
-  self,
-  archive: [Filed],
-  sources: Sources,
-  voice: Size,
-  original: Size,
-) -> List<Size>? {
+fn Edition.find_line_keepers(self, archive: [Filed], voice: Size, original: Size) -> List<Size>? {
   if @standings[original] is not :rescued { return [] }
-  dialogue = @dialogue(archive, sources, voice)
+  dialogue = @dialogue(archive, voice)
   if not dialogue.has_answers() { return [] }
 
   // The original comes first, since it has to be printed with this copy anyway.
-  rescued = @rescued_copies(archive, sources, voice, original).sorted_by(at => at != original)
-  found = try dialogue.find_among(rescued.map(letter => @dialogue(archive, sources, letter)))
+  rescued = @rescued_copies(archive, voice, original).sorted_by(at => at != original)
+  found = try dialogue.find_among(rescued.map(letter => @dialogue(archive, letter)))
   found.map(at => rescued[at])
 }
 
-fn Edition.rescued_copies(
-  self,
-  archive: [Filed],
-  sources: Sources,
-  voice: Size,
-  original: Size,
-) -> List<Size> {
+fn Edition.rescued_copies(self, archive: [Filed], voice: Size, original: Size) -> List<Size> {
   fullest = @fullest_copy(original)
   var rescued = Set.of([fullest])
   for shorter, its_fullest in @fullest_copies {
@@ -195,26 +192,26 @@ fn Edition.rescued_copies(
 
   // A copy with many words of its own is rescued as if it were another letter.
   rescued.extend(
-    sources.sharing_words(@quotation(archive, voice)).filter(at => @standings[at] is :rescued)
+    @sources.sharing_words(@quotation(archive, voice)).filter(at => @standings[at] is :rescued)
   )
   rescued.keys()
 }
 
 // A rescued copy may have an answer whose lines are only in another. The fullest stands for the
 // whole letter, so it relies on every shorter one.
-fn Edition.link_rescued_copies(edit self, archive: [Filed], sources: Sources) {
+fn Edition.link_rescued_copies(edit self, archive: [Filed]) {
   var dialogues = Map<Size, Dialogue>()
   for voice, standing in @standings {
-    if standing is :rescued { dialogues[voice] = @dialogue(archive, sources, voice) }
+    if standing is :rescued { dialogues[voice] = @dialogue(archive, voice) }
   }
 
   answering = dialogues.keys().filter(voice => dialogues[voice].has_answers())
   for voice in answering + @line_keepers.keys() {
     original = if @standings[voice] is :repeats(found) { found.voice } else { voice }
-    rescued = @rescued_copies(archive, sources, voice, original)
+    rescued = @rescued_copies(archive, voice, original)
     if rescued.size == 1 { continue }
 
-    dialogue = @dialogue(archive, sources, voice)
+    dialogue = @dialogue(archive, voice)
     keepers: List<Size> = if original == voice { [voice] } else { @line_keepers[voice] }
     for other in rescued {
       is_same_letter = @fullest_copy(other) == @fullest_copy(original)
@@ -227,12 +224,12 @@ fn Edition.link_rescued_copies(edit self, archive: [Filed], sources: Sources) {
 }
 
 // Works out what a quotation shows as a rescued letter, going by the letters that are known so far.
-fn Edition.dialogue(self, archive: [Filed], sources: Sources, voice: Size) -> Dialogue {
+fn Edition.dialogue(self, archive: [Filed], voice: Size) -> Dialogue {
   shown = selection.paragraphs_if_rescued(self, voice, @passages_within(voice), quoted => {
     quotation = @quotation(archive, quoted)
-    found = sources.identify(quotation) else return @is_all_of_a_long_letter(quoted, quoted)
+    found = @sources.identify(quotation) else return @is_all_of_a_long_letter(quoted, quoted)
     @is_all_of_a_long_letter(quoted, found.voice)
-      and @places(sources, quoted, found).all(place => place is not none)
+      and @places(quoted, found).all(place => place is not none)
   })
 
   Dialogue(voice, @ledger.passages, shown)
@@ -276,16 +273,16 @@ fn Edition.paragraphs(self, voice: Size) -> List<Str> {
   @writing[voice].map(at => @ledger.passages[at].words[..])
 }
 
-fn Edition.places(self, sources: Sources, voice: Size, found: Match) -> List<Place?> {
-  sources.locate(found, @paragraphs(voice), (index, place) => {
+fn Edition.places(self, voice: Size, found: Match) -> List<Place?> {
+  @sources.locate(found, @paragraphs(voice), (index, place) => {
     additions.is_ahead_of_question(@ledger, @writing[voice][index], place.start)
   })
 }
 
-fn Edition.remove_repetitions(edit self, sources: Sources) {
+fn Edition.remove_repetitions(edit self) {
   for voice in 0..@standings.size {
     :repeats(found) = @standings[voice] else continue
-    places = @places(sources, voice, found)
+    places = @places(voice, found)
     for index, at in @writing[voice] {
       if places[index] is some(printed) and not @ledger.remove(at, printed) { @ledger.pin(at) }
     }
@@ -294,39 +291,16 @@ fn Edition.remove_repetitions(edit self, sources: Sources) {
 
 // A paragraph that isn't in the quoted letter is printed where it was added. Later replies that
 // carry it along repeat it from there.
-fn Edition.remove_repeated_additions(edit self, archive: [Filed], sources: Sources) {
+fn Edition.remove_repeated_additions(edit self, archive: [Filed]) {
   var history = History()
   for voice in 0..@standings.size {
     :repeats(found) = @standings[voice] else continue
-    quoted = LetterCopy {
-      letter: found.voice,
-      message: @ledger.voices[voice].message,
-      carried_from: @carried_from(archive, sources, voice),
-      added: additions.among(@ledger, @writing[voice]),
-    }
-
+    quoted = LetterCopy(archive, self, voice, found.voice)
     for index, first in history.add(quoted, @ledger.passages) {
       at = quoted.added[index].passage
       if not @ledger.remove(at, Place.of_passage(first)) { @ledger.pin(at) }
     }
   }
-}
-
-// Lists the messages that a quotation came along with: the one that its letter quotes, and the one
-// that's replied to. Returns none for a letter's own quotation.
-fn Edition.carried_from(self, archive: [Filed], sources: Sources, voice: Size) -> List<Size>? {
-  var outermost = voice
-  while not @is_letter(@parent(outermost)) { outermost = @parent(outermost) }
-  if outermost == voice { return none }
-
-  voices = @ledger.voices
-  var messages = List<Size>()
-  if @standings[outermost] is :repeats(found) and @standings[found.voice] is :message {
-    messages.push(voices[found.voice].message)
-  }
-
-  if sources.replied_to(archive[voices[voice].message].message) is some(at) { messages.push(at) }
-  messages
 }
 
 // An introduction that says more than a heading does may have someone's own words in it. So it
@@ -362,7 +336,7 @@ fn Edition.print_once(edit self, at: Size, edit firsts: Map<Text, Size>) {
   if not @ledger.remove(at, Place.of_passage(first)) { @ledger.pin(at) }
 }
 
-fn Edition.parent(self, voice: Size) -> Size {
+pub fn Edition.parent(self, voice: Size) -> Size {
   @ledger.voices[voice].parent else panic("a quotation is quoted by another voice")
 }
 
