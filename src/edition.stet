@@ -142,7 +142,7 @@ fn Edition.match_or_rescue(edit self, archive: [Filed]) {
     if quoted.level > 0 and not @writing[voice].is_empty() { quotations.push(voice) }
   }
 
-  sizes = List.filled_by(@standings.size, voice => @word_count(voice))
+  sizes = List.filled_by(@standings.size, voice => @fullness(voice))
   quotations.sort_by(
     voice => (-sizes[voice], -@answer_count(voice), @ledger.voices[voice].label.date.is_empty())
   )
@@ -168,7 +168,7 @@ fn Edition.match_or_rescue(edit self, archive: [Filed]) {
   }
 }
 
-fn Edition.fullest_copy(self, letter: Size) -> Size { @fullest_copies.get(letter) else letter }
+pub fn Edition.fullest_copy(self, letter: Size) -> Size { @fullest_copies.get(letter) else letter }
 
 // Lists the rescued copies that keep the lines above this copy's answers. Returns none if it would
 // keep some that no rescued copy does.
@@ -225,18 +225,12 @@ fn Edition.link_rescued_copies(edit self, archive: [Filed]) {
 
 // Works out what a quotation shows as a rescued letter, going by the letters that are known so far.
 fn Edition.dialogue(self, archive: [Filed], voice: Size) -> Dialogue {
-  shown = selection.paragraphs_if_rescued(self, voice, @passages_within(voice), quoted => {
-    quotation = @quotation(archive, quoted)
-    found = @sources.identify(quotation) else return @is_all_of_a_long_letter(quoted, quoted)
-    @is_all_of_a_long_letter(quoted, found.voice)
-      and @places(quoted, found).all(place => place is not none)
-  })
-
+  shown = selection.paragraphs_if_rescued(archive, self, voice)
   Dialogue(voice, @ledger.passages, shown)
 }
 
 // Lists the passages of a voice and of all that it quotes.
-fn Edition.passages_within(self, voice: Size) -> List<Size> {
+pub fn Edition.passages_within(self, voice: Size) -> List<Size> {
   voices = @ledger.voices
   var end = voice + 1
   while voices.get(end) is some(next) and next.level > voices[voice].level { end += 1 }
@@ -257,7 +251,7 @@ fn Edition.answer_count(self, voice: Size) -> Int {
   @writing[voice].count(at => @ledger.passages.get(at - 1) is some(above) and above.voice > voice)
 }
 
-fn Edition.quotation(self, archive: [Filed], voice: Size) -> Quotation {
+pub fn Edition.quotation(self, archive: [Filed], voice: Size) -> Quotation {
   quoted = @ledger.voices[voice]
   carrier = archive[quoted.message].message
   Quotation {
@@ -273,7 +267,7 @@ fn Edition.paragraphs(self, voice: Size) -> List<Str> {
   @writing[voice].map(at => @ledger.passages[at].words[..])
 }
 
-fn Edition.places(self, voice: Size, found: Match) -> List<Place?> {
+pub fn Edition.places(self, voice: Size, found: Match) -> List<Place?> {
   @sources.locate(found, @paragraphs(voice), (index, place) => {
     additions.is_ahead_of_question(@ledger, @writing[voice][index], place.start)
   })
@@ -433,26 +427,7 @@ pub fn Edition.carrier(self, voice: Size) -> Size {
   @ledger.voices.partition_point(each => each.message < @ledger.voices[voice].message)
 }
 
-// A shorter letter than this takes less room to repeat than to look up.
-const long_letter_words = 25
-
-// Says whether a quotation is all of a long letter, and not lines that someone picked out.
-pub fn Edition.is_long_and_whole(self, voice: Size) -> Bool {
-  :repeats(found) = @standings[voice] else return @is_all_of_a_long_letter(voice, voice)
-  @is_all_of_a_long_letter(voice, found.voice)
-    and @writing[voice].all(at => not @ledger.is_printed(at))
-}
-
-// This goes by length alone.
-fn Edition.is_all_of_a_long_letter(self, voice: Size, original: Size) -> Bool {
-  whole = @fullest_copy(original)
-
-  // One paragraph of a lost letter was probably picked out.
-  if @standings[whole] is not :message and @writing[whole].size == 1 { return false }
-  size = @word_count(voice)
-  size >= long_letter_words and size >= @word_count(whole)
-}
-
-fn Edition.word_count(self, voice: Size) -> Int {
+// Measures how much of a letter a voice has, by the compared words in its own writing.
+pub fn Edition.fullness(self, voice: Size) -> Int {
   @paragraphs(voice).sum(words => word_count(words))
 }

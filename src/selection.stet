@@ -1,7 +1,9 @@
 // Chooses the passages that one letter shows.
 import ./answers { Part }
+import ./archive { Filed }
 import ./edition { Edition }
 import ./lines { is_divider }
+import ./long_letters
 import ./rules
 
 // These are the passages that are printed nowhere else, the ones that are answered, and the
@@ -28,21 +30,18 @@ pub fn shown_passages(edition: Edition, letter: Size, inside: [Size]) -> Set<Siz
 }
 
 // Lists a quotation's own writing, and the lines that would stay above it if it were rescued.
-// `is_whole` stands in for `Edition.is_long_and_whole`, since no quotation has been removed yet.
-pub fn paragraphs_if_rescued(
-  edition: Edition,
-  voice: Size,
-  inside: [Size],
-  is_whole: fn(Size) -> Bool,
-) -> List<Size> {
-  paragraphs = paragraphs_among(edition, voice, inside)
+pub fn paragraphs_if_rescued(archive: [Filed], edition: Edition, voice: Size) -> List<Size> {
+  paragraphs = paragraphs_among(edition, voice, edition.passages_within(voice))
   own = paragraphs.filter(at => edition.ledger.passages[at].voice == voice)
 
   // Most letters are written above all that they quote.
   if paragraphs.first_items(own.size) == own { return own }
 
   var shown = Set.of(own)
-  parts = parts_of(edition, voice, paragraphs, shown, is_whole)
+  parts = parts_of(edition, voice, paragraphs, shown, quoted => {
+    long_letters.seems_long_and_whole(archive, edition, quoted)
+  })
+
   for index, is_answered in answers.answered(parts) {
     if is_answered { shown.add(paragraphs[index]) }
   }
@@ -64,7 +63,10 @@ fn answered_passages(
   }
 
   spec passages = edition.ledger.passages
-  parts = parts_of(edition, letter, paragraphs, printed, voice => edition.is_long_and_whole(voice))
+  parts = parts_of(edition, letter, paragraphs, printed, voice => {
+    long_letters.is_long_and_whole(edition, voice)
+  })
+
   kept = answers.answered(parts)
 
   // The three passages have the same order among the parts, where the claims of `answered` apply.
