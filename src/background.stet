@@ -1,13 +1,21 @@
 // Finds the letters that have to be printed with the chosen ones.
+import ./archive { Filed }
+import ./copies
 import ./edition { Edition }
 import ./rules
 
 // Returns the chosen letters and their background. `contents` is `edition.passages_by_letter()`.
-pub fn letters_to_print(edition: Edition, contents: [List<Size>], chosen: [Size]) -> Set<Size> {
+pub fn letters_to_print(
+  archive: [Filed],
+  edition: Edition,
+  contents: [List<Size>],
+  chosen: [Size],
+) -> Set<Size> {
   proved require is_contents(edition, contents)
   claim every letter in chosen { result.has(letter) }
   claim has_originals(edition, result, [])
 
+  line_keepers = copies.line_keepers(archive, edition)
   var printed = Set<Size>(), waiting = copy chosen
   while waiting.pop() is some(letter) {
     invariant every each in chosen { printed.has(each) or waiting.has(each) }
@@ -15,7 +23,7 @@ pub fn letters_to_print(edition: Edition, contents: [List<Size>], chosen: [Size]
 
     if not printed.has(letter) {
       printed.add(letter)
-      waiting.extend(needed_for(edition, contents[letter]).keys())
+      waiting.extend(needed_for(edition, line_keepers, contents[letter]).keys())
     }
 
     if waiting.is_empty() { waiting = needed_for_introductions(edition, printed) }
@@ -49,7 +57,7 @@ spec fn has_originals(edition: Edition, printed: Set<Size>, waiting: [Size]) -> 
 
 // Finds the letters that these passages quote, those in which their words are printed, and those
 // that keep the lines above a lost letter's answers.
-fn needed_for(edition: Edition, inside: [Size]) -> Set<Size> {
+fn needed_for(edition: Edition, line_keepers: Map<Size, List<Size>>, inside: [Size]) -> Set<Size> {
   claim every at in inside, original in 0..edition.ledger.passages.size {
     passage = edition.ledger.passages[original]
     if passage.role is :writing and rules.stands_for(edition, original, at) {
@@ -63,7 +71,7 @@ fn needed_for(edition: Edition, inside: [Size]) -> Set<Size> {
     if passages[at].role is not :writing { continue }
     needed.add(edition.printing_letter(at))
     if edition.standings[passages[at].voice] is :repeats(found) { needed.add(found.voice) }
-    if edition.line_keepers.get(passages[at].voice) is some(keepers) { needed.extend(keepers) }
+    if line_keepers.get(passages[at].voice) is some(keepers) { needed.extend(keepers) }
   }
 
   needed

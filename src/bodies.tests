@@ -257,7 +257,7 @@ fn words_in(body: Str) -> Int {
     Message { ..mail("Ann", 6, body), attachments: ["the old piano.jpg"] },
   ])
 
-  edition = Edition(archive, may_leave_out: true)
+  edition = Edition(archive)
   letter = edition.carrier(edition.standings.size - 1)
   word_count(edition, letter, edition.passages_by_letter()[letter])
 }

@@ -80,7 +80,7 @@ fn undated_by_quoter(edition: Edition) -> Map<Size, List<Size>> {
 fn add_fuller_copies(edition: Edition, edit earlier: Map<Size, List<Size>>) {
   voices = edition.ledger.voices
   var latest = Map<(Size, Date?), Size>()
-  for shorter, fullest in edition.fullest_copies {
+  for shorter, fullest in edition.copies.fullest {
     _ = latest.get_or_insert((fullest, dates.written_in(voices[fullest].label.date)), fullest)
     tie = (fullest, dates.written_in(voices[shorter].label.date))
     if latest.get(tie) is some(fuller) { earlier.get_or_insert(shorter, []).push(fuller) }

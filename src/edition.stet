@@ -2,12 +2,11 @@
 import ./additions { History, LetterCopy }
 import ./archive { Filed }
 import ./brackets
-import ./copies { Dialogue }
+import ./copies { CopyRecord }
 import ./identity { Identity }
 import ./ledger { Ledger, Place }
 import ./lines { word_count }
 import ./rewrapping { EarlierWriting }
-import ./selection
 import ./signatures
 import ./sources { Match, Quotation, Sources }
 import ./transcript { Transcript, Voice, is_within }
@@ -23,10 +22,7 @@ pub type Edition {
   pub readonly standings: List<Standing>,
   pub readonly writing: List<List<Size>>,  // each voice's paragraphs
   pub readonly sources: Sources,           // the letters, indexed for looking up quotations
-  // For each shorter copy of a lost letter that's rescued too, the fullest. Fuller ones come first.
-  pub readonly fullest_copies: Map<Size, Size>,
-  // For any copy of a lost letter, the rescued ones that keep the lines above its answers.
-  pub readonly line_keepers: Map<Size, List<Size>>,
+  pub readonly copies: CopyRecord,
 }
   claim @standings.size == @ledger.voices.size and @writing.size == @ledger.voices.size
 
@@ -55,14 +51,12 @@ spec fn has_every_writer(voices: [Voice], message_count: Int) -> Bool {
   }
 }
 
-// `line_keepers` is slow to complete, so that's done only if letters may be left out.
-pub fn Edition.new(archive: [Filed], may_leave_out: Bool) -> Edition {
+pub fn Edition.new(archive: [Filed]) -> Edition {
   claim has_every_writer(result.ledger.voices, archive.size)
 
   var edition = Edition.undecided(transcribe(archive))
   edition.print_messages(archive)
   edition.match_or_rescue(archive)
-  if may_leave_out { edition.link_rescued_copies(archive) }
   edition.remove_repetitions()
   edition.remove_repeated_additions(archive)
   edition.remove_introductions()
@@ -105,8 +99,7 @@ fn Edition.undecided(take transcript: Transcript) -> Edition {
     standings,
     writing,
     sources: Sources(),
-    fullest_copies: Map(),
-    line_keepers: Map(),
+    copies: CopyRecord(),
   }
 }
 
@@ -154,79 +147,18 @@ fn Edition.match_or_rescue(edit self, archive: [Filed]) {
     quotation = @quotation(archive, voice)
     identity = copy quotation.identity
     if @sources.identify(quotation) is some(found) {
-      if @find_line_keepers(archive, voice, found.voice) is some(keepers) {
-        if not keepers.is_empty() { @line_keepers[voice] = keepers }
+      if copies.find_stand_ins(archive, self, voice, found.voice) is some(stand_ins) {
+        @copies.add_repetition(voice, stand_ins)
         @standings[voice] = :repeats(found)
         continue
       }
 
-      @fullest_copies[voice] = @fullest_copy(found.voice)
+      @copies.add_shorter(voice, found.voice)
     }
 
     @print(voice, none, identity)
     @standings[voice] = :rescued
   }
-}
-
-pub fn Edition.fullest_copy(self, letter: Size) -> Size { @fullest_copies.get(letter) else letter }
-
-// Lists the rescued copies that keep the lines above this copy's answers. Returns none if it would
-// keep some that no rescued copy does.
-fn Edition.find_line_keepers(self, archive: [Filed], voice: Size, original: Size) -> List<Size>? {
-  if @standings[original] is not :rescued { return [] }
-  dialogue = @dialogue(archive, voice)
-  if not dialogue.has_answers() { return [] }
-
-  // The original comes first, since it has to be printed with this copy anyway.
-  rescued = @rescued_copies(archive, voice, original).sorted_by(at => at != original)
-  found = try dialogue.find_among(rescued.map(letter => @dialogue(archive, letter)))
-  found.map(at => rescued[at])
-}
-
-fn Edition.rescued_copies(self, archive: [Filed], voice: Size, original: Size) -> List<Size> {
-  fullest = @fullest_copy(original)
-  var rescued = Set.of([fullest])
-  for shorter, its_fullest in @fullest_copies {
-    if its_fullest == fullest { rescued.add(shorter) }
-  }
-
-  // A copy with many words of its own is rescued as if it were another letter.
-  rescued.extend(
-    @sources.sharing_words(@quotation(archive, voice)).filter(at => @standings[at] is :rescued)
-  )
-  rescued.keys()
-}
-
-// A rescued copy may have an answer whose lines are only in another. The fullest stands for the
-// whole letter, so it relies on every shorter one.
-fn Edition.link_rescued_copies(edit self, archive: [Filed]) {
-  var dialogues = Map<Size, Dialogue>()
-  for voice, standing in @standings {
-    if standing is :rescued { dialogues[voice] = @dialogue(archive, voice) }
-  }
-
-  answering = dialogues.keys().filter(voice => dialogues[voice].has_answers())
-  for voice in answering + @line_keepers.keys() {
-    original = if @standings[voice] is :repeats(found) { found.voice } else { voice }
-    rescued = @rescued_copies(archive, voice, original)
-    if rescued.size == 1 { continue }
-
-    dialogue = @dialogue(archive, voice)
-    keepers: List<Size> = if original == voice { [voice] } else { @line_keepers[voice] }
-    for other in rescued {
-      is_same_letter = @fullest_copy(other) == @fullest_copy(original)
-      if @fullest_copies.get(voice) == other
-          or dialogue.explains(dialogues[other], is_same_letter) {
-        @line_keepers.get_or_insert(other, []).extend(keepers)
-      }
-    }
-  }
-}
-
-// Works out what a quotation shows as a rescued letter, going by the letters that are known so far.
-fn Edition.dialogue(self, archive: [Filed], voice: Size) -> Dialogue {
-  shown = selection.paragraphs_if_rescued(archive, self, voice)
-  Dialogue(voice, @ledger.passages, shown)
 }
 
 // Lists the passages of a voice and of all that it quotes.

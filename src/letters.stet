@@ -12,7 +12,7 @@ import ./manuscript { Heading, Letter, Manuscript }
 import ./rules
 
 pub fn untangle(archive: [Filed], choice: Choice) -> Manuscript {
-  compose(archive, Edition(archive, may_leave_out: not choice.is_everything()), choice)
+  compose(archive, Edition(archive), choice)
 }
 
 fn compose(archive: [Filed], edition: Edition, choice: Choice) -> Manuscript {
@@ -48,7 +48,14 @@ fn compose(archive: [Filed], edition: Edition, choice: Choice) -> Manuscript {
   contents = edition.passages_by_letter()
   all_letters = chronology.letters_in_order(archive, edition)
   chosen = chosen_among(archive, edition, choice, all_letters, contents)
-  printed = background.letters_to_print(edition, contents, chosen)
+
+  // Finding the background can be slow, and a full manuscript has none.
+  printed = if choice.is_everything() {
+    Set.of(chosen)
+  } else {
+    background.letters_to_print(archive, edition, contents, chosen)
+  }
+
   order = all_letters.filter(voice => printed.has(voice))
 
   signatures = background.signatures_to_print(edition, contents, order)

@@ -31,7 +31,7 @@ fn is_all_of_a_long_letter(
   matched: Match?,
   adds_nothing: fn(Match) -> Bool,
 ) -> Bool {
-  whole = edition.fullest_copy(matched?.voice else voice)
+  whole = edition.copies.fullest_of(matched?.voice else voice)
 
   // One paragraph of a lost letter was probably picked out.
   if edition.standings[whole] is not :message and edition.writing[whole].size == 1 { return false }
