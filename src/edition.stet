@@ -1,15 +1,16 @@
-// Decides what each voice is, and takes the repeated passages out through the ledger.
+// An edition says what each voice is, and where each passage is printed. matching.stet decides the
+// first and removal.stet the second. They're parts of this module, so nothing else can change one.
+part matching, removal
+
 import ./additions { History, LetterCopy }
 import ./archive { Filed }
-import ./brackets
 import ./copies { CopyRecord }
 import ./identity { Identity }
 import ./ledger { Ledger, Place }
 import ./lines { word_count }
-import ./rewrapping { EarlierWriting }
-import ./signatures
 import ./sources { Match, Quotation, Sources }
-import ./transcript { Transcript, Voice, is_within }
+import ./transcript { Transcript, is_within }
+import ./transcription { has_every_writer, transcribe }
 
 pub type Standing =
   | message         // It's printed as a letter.
@@ -45,42 +46,17 @@ pub type Edition {
 
   claim every method { @ledger.voices == old @ledger.voices }
 
-spec fn has_every_writer(voices: [Voice], message_count: Int) -> Bool {
-  every message in 0..message_count {
-    any voice in voices { voice.level == 0 and voice.message == message }
-  }
-}
-
 pub fn Edition.new(archive: [Filed]) -> Edition {
   claim has_every_writer(result.ledger.voices, archive.size)
 
   var edition = Edition.undecided(transcribe(archive))
   edition.print_messages(archive)
   edition.match_or_rescue(archive)
-  edition.remove_repetitions()
+  edition.remove_quoted_writing()
   edition.remove_repeated_additions(archive)
   edition.remove_introductions()
   edition.remove_signatures()
   edition
-}
-
-fn transcribe(archive: [Filed]) -> Transcript {
-  claim has_every_writer(result.voices, archive.size)
-
-  var transcript = Transcript(), earlier = EarlierWriting()
-  for at, filed in archive {
-    writer = transcript.voices.size
-    first = transcript.passages.size
-    transcript.add_message(at, earlier.mend(brackets.marked_lines(filed.message.body)))
-    earlier.add(transcript.passages[first..].filter_map(passage => {
-      is_new = passage.voice == writer
-        or (passage.role is :introduction and transcript.voices[passage.voice].parent == writer)
-      if is_new { passage.words[..] } else { none }
-    }))
-  }
-
-  transcript.passages = signatures.mark(transcript.voices, take transcript.passages)
-  transcript
 }
 
 fn Edition.undecided(take transcript: Transcript) -> Edition {
@@ -101,165 +77,6 @@ fn Edition.undecided(take transcript: Transcript) -> Edition {
     sources: Sources(),
     copies: CopyRecord(),
   }
-}
-
-fn Edition.print_messages(edit self, archive: [Filed]) {
-  for voice in 0..@standings.size {
-    if @ledger.voices[voice].level > 0 { continue }
-    message = archive[@ledger.voices[voice].message].message
-    @print(voice, message.id, Identity.of_message(message))
-  }
-}
-
-fn Edition.print(edit self, voice: Size, id: Text?, identity: Identity) {
-  claim @standings == old @standings and @writing == old @writing
-  claim every at in @writing[voice] { @ledger.fates[at] is :pinned }
-
-  for at in @writing[voice] { @ledger.pin(at) }
-  @sources.add(
-    voice,
-    @ledger.voices[voice].message,
-    id,
-    identity,
-    @ledger.passages,
-    @writing[voice],
-  )
-}
-
-// The fullest copy of a lost letter goes first, so that it's the one that's rescued, and the others
-// repeat it. Of two with as many words, that's the one that still has the lines that it answers. A
-// later one is rescued too if its answers would otherwise lose their lines.
-fn Edition.match_or_rescue(edit self, archive: [Filed]) {
-  var quotations = List<Size>()
-  for voice, quoted in @ledger.voices {
-    if quoted.level > 0 and not @writing[voice].is_empty() { quotations.push(voice) }
-  }
-
-  sizes = List.filled_by(@standings.size, voice => @fullness(voice))
-  quotations.sort_by(
-    voice => (-sizes[voice], -@answer_count(voice), @ledger.voices[voice].label.date.is_empty())
-  )
-  for voice in quotations {
-    invariant every each in quotations {
-      each < @ledger.voices.size and @ledger.voices[each].level > 0
-    }
-
-    quotation = @quotation(archive, voice)
-    identity = copy quotation.identity
-    if @sources.identify(quotation) is some(found) {
-      if copies.find_stand_ins(archive, self, voice, found.voice) is some(stand_ins) {
-        @copies.add_repetition(voice, stand_ins)
-        @standings[voice] = :repeats(found)
-        continue
-      }
-
-      @copies.add_shorter(voice, found.voice)
-    }
-
-    @print(voice, none, identity)
-    @standings[voice] = :rescued
-  }
-}
-
-// Lists the passages of a voice and of all that it quotes.
-pub fn Edition.passages_within(self, voice: Size) -> List<Size> {
-  voices = @ledger.voices
-  var end = voice + 1
-  while voices.get(end) is some(next) and next.level > voices[voice].level { end += 1 }
-
-  passages = @ledger.passages
-  first = passages.partition_point(each => voices[each.voice].message < voices[voice].message)
-  var inside = List<Size>()
-  for at in first..passages.size {
-    if passages[at].voice >= end { break }
-    if passages[at].voice >= voice { inside.push(at) }
-  }
-
-  inside
-}
-
-// Counts the paragraphs that are right under something that this voice quotes.
-fn Edition.answer_count(self, voice: Size) -> Int {
-  @writing[voice].count(at => @ledger.passages.get(at - 1) is some(above) and above.voice > voice)
-}
-
-pub fn Edition.quotation(self, archive: [Filed], voice: Size) -> Quotation {
-  quoted = @ledger.voices[voice]
-  carrier = archive[quoted.message].message
-  Quotation {
-    identity: Identity.of_quotation(quoted.label, carrier),
-    carrier,
-    message: quoted.message,
-    is_direct: quoted.level == 1,
-    paragraphs: @paragraphs(voice),
-  }
-}
-
-fn Edition.paragraphs(self, voice: Size) -> List<Str> {
-  @writing[voice].map(at => @ledger.passages[at].words[..])
-}
-
-pub fn Edition.places(self, voice: Size, found: Match) -> List<Place?> {
-  @sources.locate(found, @paragraphs(voice), (index, place) => {
-    additions.is_ahead_of_question(@ledger, @writing[voice][index], place.start)
-  })
-}
-
-fn Edition.remove_repetitions(edit self) {
-  for voice in 0..@standings.size {
-    :repeats(found) = @standings[voice] else continue
-    places = @places(voice, found)
-    for index, at in @writing[voice] {
-      if places[index] is some(printed) and not @ledger.remove(at, printed) { @ledger.pin(at) }
-    }
-  }
-}
-
-// A paragraph that isn't in the quoted letter is printed where it was added. Later replies that
-// carry it along repeat it from there.
-fn Edition.remove_repeated_additions(edit self, archive: [Filed]) {
-  var history = History()
-  for voice in 0..@standings.size {
-    :repeats(found) = @standings[voice] else continue
-    quoted = LetterCopy(archive, self, voice, found.voice)
-    for index, first in history.add(quoted, @ledger.passages) {
-      at = quoted.added[index].passage
-      if not @ledger.remove(at, Place.of_passage(first)) { @ledger.pin(at) }
-    }
-  }
-}
-
-// An introduction that says more than a heading does may have someone's own words in it. So it
-// stays in each letter that has it, and isn't printed again where that letter is quoted.
-fn Edition.remove_introductions(edit self) {
-  var firsts = Map<Text, Size>()
-  for at in 0..@ledger.passages.size {
-    if @ledger.passages[at].role is not :introduction { continue }
-    voice = @ledger.passages[at].voice
-    match @standings[voice] {
-      :rescued => @ledger.pin(at)
-      :repeats(found) if not (found.is_disputed or found.tells_more) => @ledger.supersede(at)
-      _ if @is_letter(@parent(voice)) => {
-        _ = firsts.get_or_insert(@ledger.passages[at].words, at)
-        @ledger.pin(at)
-      }
-      else => @print_once(at, edit firsts)
-    }
-  }
-}
-
-// A signature is printed once, at the end of the manuscript.
-fn Edition.remove_signatures(edit self) {
-  var firsts = Map<Text, Size>()
-  for at in 0..@ledger.passages.size {
-    if @ledger.passages[at].role is not :signature { continue }
-    @print_once(at, edit firsts)
-  }
-}
-
-fn Edition.print_once(edit self, at: Size, edit firsts: Map<Text, Size>) {
-  first = firsts.get_or_insert(@ledger.passages[at].words, at)
-  if not @ledger.remove(at, Place.of_passage(first)) { @ledger.pin(at) }
 }
 
 pub fn Edition.parent(self, voice: Size) -> Size {
@@ -305,6 +122,23 @@ pub spec fn Edition.lists(self, letter: Int, inside: [Size], end: Int) -> Bool {
     and every at, passage in @ledger.passages {
       if at < end and is_within(@ledger.voices, passage.voice, letter) { inside.has(at) }
     }
+}
+
+// Lists the passages of a voice and of all that it quotes.
+pub fn Edition.passages_within(self, voice: Size) -> List<Size> {
+  voices = @ledger.voices
+  var end = voice + 1
+  while voices.get(end) is some(next) and next.level > voices[voice].level { end += 1 }
+
+  passages = @ledger.passages
+  first = passages.partition_point(each => voices[each.voice].message < voices[voice].message)
+  var inside = List<Size>()
+  for at in first..passages.size {
+    if passages[at].voice >= end { break }
+    if passages[at].voice >= voice { inside.push(at) }
+  }
+
+  inside
 }
 
 // Lists, for each voice that's a letter, its passages and those of everything that it quotes.
@@ -357,9 +191,4 @@ pub fn Edition.printing_letter(self, at: Size) -> Size {
 // Returns the voice of the message that this voice is in.
 pub fn Edition.carrier(self, voice: Size) -> Size {
   @ledger.voices.partition_point(each => each.message < @ledger.voices[voice].message)
-}
-
-// Measures how much of a letter a voice has, by the compared words in its own writing.
-pub fn Edition.fullness(self, voice: Size) -> Int {
-  @paragraphs(voice).sum(words => word_count(words))
 }
