@@ -3,7 +3,7 @@
 import ./archive { Filed }
 import ./edition { Edition }
 import ./ledger { Ledger, Place }
-import ./lines { word_count }
+import ./lines { compared_word_count }
 import ./phrases { distinctive_words }
 import ./transcript { Passage }
 
@@ -17,7 +17,7 @@ pub fn is_ahead_of_question(ledger: Ledger, at: Size, answer: Size) -> Bool {
   // A rescued copy has its questions and answers in one voice, so the longer is the question.
   is_question = is_in_letter(ledger, question, passages[answer].voice)
     and (question.voice != passages[answer].voice or question.words.size > own.words.size)
-  if not is_question or word_count(own.words) >= distinctive_words { return false }
+  if not is_question or compared_word_count(own.words) >= distinctive_words { return false }
 
   not comes_to(ledger, at, question.words, step: -1)
     and comes_to(ledger, at, question.words, step: 1)

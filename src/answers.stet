@@ -6,7 +6,7 @@ pub data Part {
   quoted_by: Size? = none,
   is_answer: Bool,  // It's new in this letter, and not a repetition.
   // It asks nothing, and is part of a long letter that's quoted whole.
-  is_background: Bool = false,
+  is_bulk: Bool = false,
   is_signature: Bool = false,   // It's a recurring signature, inside a quotation.
   is_introduced: Bool = false,  // A line such as "Ann wrote:" comes just before it.
 }
@@ -72,7 +72,7 @@ pub fn answered(parts: [Part]) -> List<Bool> {
   claim every at in 0..parts.size, answer in 0..parts.size {
     if is_next_answer(parts, at, answer)
         and not parts[at].is_signature
-        and not parts[at].is_background
+        and not parts[at].is_bulk
         and (every between in at + 1..answer { parts[between].is_signature }) {
       result[at]
     }
@@ -86,7 +86,7 @@ pub fn answered(parts: [Part]) -> List<Bool> {
   }
 
   // A reply that's all written under a letter is like one that's all written above it.
-  keeps_background = is_interleaved(parts)
+  keeps_bulk = is_interleaved(parts)
   last_quoted = parts.find_last_where(part => not part.is_answer) else 0
   var kept = List.filled(parts.size, false), next_answer: Size? = none
   for at, part in reverse parts {
@@ -105,8 +105,7 @@ pub fn answered(parts: [Part]) -> List<Bool> {
       kept[at] = if part.is_signature {
         is_inline and is_signature_just_above(parts, at, answer)
       } else {
-        is_addressed(part, parts, answer, is_inline)
-          and (keeps_background or not part.is_background)
+        is_addressed(part, parts, answer, is_inline) and (keeps_bulk or not part.is_bulk)
       }
     }
   }

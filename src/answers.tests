@@ -1,4 +1,4 @@
-// In a sketch, A is an answer, q is quoted by its writer, b is background that's quoted the same
+// In a sketch, A is an answer, q is quoted by its writer, b is bulk that's quoted the same
 // way, and o is an older letter inside those. s is the quoted letter's signature, and z is the
 // older one's. The result has a dash for each one that isn't kept.
 fn kept_in(sketch: Str) -> Text {
@@ -7,7 +7,7 @@ fn kept_in(sketch: Str) -> Text {
     'o' => Part { voice: 2, quoted_by: 1, is_answer: false }
     's' => Part { voice: 1, quoted_by: 0, is_answer: false, is_signature: true }
     'z' => Part { voice: 2, quoted_by: 1, is_answer: false, is_signature: true }
-    else => Part { voice: 1, quoted_by: 0, is_answer: false, is_background: mark == 'b' }
+    else => Part { voice: 1, quoted_by: 0, is_answer: false, is_bulk: mark == 'b' }
   })
 
   var shown = ""

@@ -3,7 +3,7 @@
 // voice.
 import ./archive { Filed }
 import ./edition { Edition }
-import ./lines { word_count }
+import ./lines { compared_word_count }
 import ./phrases { distinctive_words, find_words }
 import ./selection
 
@@ -136,7 +136,7 @@ fn Dialogue.find_among(self, others: [Dialogue]) -> List<Size>? {
 // to be one letter, they may share a few words such as "Dear Ann," by chance.
 fn Dialogue.explains(self, other: Dialogue, is_same_letter: Bool) -> Bool {
   @exchanges.any(exchange => {
-    (is_same_letter or word_count(exchange.answer) >= distinctive_words)
+    (is_same_letter or compared_word_count(exchange.answer) >= distinctive_words)
       and find_words(other.writing, exchange.answer) is not none
       and not other.shows(exchange)
   })

@@ -7,7 +7,7 @@ import ./archive { Filed }
 import ./copies { CopyRecord }
 import ./identity { Identity }
 import ./ledger { Ledger, Place }
-import ./lines { word_count }
+import ./lines { compared_word_count }
 import ./sources { Match, Quotation, Sources }
 import ./transcript { Transcript, is_within }
 import ./transcription { has_every_writer, transcribe }

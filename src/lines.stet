@@ -64,8 +64,8 @@ fn end_word(edit words: Text, edit word: Text) {
   word.clear()
 }
 
-// Leaves out the punctuation.
-pub fn word_count(words: Str) -> Int {
+// Counts text that's in the form that `words_of` gives, and leaves out the punctuation.
+pub fn compared_word_count(words: Str) -> Int {
   var count = 0
   for at in 1..words.size {
     if words[at - 1] == ' ' and not stops.has(words[at]) { count += 1 }

@@ -61,7 +61,7 @@ fn Edition.match_or_rescue(edit self, archive: [Filed]) {
 
 // Measures how much of a letter a voice has, by the compared words in its own writing.
 pub fn Edition.fullness(self, voice: Size) -> Int {
-  @paragraphs(voice).sum(words => word_count(words))
+  @paragraphs(voice).sum(words => compared_word_count(words))
 }
 
 // Counts the paragraphs that are right under something that this voice quotes.

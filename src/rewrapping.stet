@@ -6,7 +6,7 @@
 //
 // Left alone, "walk" would pass for an inline answer.
 import unicode
-import ./lines { Line, narrowest_wrap, word_count, words_of }
+import ./lines { Line, narrowest_wrap, compared_word_count, words_of }
 import ./phrases { PhraseIndex, find_words }
 
 // This many words at the end of a line are enough to find it in the original.
@@ -84,7 +84,7 @@ pub fn could_overflow(above: Line, line: Line) -> Bool {
 const most_overflow_words = 3
 
 fn looks_like_overflow(above: Line, line: Line, below: Line) -> Bool {
-  word_count(words_of(line.text)) <= most_overflow_words
+  compared_word_count(words_of(line.text)) <= most_overflow_words
     and below.depth >= above.depth
     and (runs_on(above, line) or runs_on(line, below))
 }

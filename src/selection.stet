@@ -216,7 +216,7 @@ fn parts_of(
       voice,
       quoted_by: edition.ledger.voices[voice].parent,
       is_answer: is_new[index],
-      is_background: not passage.words.has('?')
+      is_bulk: not passage.words.has('?')
         and known_whole.get_or_insert_by(voice, () => is_whole(voice)),
       is_signature: passage.role is :signature,
       is_introduced: edition.ledger.passages.get(at - 1)?.role is some(:introduction),

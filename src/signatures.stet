@@ -1,6 +1,6 @@
 // Finds the signatures that recur at the ends of letters, and gives each a passage of its own.
 import unicode
-import ./lines { is_divider, word_count, words_of }
+import ./lines { is_divider, compared_word_count, words_of }
 import ./phrases { distinctive_words, find_words }
 import ./transcript { Passage, Voice }
 
@@ -103,7 +103,8 @@ fn Candidate.may_repeat(self, other: Candidate, voices: [Voice], passages: [Pass
   letter = passages[other.start..other.end].map(each => each.words[..]).join("")
   passages[@start..@passage + 1].all(each => find_words(letter, each.words) is not none)
     or (is_quoted and passages[@start..@passage].any(each => {
-      word_count(each.words) >= distinctive_words and find_words(letter, each.words) is not none
+      compared_word_count(each.words) >= distinctive_words
+        and find_words(letter, each.words) is not none
     }))
 }
 

@@ -2,7 +2,7 @@
 import time
 import ./identity { Identity }
 import ./ledger { Place }
-import ./lines { word_count }
+import ./lines { compared_word_count }
 import ./mailboxes { Message }
 import ./phrases { PhraseIndex, distinctive_words, find_words }
 import ./transcript { Passage }
@@ -93,7 +93,7 @@ pub fn Sources.identify(self, quotation: Quotation) -> Match? {
 pub fn Sources.sharing_words(self, quotation: Quotation) -> List<Size> {
   var sharing = @exact_sources(quotation)
   for words in quotation.paragraphs {
-    if word_count(words) < distinctive_words { continue }
+    if compared_word_count(words) < distinctive_words { continue }
     sharing.append(@exact_sources(Quotation { ..quotation, paragraphs: [words] }))
   }
 
@@ -106,7 +106,8 @@ pub fn Sources.replied_to(self, reply: Message) -> Size? {
 }
 
 fn Sources.exact_sources(self, quotation: Quotation) -> List<Size> {
-  is_distinctive = quotation.paragraphs.sum(words => word_count(words)) >= distinctive_words
+  is_distinctive =
+    quotation.paragraphs.sum(words => compared_word_count(words)) >= distinctive_words
   candidates = @phrases.candidates(quotation.paragraphs) else @conversation(quotation)
   candidates.filter(at => {
     source = @sources[at]
@@ -185,7 +186,7 @@ pub fn Sources.locate(
 }
 
 fn Sources.find_anywhere(self, words: Str) -> (Size, Place)? {
-  if word_count(words) < distinctive_words { return none }
+  if compared_word_count(words) < distinctive_words { return none }
   for at in reverse try @phrases.candidates([words]) {
     source = @sources[at]
     if find_words(source.words, words) is some(offset) {
@@ -230,7 +231,10 @@ fn Source.offsets_in_order(self, paragraphs: [Str]) -> List<Size>? {
 // it only counts if it comes next in the letter, or is one of the letter's later paragraphs.
 fn Source.find_among_changes(self, words: Str, next: Size) -> Size? {
   offset = find_words(@words, words, next)
-  if word_count(words) >= distinctive_words { return offset else find_words(@words, words) }
+  if compared_word_count(words) >= distinctive_words {
+    return offset else find_words(@words, words)
+  }
+
   if offset == next { return next }
   @paragraphs.first_where(
     each => each.start >= next and @words[each.start..each.end] == words
@@ -244,13 +248,14 @@ fn Source.is_mostly_in(self, quotation: Quotation, words: Str) -> Bool {
   found = @paragraphs
     .map(each => @words[each.start..each.end])
     .filter(own => find_words(words, own) is not none)
-  count = found.sum(own => word_count(own))
+  count = found.sum(own => compared_word_count(own))
   if found.size == @paragraphs.size {
     return count >= distinctive_words
       or (count > 2 and (find_words(words, found[0]) == 0 or @is_replied_to(quotation)))
   }
 
-  count * 2 >= word_count(@words) and found.any(own => word_count(own) >= distinctive_words)
+  count * 2 >= compared_word_count(@words)
+    and found.any(own => compared_word_count(own) >= distinctive_words)
 }
 
 fn Source.place(self, offset: Size, size: Size) -> Place {

@@ -1,6 +1,6 @@
 // Works out who is speaking in each paragraph of each message.
 import ./introductions { Form, Introduction, Label }
-import ./lines { Line, is_divider, word_count, words_of }
+import ./lines { Line, is_divider, compared_word_count, words_of }
 
 // A message's own writer, or one letter that's quoted in it. Voices are numbered as they begin, so
 // the ones that are quoted inside a voice come straight after it.
@@ -113,7 +113,7 @@ const most_greeting_words = 5
 fn is_greeting(paragraph: [Line]) -> Bool {
   [line] = paragraph else return false
   words = words_of(line.text)
-  words.ends_with(",") and word_count(words) <= most_greeting_words
+  words.ends_with(",") and compared_word_count(words) <= most_greeting_words
 }
 
 fn OpenVoice.awaits_headers(self) -> Bool {
