@@ -1,6 +1,6 @@
 // Lays out the text of one letter: its own writing, and the quoted lines that stay with it.
 import ./edition { Edition }
-import ./lines { written_word_count }
+import ./lengths
 import ./manuscript { Paragraph }
 import ./rules
 import ./selection
@@ -29,7 +29,8 @@ pub fn body_of(edition: Edition, letter: Size, inside: [Size], numbering: Number
   claim rules.loses_nothing(edition, letter, result.paragraphs)
   claim rules.is_faithful(edition, letter, result.paragraphs)
   claim rules.keeps_answered_lines(edition, letter, result.paragraphs)
-  claim rules.words_in(edition, result.paragraphs) == words_shown(edition, letter, inside)
+  claim rules.counted_words(edition, result.paragraphs)
+    == lengths.tally(edition, letter, inside, selection.shown_passages(edition, letter, inside))
 
   passages = edition.ledger.passages
   numbers = numbering.letters
@@ -48,8 +49,8 @@ pub fn body_of(edition: Edition, letter: Size, inside: [Size], numbering: Number
       }
     }
 
-    invariant rules.words_in(edition, body.paragraphs)
-      == words_among(edition, letter, inside[..index], shown)
+    invariant rules.counted_words(edition, body.paragraphs)
+      == lengths.tally(edition, letter, inside[..index], shown)
 
     if passages[at].voice == letter and passages[at].role is :introduction {
       body.introductions.push(passages[at].text.words().list().join(" "))
@@ -75,54 +76,6 @@ pub fn body_of(edition: Edition, letter: Size, inside: [Size], numbering: Number
   quotations = inside.filter(at => passages[at].role is :writing and passages[at].voice != letter)
   body.quoted = printed_in(edition, quotations, numbers).filter(number => number != numbers[letter])
   body
-}
-
-// Counts the words of a letter's own writing, and of the paragraphs that it marks with a +.
-pub fn word_count(edition: Edition, letter: Size, inside: [Size]) -> Int {
-  proved require letter < edition.standings.size and edition.is_letter(letter)
-  proved require edition.lists(letter, inside, edition.ledger.passages.size)
-  claim result == words_shown(edition, letter, inside)
-
-  // Whatever a letter quotes, it never passes for shorter than what its sender wrote.
-  claim result >= inside.sum(at => rules.own_words(edition, letter, at))
-
-  shown = selection.shown_passages(edition, letter, inside)
-  var count = 0
-  for index, at in inside {
-    invariant count == words_among(edition, letter, inside[..index], shown)
-    invariant count >= inside[..index].sum(done => rules.own_words(edition, letter, done))
-
-    passage = edition.ledger.passages[at]
-    is_own = passage.voice == letter and passage.role is :writing
-    if shown.has(at) and (is_own or is_added(edition, at)) {
-      count += written_word_count(passage.text)
-    }
-  }
-
-  count
-}
-
-// `word_count` gives this, and so does a count of the paragraphs that `body_of` lays out.
-pub spec fn words_shown(edition: Edition, letter: Size, inside: [Size]) -> Int {
-  words_among(edition, letter, inside, selection.shown_passages(edition, letter, inside))
-}
-
-spec fn words_among(edition: Edition, letter: Int, inside: [Size], shown: Set<Size>) -> Int {
-  inside.sum(at => if shown.has(at) { words_if_shown(edition, letter, at) } else { 0 })
-}
-
-spec fn words_if_shown(edition: Edition, letter: Int, at: Size) -> Int {
-  passage = edition.ledger.passages.get(at) else return 0
-  is_own = passage.voice == letter and passage.role is :writing
-  if is_own or is_added(edition, at) { written_word_count(passage.text) } else { 0 }
-}
-
-// Says whether a paragraph was inside a quotation, but isn't in the quoted letter.
-fn is_added(edition: Edition, at: Size) -> Bool {
-  passage = edition.ledger.passages[at]
-  passage.role is :writing
-    and edition.standings[passage.voice] is :repeats(_)
-    and edition.ledger.is_printed(at)
 }
 
 // Returns the numbers of the letters that have these passages' words. Older quotations inside them
@@ -155,14 +108,14 @@ fn Body.add(edit self, edition: Edition, letter: Size, at: Size) {
     and @paragraphs == old @paragraphs + [added]
     and added.passage == at
     and rules.is_copy(edition, letter, at, added)
-  claim rules.words_in(edition, @paragraphs)
-    == rules.words_in(edition, old @paragraphs) + words_if_shown(edition, letter, at)
+  claim rules.counted_words(edition, @paragraphs)
+    == rules.counted_words(edition, old @paragraphs) + lengths.words_if_shown(edition, letter, at)
 
   voices = edition.ledger.voices
   passage = edition.ledger.passages[at]
   depth = voices[passage.voice].level - voices[letter].level
   is_introduction = passage.role is :introduction
-  is_addition = is_added(edition, at)
+  is_addition = edition.is_addition(at)
   margin = if is_addition {
     "+ "
   } else {

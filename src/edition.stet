@@ -188,6 +188,12 @@ pub fn Edition.printing_letter(self, at: Size) -> Size {
   @home(@ledger.passages[@original(at)].voice)
 }
 
+// Says whether a paragraph was inside a quotation, but isn't in the quoted letter.
+pub fn Edition.is_addition(self, at: Size) -> Bool {
+  passage = @ledger.passages[at]
+  passage.role is :writing and @standings[passage.voice] is :repeats(_) and @ledger.is_printed(at)
+}
+
 // Returns the voice of the message that this voice is in.
 pub fn Edition.carrier(self, voice: Size) -> Size {
   @ledger.voices.partition_point(each => each.message < @ledger.voices[voice].message)

@@ -7,6 +7,7 @@ import ./chronology
 import ./dates
 import ./edition { Edition }
 import ./introductions { Label }
+import ./lengths
 import ./mailboxes { Damage }
 import ./manuscript { Heading, Letter, Manuscript }
 import ./rules
@@ -19,7 +20,7 @@ fn compose(archive: [Filed], edition: Edition, choice: Choice) -> Manuscript {
   // **Every chosen letter is in the manuscript.**
   claim every voice in 0..edition.standings.size {
     if edition.is_letter(voice)
-        and (choice.is_everything() or rules.is_chosen(archive, edition, choice, voice)) {
+        and (choice.is_everything() or must_be_chosen(archive, edition, choice, voice)) {
       any letter in result.letters { letter.voice == voice }
     }
   }
@@ -30,6 +31,9 @@ fn compose(archive: [Filed], edition: Edition, choice: Choice) -> Manuscript {
       and edition.is_letter(letter.voice)
       and rules.is_letter_of(archive, edition, choice, letter.voice, letter)
   }
+
+  // **A letter is chosen by the length that it has in print.**
+  claim every letter in result.letters { has_measured_length(edition, letter) }
 
   // **Whatever the ledger takes to be in print, for a printed letter, is in this manuscript.** Its
   // own claim says that it removes text only if the same words are in such passages.
@@ -67,6 +71,7 @@ fn compose(archive: [Filed], edition: Edition, choice: Choice) -> Manuscript {
     invariant letters.size == at
     invariant every done in 0..at {
       rules.is_letter_of(archive, edition, choice, order[done], letters[done])
+        and has_measured_length(edition, letters[done])
     }
 
     letters.push(letter_of(archive, edition, choice, voice, contents[voice], numbering))
@@ -74,7 +79,7 @@ fn compose(archive: [Filed], edition: Edition, choice: Choice) -> Manuscript {
 
   prove every voice in 0..edition.standings.size {
     if edition.is_letter(voice)
-        and (choice.is_everything() or rules.is_chosen(archive, edition, choice, voice)) {
+        and (choice.is_everything() or must_be_chosen(archive, edition, choice, voice)) {
       any letter in letters { letter.voice == voice }
     }
   } by {
@@ -120,6 +125,15 @@ fn compose(archive: [Filed], edition: Edition, choice: Choice) -> Manuscript {
   }
 }
 
+// This is rule 10 for a letter that hasn't been laid out.
+spec fn must_be_chosen(archive: [Filed], edition: Edition, choice: Choice, letter: Int) -> Bool {
+  rules.is_chosen(archive, edition, choice, letter, lengths.measured(edition, letter))
+}
+
+spec fn has_measured_length(edition: Edition, letter: Letter) -> Bool {
+  rules.counted_words(edition, letter.paragraphs) == lengths.measured(edition, letter.voice)
+}
+
 fn chosen_among(
   archive: [Filed],
   edition: Edition,
@@ -133,7 +147,7 @@ fn chosen_among(
   }
 
   claim every letter in letters {
-    if choice.is_everything() or rules.is_chosen(archive, edition, choice, letter) {
+    if choice.is_everything() or must_be_chosen(archive, edition, choice, letter) {
       result.has(letter)
     }
   }
@@ -156,7 +170,7 @@ fn is_chosen(
   proved require letter < edition.standings.size and edition.is_letter(letter)
   proved require edition.lists(letter, inside, edition.ledger.passages.size)
   proved require inside == edition.passages_by_letter()[letter]
-  claim result == rules.is_chosen(archive, edition, choice, letter)
+  claim result == must_be_chosen(archive, edition, choice, letter)
   claim if choice.is_everything() { result }
 
   voice = edition.ledger.voices[letter]
@@ -165,7 +179,7 @@ fn is_chosen(
 
   // A rescued letter may be only part of the original, so it's never too short.
   edition.standings[letter] is :rescued
-    or bodies.word_count(edition, letter, inside) >= min_words.count
+    or lengths.measure(edition, letter, inside) >= min_words.count
 }
 
 fn letter_of(
@@ -180,6 +194,7 @@ fn letter_of(
   proved require edition.lists(letter, inside, edition.ledger.passages.size)
   proved require inside == edition.passages_by_letter()[letter]
   claim rules.is_letter_of(archive, edition, choice, letter, result)
+  claim has_measured_length(edition, result)
 
   voice = edition.ledger.voices[letter]
   filed = archive[voice.message]

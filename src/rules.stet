@@ -1,7 +1,6 @@
 // States the rules in NOTES.md about a finished letter, for the claims in bodies.stet and
 // letters.stet. A letter is known by its voice, and a passage by its position in the ledger.
 import ./archive { Filed }
-import ./bodies
 import ./choice { Choice }
 import ./dates
 import ./edition { Edition }
@@ -21,47 +20,38 @@ pub spec fn is_letter_of(
   filed = archive.get(voice.message) else return false
   letter.voice == at
     and has_true_heading(filed, voice, choice, letter.heading)
-    and letter.heading.is_background == not is_chosen(archive, edition, choice, at)
+    and letter.heading.is_background
+      == not is_chosen(archive, edition, choice, at, counted_words(edition, letter.paragraphs))
     and names_source(filed, letter.notes)
     and loses_nothing(edition, at, letter.paragraphs)
     and is_faithful(edition, at, letter.paragraphs)
     and keeps_answered_lines(edition, at, letter.paragraphs)
-    and words_in(edition, letter.paragraphs) == length_of(edition, at)
 }
 
-// Rule 10: a letter is labeled as background just if this is false.
-pub spec fn is_chosen(archive: [Filed], edition: Edition, choice: Choice, at: Int) -> Bool {
+// Rule 10: a letter is labeled as background just if this is false. `length` is its count of words.
+pub spec fn is_chosen(
+  archive: [Filed],
+  edition: Edition,
+  choice: Choice,
+  at: Int,
+  length: Int,
+) -> Bool {
   voice = edition.ledger.voices.get(at) else return false
   filed = archive.get(voice.message) else return false
   choice.has_people_and_year(voice, filed.message)
-    and if choice.min_words is some(min_words) and voice.level == 0 {
-      length_of(edition, at) >= min_words.count
-    }
+    and if choice.min_words is some(min_words) and voice.level == 0 { length >= min_words.count }
 }
 
-// This is the count that `--min-words` goes by. It's `words_in` the letter, if that's printed.
-pub spec fn length_of(edition: Edition, letter: Int) -> Int {
-  opaque
-  if edition.standings.get(letter) is not some(:message | :rescued) { return 0 }
-  bodies.words_shown(edition, letter, edition.passages_by_letter()[letter])
+// Rule 10: `--min-words` counts the writing that has no margin, or is marked +.
+pub spec fn counted_words(edition: Edition, paragraphs: [Paragraph]) -> Int {
+  paragraphs.sum(paragraph => counted_in_paragraph(edition, paragraph))
 }
 
-// Rule 10: the words that count are the writing that has no margin, or is marked +.
-pub spec fn words_in(edition: Edition, paragraphs: [Paragraph]) -> Int {
-  paragraphs.sum(paragraph => words_in_paragraph(edition, paragraph))
-}
-
-spec fn words_in_paragraph(edition: Edition, paragraph: Paragraph) -> Int {
+spec fn counted_in_paragraph(edition: Edition, paragraph: Paragraph) -> Int {
   at = paragraph.passage else return 0
   is_counted = edition.ledger.passages.get(at)?.role is some(:writing)
     and (paragraph.margin.is_empty() or paragraph.margin == "+ ")
   if is_counted { written_word_count(paragraph.text) } else { 0 }
-}
-
-pub spec fn own_words(edition: Edition, letter: Int, at: Int) -> Int {
-  passage = edition.ledger.passages.get(at) else return 0
-  is_own = passage.voice == letter and passage.role is :writing
-  if is_own { written_word_count(passage.text) } else { 0 }
 }
 
 // Rules 4 and 5: a letter is labeled just if it was quoted. Its date is then the one in its
