@@ -10,6 +10,7 @@ pub data Mention {
   end: Size,
 }
 
+// An apostrophe may be part of an address. writers.stet says why it splits differently.
 const address_ends = ascii_set(" \t<>[]()\",:;")
 
 // Returns the form in which an address is compared, or none if the word isn't one.
