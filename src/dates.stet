@@ -1,5 +1,10 @@
-// Reads the dates in introductions and Date headers, without guessing at any part of them.
+// Knows what dates look like. Each of its readers is as strict as its job calls for:
+// - `leading_word_count` only finds where a date ends and a name begins, so any number will do.
+// - `written_in` dates a rescued letter, so it guesses at nothing.
+// - `is_in_header` confirms a message's date. The standard for mail gives a short year its century.
+// - The readings can only tell two letters apart, so they include every guess.
 import time { Date }
+import ./lines { has_digit }
 
 type Token =
   | day(Int)
@@ -10,7 +15,75 @@ type Token =
   | other
 
 const separators = ascii_set(" \t,")
-pub const numeric_separators = ascii_set("/-.")
+const numeric_separators = ascii_set("/-.")
+
+pub const weekday_names = [
+  "Monday", "Tuesday", "Wednesday", "Thursday", "Friday", "Saturday", "Sunday",
+]
+
+// A full stop counts toward the three characters, so "Mo." is one and "Mo" isn't.
+fn names_a_weekday(word: Str) -> Bool {
+  word.size >= 3 and weekday_names.any(name => is_start_of(name, word.trim_suffix(".")))
+}
+
+fn month_named(word: Str) -> Int? {
+  letters = word.trim_suffix(".")
+  if letters.size < 3 { return none }
+  1 + try time.month_names.find_where(name => is_start_of(name, letters))
+}
+
+fn is_start_of(name: Str, letters: Str) -> Bool {
+  name.first_bytes(letters.size).equals_no_case_ascii(letters)
+}
+
+const time_words = [
+  "at", "am", "pm", "a.m.", "p.m.", "gmt", "utc", "est", "edt", "cst", "cdt", "mst", "mdt", "pst",
+  "pdt", "bst", "eastern", "central", "mountain", "pacific", "standard", "daylight", "time",
+]
+
+// Counts the words at the start that belong to a date. May, Jan and Sun are also people's names.
+pub fn leading_word_count(words: [Str]) -> Size {
+  var has_month = false
+  for at, spelled in words {
+    word = spelled.trim_suffix(",").lower_ascii()
+    is_weekday = at == 0 and names_a_weekday(word)
+    is_month = not has_month and month_named(word) is not none and is_by_a_number(words, at)
+    is_time = time_words.has(word) or (at > 0 and is_zone(spelled, after: words[at - 1]))
+    if not (is_weekday or is_month or is_number(word) or is_time) { return at }
+    has_month = has_month or is_month or word.has('/')
+  }
+
+  words.size
+}
+
+fn is_number(word: Str) -> Bool { has_digit(word.first_bytes(2)) and not word.has('@') }
+
+// A word such as "CET," or "(PST)," has the comma that ends the date.
+fn is_zone(word: Str, after: Str) -> Bool {
+  word.ends_with(",")
+    and not after.ends_with(",")
+    and word.is_ascii()
+    and word == word.upper_ascii()
+}
+
+const not_in_a_day = ascii_set(",:-")
+
+// A month has its day just before it, or a day or a year just after it.
+fn is_by_a_number(words: [Str], at: Size) -> Bool {
+  before = words.get(at - 1) else ""
+  (is_number(before) and before.size <= 4 and before.find_in(not_in_a_day) is none)
+    or is_number(words.get(at + 1) else "")
+}
+
+// Finds 2004 or 3/1/04. This only shows that a mail program wrote the date, so unlike
+// `written_in`, it accepts a year that has no century.
+pub fn has_year(date: Str) -> Bool {
+  date.words().any(word => {
+    number = word.trim_suffix(",")
+    (number.size == 4 and number.to_u64() is not none)
+      or (has_digit(number) and number.split_in(numeric_separators).size == 3)
+  })
+}
 
 // Returns none unless the text has a day, a month and a four-digit year with only one reading.
 pub fn written_in(text: Str) -> Date? {
@@ -42,12 +115,6 @@ fn is_day_and_month(day: Str, month: Str, date: Date) -> Bool {
 
 fn is_short_year(word: Str, date: Date) -> Bool {
   1969 <= date.year <= 2068 and word == (date.year % 100).zero_pad(2)
-}
-
-pub fn month_named(word: Str) -> Int? {
-  name = word.trim_suffix(".").lower_ascii()
-  if name.size < 3 { return none }
-  1 + try time.month_names.find_where(month => month.lower_ascii().starts_with(name))
 }
 
 fn token(word: Str) -> Token {

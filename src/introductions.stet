@@ -1,7 +1,7 @@
 // Recognizes the lines that mail programs put above a quotation.
 import unicode
 import ./dates
-import ./lines { Line, narrowest_wrap }
+import ./lines { Line, has_digit, narrowest_wrap }
 
 // What an introduction says about the quoted letter, as it's written. Any of it may be empty.
 pub data Label {
@@ -114,7 +114,7 @@ fn attribution(lines: [Line]) -> Introduction? {
 
   // If the last line is an attribution by itself, as under "At 10:30", it takes a year too.
   stands_alone = attribution_label(wrapped[last].text.trim()) is not none
-  if last > 0 and stands_alone and not has_year(label.date) { return none }
+  if last > 0 and stands_alone and not dates.has_year(label.date) { return none }
   Introduction { form: :attribution, label, line_count: last + 1 }
 }
 
@@ -126,7 +126,7 @@ fn attribution_label(text: Str, has_dashes: Bool = false) -> Label? {
     else subject.strip_prefix("At ")
     else subject.strip_prefix(aol_start)
   words = unicode.words(dated else subject)
-  date_size = if dated is none { 0 } else { date_word_count(words) }
+  date_size = if dated is none { 0 } else { dates.leading_word_count(words) }
   name = words[date_size..]
   if not is_name(name) or (dated is not none and date_size == 0) { return none }
 
@@ -140,50 +140,8 @@ fn attribution_label(text: Str, has_dashes: Bool = false) -> Label? {
     },
     date: date.trim_suffix(","),
     // "At 10:30 tonight" may be someone's own words. A mail program's date has a year or a comma.
-    is_writer_set_off: has_dashes or has_year(date) or date.ends_with(","),
+    is_writer_set_off: has_dashes or dates.has_year(date) or date.ends_with(","),
   }
-}
-
-const weekdays = ["monday", "tuesday", "wednesday", "thursday", "friday", "saturday", "sunday"]
-
-const time_words = [
-  "at", "am", "pm", "a.m.", "p.m.", "gmt", "utc", "est", "edt", "cst", "cdt", "mst", "mdt", "pst",
-  "pdt", "bst", "eastern", "central", "mountain", "pacific", "standard", "daylight", "time",
-]
-
-// Counts the words at the start that belong to a date. May, Jan and Sun are also people's names.
-fn date_word_count(words: [Str]) -> Size {
-  var has_month = false
-  for at, spelled in words {
-    word = spelled.trim_suffix(",").lower_ascii()
-    is_weekday =
-      at == 0 and word.size >= 3 and weekdays.any(day => day.starts_with(word.trim_suffix(".")))
-    is_month = not has_month and dates.month_named(word) is not none and is_by_a_number(words, at)
-    is_time = time_words.has(word) or (at > 0 and is_zone(spelled, after: words[at - 1]))
-    if not (is_weekday or is_month or is_number(word) or is_time) { return at }
-    has_month = has_month or is_month or word.has('/')
-  }
-
-  words.size
-}
-
-fn is_number(word: Str) -> Bool { has_digit(word.first_bytes(2)) and not word.has('@') }
-
-// A word such as "CET," or "(PST)," has the comma that ends the date.
-fn is_zone(word: Str, after: Str) -> Bool {
-  word.ends_with(",")
-    and not after.ends_with(",")
-    and word.is_ascii()
-    and word == word.upper_ascii()
-}
-
-const not_in_a_day = ascii_set(",:-")
-
-// A month has its day just before it, or a day or a year just after it.
-fn is_by_a_number(words: [Str], at: Size) -> Bool {
-  before = words.get(at - 1) else ""
-  (is_number(before) and before.size <= 4 and before.find_in(not_in_a_day) is none)
-    or is_number(words.get(at + 1) else "")
 }
 
 const name_particles = ["and", "&", "de", "van", "von", "der"]
@@ -231,14 +189,3 @@ fn is_in_quotes(words: [Str], at: Size) -> Bool {
       and first + more > at
   })
 }
-
-// Finds 2004 or 3/1/04.
-fn has_year(date: Str) -> Bool {
-  date.words().any(word => {
-    number = word.trim_suffix(",")
-    (number.size == 4 and number.to_u64() is not none)
-      or (has_digit(number) and number.split_in(dates.numeric_separators).size == 3)
-  })
-}
-
-fn has_digit(text: Str) -> Bool { text.bytes.any(byte => byte.is_digit()) }

@@ -85,6 +85,8 @@ pub fn written_word_count(text: Str) -> Size {
   count
 }
 
+pub fn has_digit(text: Str) -> Bool { text.bytes.any(byte => byte.is_digit()) }
+
 // The last two are a zero-width space and a byte-order mark.
 fn is_gap(c: Char) -> Bool { c.is_space() or c is '\u{200b}' | '\u{feff}' }
 

@@ -2,6 +2,7 @@
 import printf
 import time
 import unicode/wrapping
+import ./dates
 
 // Every manuscript begins with this.
 pub const title = "FAMILY LETTERS"
@@ -10,8 +11,6 @@ const page_width = 72
 
 // A line of up to this many characters was probably broken by its writer, so it's left alone.
 const longest_line = 80
-
-const weekdays = ["Monday", "Tuesday", "Wednesday", "Thursday", "Friday", "Saturday", "Sunday"]
 
 pub data Heading {
   is_rescued: Bool,
@@ -125,7 +124,7 @@ fn Heading.date_text(self) -> Text {
 }
 
 fn long_date(day: time.Date) -> Text {
-  "{weekdays[day.weekday() - 1]}, {day.day} {time.month_names[day.month - 1]} {day.year}"
+  "{dates.weekday_names[day.weekday() - 1]}, {day.day} {time.month_names[day.month - 1]} {day.year}"
 }
 
 // Returns "letter 3", or "letters 3, 5 and 8".
