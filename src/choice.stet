@@ -1,6 +1,5 @@
 // Decides which letters the command line asks for, and what it calls the people in their headings.
 import ./addresses
-import ./dates
 import ./family { Family }
 import ./mailboxes { Message }
 import ./transcript { Voice }
@@ -69,7 +68,7 @@ fn is_family_mail(family: Family, letter: Voice, message: Message) -> Bool {
 }
 
 fn Years.has(self, letter: Voice, message: Message) -> Bool {
-  own_day = if letter.level > 0 { dates.written_in(letter.label.date) } else { none }
+  own_day = if letter.level > 0 { letter.label.date.day } else { none }
   day = own_day else message.sent?.day else return true
   @first <= day.year <= @last
 }

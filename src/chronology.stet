@@ -2,7 +2,6 @@
 // becomes a letter's date.
 import time { Date }
 import ./archive { Filed }
-import ./dates
 import ./edition { Edition }
 
 // A letter goes just before the message at `slot` in the archive. `day` orders the ones that share
@@ -37,7 +36,7 @@ pub fn letters_in_order(archive: [Filed], edition: Edition) -> List<Size> {
         else => positions[parent]
       }
 
-      positions.push(quoted_position(archive, dates.written_in(voice.label.date), reply))
+      positions.push(quoted_position(archive, voice.label.date.day, reply))
     } else {
       positions.push(message_position(archive, original.message))
     }
@@ -67,8 +66,7 @@ fn undated_by_quoter(edition: Edition) -> Map<Size, List<Size>> {
   for at, standing in edition.standings {
     parent = voices[at].parent else continue
     original = if standing is :repeats(found) { found.voice } else { Size(at) }
-    if edition.standings[original] is :rescued
-        and dates.written_in(voices[original].label.date) is none {
+    if edition.standings[original] is :rescued and voices[original].label.date.day is none {
       undated.get_or_insert(edition.home(parent), []).push(original)
     }
   }
@@ -81,8 +79,8 @@ fn add_fuller_copies(edition: Edition, edit earlier: Map<Size, List<Size>>) {
   voices = edition.ledger.voices
   var latest = Map<(Size, Date?), Size>()
   for shorter, fullest in edition.copies.fullest {
-    _ = latest.get_or_insert((fullest, dates.written_in(voices[fullest].label.date)), fullest)
-    tie = (fullest, dates.written_in(voices[shorter].label.date))
+    _ = latest.get_or_insert((fullest, voices[fullest].label.date.day), fullest)
+    tie = (fullest, voices[shorter].label.date.day)
     if latest.get(tie) is some(fuller) { earlier.get_or_insert(shorter, []).push(fuller) }
     latest[tie] = shorter
   }

@@ -85,6 +85,16 @@ pub fn has_year(date: Str) -> Bool {
   })
 }
 
+// The date in an introduction, as it's written, and its day if that's certain.
+pub type WrittenDate { pub readonly text: Text, pub readonly day: Date? }
+  claim @day == written_in(@text)
+
+pub fn WrittenDate.new(text: Str) -> WrittenDate { WrittenDate { text, day: written_in(text) } }
+
+pub fn WrittenDate.is_empty(self) -> Bool { @text.is_empty() }
+
+pub fn WrittenDate.has_time(self) -> Bool { @text.has(':') }
+
 // Returns none unless the text has a day, a month and a four-digit year with only one reading.
 pub fn written_in(text: Str) -> Date? {
   tokens = text.split_in(separators).filter(word => not word.is_empty()).map(word => token(word))

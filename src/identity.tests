@@ -1,8 +1,10 @@
+import ./dates { WrittenDate }
 import ./samples { mail }
 
 fn contradicts_ann(writer: Str, date: Str) -> Bool {
   letter = Message { ..mail("Ann", 10, ""), sender: "Ann Hale <ann@example.org>" }
-  Identity.of_quotation(Label { writer, date }, letter).contradicts(Identity.of_message(letter))
+  Identity.of_quotation(Label { writer, date: WrittenDate(date) }, letter)
+    .contradicts(Identity.of_message(letter))
 }
 
 test contradicts_ann {
@@ -70,8 +72,8 @@ fn are_apart(days: [time.Date], others: [time.Date]) -> Bool {
 
 fn dates_differ(first: Str, second: Str) -> Bool {
   carrier = mail("Ann", 10, "")
-  Identity.of_quotation(Label { date: first }, carrier)
-    .contradicts(Identity.of_quotation(Label { date: second }, carrier))
+  Identity.of_quotation(Label { date: WrittenDate(first) }, carrier)
+    .contradicts(Identity.of_quotation(Label { date: WrittenDate(second) }, carrier))
 }
 
 test dates_differ {
@@ -98,7 +100,8 @@ test "a message's own date may be the uncertain one" {
   }
 
   (date, differs) = each(("10/3/04", false), ("12/25/08", true))
-  expect Identity.of_quotation(Label { date }, letter).contradicts(Identity.of_message(letter))
+  expect Identity.of_quotation(Label { date: WrittenDate(date) }, letter)
+      .contradicts(Identity.of_message(letter))
     == differs
 }
 

@@ -1,12 +1,12 @@
 // Recognizes the lines that mail programs put above a quotation.
 import unicode
-import ./dates
+import ./dates { WrittenDate }
 import ./lines { Line, has_digit, narrowest_wrap }
 
 // What an introduction says about the quoted letter, as it's written. Any of it may be empty.
 pub data Label {
   writer: Text = "",
-  date: Text = "",
+  date: WrittenDate = WrittenDate(""),
   recipients: Text = "",
   subject: Text = "",
   is_writer_set_off: Bool = false,  // A date, dashes or "From:" shows where the name begins.
@@ -64,14 +64,14 @@ fn headers(lines: [Line], is_under_banner: Bool) -> Introduction? {
 
   label = Label {
     writer: try fields.get(:from),
-    date: fields.get(:date) else "",
+    date: WrittenDate(fields.get(:date) else ""),
     recipients: [Field.to, :cc].filter_map(field => fields.get(field)).join(", "),
     subject: fields.get(:subject) else "",
     is_writer_set_off: true,
   }
 
   // An invitation may have a From and a Date of its own, so without a banner it takes more.
-  is_complete = fields.has(:subject) and has_digit(label.date)
+  is_complete = fields.has(:subject) and has_digit(label.date.text)
   if not is_under_banner and not is_complete { return none }
   Introduction { form: :headers, label, line_count: at }
 }
@@ -109,12 +109,13 @@ fn attribution(lines: [Line]) -> Introduction? {
   // The last line of someone's own writing, such as "On 9 May at the station", mustn't be taken for
   // the start of one. A mail program puts a time or a comma there.
   first = lines[0].text
-  is_automatic = has_digit(label.date) and has_digit(first) and (first.has(':') or first.has(','))
+  is_automatic =
+    has_digit(label.date.text) and has_digit(first) and (first.has(':') or first.has(','))
   if last > 0 and not is_automatic { return none }
 
   // If the last line is an attribution by itself, as under "At 10:30", it takes a year too.
-  stands_alone = attribution_label(wrapped[last].text.trim()) is not none
-  if last > 0 and stands_alone and not dates.has_year(label.date) { return none }
+  stands_alone = last > 0 and attribution_label(wrapped[last].text.trim()) is not none
+  if stands_alone and not dates.has_year(label.date.text) { return none }
   Introduction { form: :attribution, label, line_count: last + 1 }
 }
 
@@ -138,7 +139,7 @@ fn attribution_label(text: Str, has_dashes: Bool = false) -> Label? {
     } else {
       writer.trim_suffix(",")
     },
-    date: date.trim_suffix(","),
+    date: WrittenDate(date.trim_suffix(",")),
     // "At 10:30 tonight" may be someone's own words. A mail program's date has a year or a comma.
     is_writer_set_off: has_dashes or dates.has_year(date) or date.ends_with(","),
   }

@@ -3,7 +3,7 @@ import ./lines { lines_of }
 fn found(text: Str) -> Text {
   Introduction { label, line_count, .. } =
     at_start(lines_of(text), is_under_banner: false) else return "none"
-  "{line_count}|{label.writer}|{label.date}|{label.recipients}|{label.subject}"
+  "{line_count}|{label.writer}|{label.date.text}|{label.recipients}|{label.subject}"
 }
 
 test "attributions" {

@@ -218,12 +218,13 @@ fn letter_of(
 // Nothing here comes from the message that carried the letter, and least of all the date.
 fn rescued_heading(label: Label, choice: Choice) -> Heading {
   claim result.is_rescued
-  claim result.day == dates.written_in(label.date) and result.date_as_written == label.date
+  claim result.day == dates.written_in(label.date.text)
+    and result.date_as_written == label.date.text
 
   Heading {
     is_rescued: true,
-    day: dates.written_in(label.date),
-    date_as_written: label.date,
+    day: label.date.day,
+    date_as_written: label.date.text,
     sender: choice.named_sender(label.writer),
     recipients: choice.named_recipients(label.recipients),
     subject: label.subject,
@@ -241,7 +242,7 @@ fn rescue_notes(filed: Filed, carrier: Size?, label: Label, body: Body) -> List<
     notes.push("It was introduced as \"{body.introductions.join(" ")}\".")
   }
 
-  if dates.written_in(label.date) is none {
+  if label.date.day is none {
     notes.push("Its date isn't known, so it's placed before the first letter that quotes it.")
   }
 

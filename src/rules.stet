@@ -59,8 +59,8 @@ spec fn counted_in_paragraph(edition: Edition, paragraph: Paragraph) -> Int {
 spec fn has_true_heading(filed: Filed, voice: Voice, choice: Choice, heading: Heading) -> Bool {
   heading.is_rescued == (voice.level > 0)
     and if heading.is_rescued {
-      heading.day == dates.written_in(voice.label.date)
-        and heading.date_as_written == voice.label.date
+      heading.day == dates.written_in(voice.label.date.text)
+        and heading.date_as_written == voice.label.date.text
         and heading.sender == choice.named_sender(voice.label.writer)
     } else {
       heading.day == filed.message.sent?.day

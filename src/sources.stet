@@ -203,7 +203,7 @@ fn Source.is_replied_to(self, quotation: Quotation) -> Bool {
 
 fn Source.disputes(self, quotation: Quotation) -> Bool {
   if @is_replied_to(quotation) { return false }
-  is_later = @identity.day is some(day)
+  is_later = @identity.day() is some(day)
     and quotation.carrier.sent is some(sent)
     and time.days_between(sent.day, day) > 1
   is_carrier = @id is not none and @message == quotation.message

@@ -279,7 +279,7 @@ fn introduction_at(lines: [Line], is_under_banner: Bool) -> Introduction? {
 fn is_surely_automatic(introduction: Introduction) -> Bool {
   label = introduction.label
   introduction.form is not :attribution
-    or label.date.has(':')
+    or label.date.has_time()
     or (label.writer.has('@') and not label.date.is_empty())
 }
 
