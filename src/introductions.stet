@@ -27,6 +27,7 @@ pub fn at_start(lines: [Line], is_under_banner: Bool) -> Introduction? {
 
 const banner_trim = ascii_set("- \t")
 
+// BANNER in plain_text.py lists these too, to keep them on their own lines in flowed mail.
 fn banner(text: Str) -> Introduction? {
   if text.trim() == "Begin forwarded message:" { return Introduction { form: :forward_banner } }
   if not text.trim_start().starts_with("--") { return none }
@@ -37,6 +38,7 @@ fn banner(text: Str) -> Introduction? {
   }
 }
 
+// HEADER in plain_text.py lists these too, along with "Sent", so change the two together.
 type Field = from | date | to | cc | subject | reply_to | importance
 
 fn field_of(text: Str) -> (Field, Str)? {

@@ -62,15 +62,20 @@ def mbox_pieces(box, file):
 
 
 def rejoined(pieces):
-    """Undoes the splits that the mailbox module makes at any line of a letter that begins with "From "."""
-    message = []
-    for piece, gap in pieces:
+    """Undoes the splits that the mailbox module makes at any line of a letter that begins with "From ".
+
+    The blank line above a false split is the letter's, so it's put back. One between messages is the file's.
+    """
+    message, gap_above = [], b""
+    for piece, gap_below in pieces:
         if message and begins_message(*split_envelope(piece)):
-            yield b"".join(message[:-1])
-            message = []
-        message += [piece, gap]
+            yield b"".join(message)
+            message = [piece]
+        else:
+            message.append(gap_above + piece)
+        gap_above = gap_below
     if message:
-        yield b"".join(message[:-1])
+        yield b"".join(message)
 
 
 def split_envelope(piece):
@@ -78,10 +83,17 @@ def split_envelope(piece):
     envelope, _, rest = piece.partition(b"\n")
     escaped = ESCAPED_LINES.match(rest)[0]
     below = rest[len(escaped) :]
-    is_above_headers = USUAL_ENVELOPE.fullmatch(envelope) and HEADERS.match(below)[0]
-    if is_above_headers or all(begins_message(line.lstrip(b">"), below) for line in escaped.splitlines()):
-        return envelope, below
-    return envelope, rest
+    return envelope, below if are_relay_envelopes(escaped, envelope, below) else rest
+
+
+def are_relay_envelopes(escaped, envelope, below):
+    """Tells the escaped lines under an envelope from writing, such as ">From there we drove home"."""
+    # No writing comes between a sure envelope and its headers, so there they may look like anything.
+    if USUAL_ENVELOPE.fullmatch(envelope) and HEADERS.match(below)[0]:
+        return True
+
+    # Anywhere else they could be part of a letter, so each has to pass for an envelope by itself.
+    return all(begins_message(line.lstrip(b">"), below) for line in escaped.splitlines())
 
 
 def begins_message(envelope, rest):

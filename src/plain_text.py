@@ -1,4 +1,5 @@
 """Turns HTML, enriched and format=flowed mail into plain lines, with > before those that are quoted."""
+import collections
 import html
 import re
 from html.parser import HTMLParser
@@ -8,9 +9,15 @@ LINES = {"div", "li", "tr", "dt", "dd", "center"}
 PARAGRAPHS = {"p", "blockquote", "pre", "hr", "table", "ul", "ol", "h1", "h2", "h3", "h4", "h5", "h6"}
 SPACED_MARKS = re.compile(r">+(?: >)+ *")  # a blank line, in a quotation of mail that wasn't flowed
 
-# These are the banners and headers that introductions.stet knows.
+# These copy `banner` and `field_of` in introductions.stet, which sees the lines only once they're joined.
 BANNER = re.compile(r"(?i:--[-\s]*(?:original|forwarded) message[-\s]*)|Begin forwarded message:")
 HEADER = re.compile(r"(?i)\*?(?:from|sent|date|to|cc|subject|reply-to|importance) *:")
+
+# Whether the line break on each side of a line stays, even where a space at a line's end says to join them.
+Breaks = collections.namedtuple("Breaks", "before after")
+STANDS_ALONE = Breaks(before=True, after=True)
+BEGINS_LINE = Breaks(before=True, after=False)
+FLOWS = Breaks(before=False, after=False)
 
 
 def marked(depth, text):
@@ -20,35 +27,37 @@ def marked(depth, text):
 def unflowed(text, deletes_space):
     """Joins the lines that RFC 3676 says were only wrapped for sending."""
     lines, is_open = [], False
-    for line, must_begin, must_end in with_fixed_breaks(text.split("\n")):
+    for line, breaks in with_fixed_breaks(text.split("\n")):
         unmarked = line.lstrip(">")
         depth, words = len(line) - len(unmarked), unmarked.removeprefix(" ")
         is_break = words in ("", "-- ") or SPACED_MARKS.fullmatch(line)
-        if must_begin or is_break or not is_open or depth != lines[-1][0]:
+        if breaks.before or is_break or not is_open or depth != lines[-1][0]:
             lines.append((depth, []))
-        is_open = not (must_end or is_break) and words.endswith(" ") and not words.isspace()
+        is_open = not (breaks.after or is_break) and words.endswith(" ") and not words.isspace()
         lines[-1][1].append(words[:-1] if is_open and deletes_space else words)
     return "\n".join(marked(depth, "".join(pieces)) for depth, pieces in lines)
 
 
 def with_fixed_breaks(lines):
-    """Yields each line, and whether an introduction needs a break before it and after it.
+    """Yields each line, and the Breaks that it needs if it's part of an introduction.
 
     Outlook Express leaves a space after a banner or a header, though it didn't wrap the line there.
     A long header may really be wrapped, so it goes on until the next one or a blank line.
     """
-    above = "writing"
+    is_under_banner = is_in_header = False
     for line in lines:
         words = line.lstrip("> \t").rstrip()
-        if BANNER.fullmatch(words) or above != "writing" and not words:
-            above = "banner or gap"
-            yield line, True, True
-        elif above != "writing" and HEADER.match(words):
-            above = "header"
-            yield line, True, False
+        if BANNER.fullmatch(words) or (is_under_banner and not words):
+            # A blank line ends a header, but more may follow, as they do under Apple Mail's banner.
+            is_under_banner, is_in_header = True, False
+            yield line, STANDS_ALONE
+        elif is_under_banner and HEADER.match(words):
+            is_in_header = True
+            yield line, BEGINS_LINE
         else:
-            above = "header" if above == "header" else "writing"
-            yield line, False, False
+            # Unless this is the rest of a header, it's writing, and the introduction is over.
+            is_under_banner = is_in_header
+            yield line, FLOWS
 
 
 def enriched_to_text(source):
