@@ -1,6 +1,7 @@
 import ./mailboxes { Message }
 import ./samples {
-  Printed, bodies, farm, farm_letter, mail, of_family, piano, printed, quoted, sold,
+  Printed, bodies, farm, farm_letter, long_answer, mail, of_family, piano, printed, question,
+  quoted, sold,
 }
 
 const ann_wrote = "On Thu, Mar 4, 2004 at 10:00 AM, Ann Hale <ann@example.org> wrote:"
@@ -127,19 +128,11 @@ data Copy { kept: [Kept; 3], is_relayed: Bool, day: ReplyDay }
 type ReplyDay = Int where 4 <= it <= 6
 type Copies = List<Copy> where it.size <= 5
 
-fn question(at: Int) -> Text {
-  "Did you see crow{at} sit on fence{at} by the barn{at} at dusk?"
-}
-
-fn answer(at: Int) -> Text {
-  "Only once, said owl{at}, when the moon{at} was over hill{at}."
-}
-
 fn Copy.text(self) -> Text {
   var paragraphs = List<Text>()
   for at, kept in @kept {
     if kept is :both | :only_question { paragraphs.push("> {question(at)}") }
-    if kept is :both | :only_answer { paragraphs.push(answer(at)) }
+    if kept is :both | :only_answer { paragraphs.push(long_answer(at)) }
   }
 
   paragraphs.join("\n\n")

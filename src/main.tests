@@ -1,7 +1,9 @@
 // These check the rules in NOTES.md on the finished manuscript, for generated mailboxes. They
 // compare words in their own plain way, and call none of the code that matches them.
 import ./mailboxes { Message }
-import ./samples { mail, manuscript_of, of_family, plain_words, printed }
+import ./samples {
+  mail, manuscript_of, of_family, plain_words, printed, question, quoted, short_answer, story,
+}
 
 type Writer = ann | bob | mom
 type Style = fresh | above | outlook | inline | under_attribution
@@ -9,18 +11,8 @@ type Width = Int where 30 <= it <= 76
 data Turn { writer: Writer, style: Style, replies_to: u8, width: Width, is_lost: Bool }
 type Turns = List<Turn> where it.size <= 10
 
-fn question(number: Int) -> Text {
-  "Did you see crow{number} sit on fence{number} by the barn{number} at dusk?"
-}
-
-fn story(number: Int) -> Text {
-  "We took cart{number} down to mill{number} and came back with flour{number} today."
-}
-
-fn answer(number: Int) -> Text { "Only once, said owl{number}." }
-
-// Wraps a body afresh, as some mail programs do when they quote it.
-fn quoted(body: Str, width: Int) -> Text {
+// Quotes a body and wraps it afresh, as some mail programs do.
+fn rewrapped(body: Str, width: Int) -> Text {
   var lines = List<Text>()
   for line in body.lines() {
     text = line.trim_start_chars(ascii_set("> "))
@@ -60,14 +52,14 @@ fn correspondence(turns: [Turn], on_iphone: [Size] = [], has_times: Bool = false
         :outlook => "{body}\n\n-----Original Message-----\n{headers}\n\n{earlier.body}"
         :inline => [
           attribution,
-          quoted(question(target), turn.width),
-          answer(at),
-          quoted(story(target), turn.width),
+          rewrapped(question(target), turn.width),
+          short_answer(at),
+          rewrapped(story(target), turn.width),
           "",
           body,
         ].join("\n")
-        :under_attribution => "{attribution}\n{body}\n\n{quoted(earlier.body, turn.width)}"
-        else => "{body}\n\n{attribution}\n{quoted(earlier.body, turn.width)}"
+        :under_attribution => "{attribution}\n{body}\n\n{rewrapped(earlier.body, turn.width)}"
+        else => "{body}\n\n{attribution}\n{rewrapped(earlier.body, turn.width)}"
       }
     }
 
@@ -115,7 +107,7 @@ test "a correspondence comes out as each surviving letter, once and in order" (t
         and target_of(turns, at) is some(target)
         and kept.any(message => message.body.contains("owl{at}.")) {
       attribution = "On {target + 1} March 2004, {messages[target].sender} wrote:"
-      expected = "{attribution} {question(target)} {answer(at)} {story(target)} {expected}"
+      expected = "{attribution} {question(target)} {short_answer(at)} {story(target)} {expected}"
     }
 
     expect plain_words(letter.body.replace("--\nThe Hales, Springfield", ""))
@@ -233,12 +225,12 @@ test "wherever a signed letter is answered, just the answered paragraphs stay" (
   var written = List<Text>(), expected = List<Text>()
   for at in 0..=end {
     if has_answer[at] {
-      written.push(answer(at))
-      expected.push(answer(at))
+      written.push(short_answer(at))
+      expected.push(short_answer(at))
     }
 
     if at == end { break }
-    written.push(samples.quoted(paragraphs[at]))
+    written.push(quoted(paragraphs[at]))
     next_answer = at + 1 + (has_answer[at + 1..end + 1].find(true) else continue)
     stays = if is_signature[at] {
       next_answer < end and not is_signature[at..next_answer].has(false)
@@ -246,7 +238,7 @@ test "wherever a signed letter is answered, just the answered paragraphs stay" (
       has_answer[1..end].has(true) or paragraphs[at].has('?')
     }
 
-    if stays { expected.push(samples.quoted(paragraphs[at])) }
+    if stays { expected.push(quoted(paragraphs[at])) }
   }
 
   messages = answered_letter(letter, ending.text, written.join("\n\n"), is_lost)
@@ -275,8 +267,8 @@ test "an answer between any two lines of a signed letter keeps the lines above i
   var reply = "", above = List<Text>(), expected = List<Text>()
   for at, line in lines {
     if has_answer[at] and not above.is_empty() and not line.is_empty() {
-      reply.add("\n{answer(at)}\n\n")
-      expected.push("{above.join(" ")} {answer(at)}")
+      reply.add("\n{short_answer(at)}\n\n")
+      expected.push("{above.join(" ")} {short_answer(at)}")
       above.clear()
     }
 
@@ -332,7 +324,7 @@ test "what's typed beside an introduction is in each letter that has it" (
   own = words.map(word => word.text).join(" ")
   original = Message { ..mail("Mom", 1, story(0)), id: "<1@example.org>" }
   references: List<Text> = if has_references { [original.id] } else { [] }
-  body = "{slip.text.replace("*", own)}\n{quoted(story(0), 70)}"
+  body = "{slip.text.replace("*", own)}\n{quoted(story(0))}"
   letters = printed([
     original,
     Message { ..mail("Ann", 2, body), references },

@@ -70,3 +70,19 @@ pub const margaret_wrote = "On Wed, Mar 3, 2004 at 10:00 AM, {margaret} wrote:"
 pub fn farm_letter() -> Message {
   Message { ..mail("Mom", 3, farm), sender: margaret, id: "<1@x>" }
 }
+
+// Sentences for generated mail, which are told apart by their numbers.
+pub fn question(number: Int) -> Text {
+  "Did you see crow{number} sit on fence{number} by the barn{number} at dusk?"
+}
+
+pub fn story(number: Int) -> Text {
+  "We took cart{number} down to mill{number} and came back with flour{number} today."
+}
+
+pub fn short_answer(number: Int) -> Text { "Only once, said owl{number}." }
+
+// This one has enough words to be matched by them alone.
+pub fn long_answer(number: Int) -> Text {
+  "Only once, said owl{number}, when the moon{number} was over hill{number}."
+}

@@ -1,14 +1,14 @@
 import ./introductions { Label }
 import ./lines { lines_of, words_of }
-import ./samples { mail }
+import ./samples { mail, sold }
 import ./transcript { Transcript }
 
-const farm = "Dear Ann,\n\nWe sold the farm on Tuesday to a young couple from Ohio.\n\nNo. Not the dog.\n\nLove, Mom"
+const moms_letter = "Dear Ann,\n\n{sold}\n\nNo. Not the dog.\n\nLove, Mom"
 
 fn sample() -> Sources {
   var sources = Sources(), transcript = Transcript()
   for at, message in [
-    mail("Mom", 1, farm),
+    mail("Mom", 1, moms_letter),
     mail("Bob", 2, "Yes."),
     mail("Joe", 3, "Are you coming?", "Party"),
   ] {
@@ -53,7 +53,7 @@ test "a short quotation has to be from the same conversation and writer" {
 }
 
 test "answers that were typed into a quotation aren't taken for the letter's words" {
-  expect traced("Mom", "Re: News", farm.replace("Love,", "No.\n\nLove,")) == "0: 0 1 2 new 3"
+  expect traced("Mom", "Re: News", moms_letter.replace("Love,", "No.\n\nLove,")) == "0: 0 1 2 new 3"
   expect traced(
     "Joe",
     "Re: Party",
