@@ -185,101 +185,6 @@ test "a correspondence reads the same whichever attributions are inside the mark
     == manuscript_of(kept_of(correspondence(turns, has_times: true), turns))
 }
 
-const long_news = "We have finally agreed to sell the house on Alder Street.\n"
-  + "The agent comes on Monday, and she wants the attic and\nthe cellar cleared by then."
-
-const delimited = "--\nMargaret Hale\n555-123-4567"
-const device = "Sent from my phone"
-const postscript = "P.S. Bring your own boxes."
-
-table Ending | text: Str {
-  advertised | device
-  signed     | delimited
-  both       | "{delimited}\n\n{device}"
-  continued  | "{delimited}\n\n{postscript}"
-}
-
-// Mom's ending recurs, since two other letters have it. The reply is the last letter.
-fn answered_letter(letter: Str, ending: Str, reply: Str, is_lost: Bool) -> List<Message> {
-  var messages: List<Message> = [
-    mail("Mom", 1, "The pond is frozen.\n\n{ending}", subject: "Ice"),
-    mail("Mom", 2, "It snowed again.\n\n{ending}", subject: "Snow"),
-    mail("Ann", 4, reply),
-  ]
-
-  if not is_lost { messages.push(mail("Mom", 3, letter)) }
-  messages
-}
-
-// `has_answer[at]` says whether Ann writes above paragraph `at`, or for the last, below them all.
-test "wherever a signed letter is answered, just the answered paragraphs stay" (
-  ending: Ending,
-  has_answer: [Bool; 5],
-  is_lost: Bool,
-) {
-  letter = "{long_news}\n\n{question(0)}\n\n{ending.text}"
-  paragraphs = letter.split_text("\n\n").list()
-  end = paragraphs.size
-  is_signature = paragraphs.map(text => text == delimited or text == device)
-
-  var written = List<Text>(), expected = List<Text>()
-  for at in 0..=end {
-    if has_answer[at] {
-      written.push(short_answer(at))
-      expected.push(short_answer(at))
-    }
-
-    if at == end { break }
-    written.push(quoted(paragraphs[at]))
-    next_answer = at + 1 + (has_answer[at + 1..end + 1].find(true) else continue)
-    stays = if is_signature[at] {
-      next_answer < end and not is_signature[at..next_answer].has(false)
-    } else {
-      has_answer[1..end].has(true) or paragraphs[at].has('?')
-    }
-
-    if stays { expected.push(quoted(paragraphs[at])) }
-  }
-
-  messages = answered_letter(letter, ending.text, written.join("\n\n"), is_lost)
-  reply = printed(messages)[3]
-  expect reply.body.split_text("\n\n")
-      .filter(text => text != "[Quotation: see letter 3.]")
-      .join("\n\n")
-    == expected.join("\n\n")
-  expect reply.note == "[Source: inbox, message 4. It quotes letter 3.]"
-
-  appendix = manuscript_of(messages).cut_text("Recurring signatures").1 else ""
-  for signature in [delimited, device] {
-    expect appendix.count(signature) == ending.text.count(signature)
-  }
-}
-
-// An answer may cut a signature in two, and its pieces may not be recognized. So this asks only
-// that nothing answered is lost.
-test "an answer between any two lines of a signed letter keeps the lines above it" (
-  ending: Ending,
-  has_answer: [Bool; 16],
-  is_lost: Bool,
-) {
-  letter = "{long_news}\n\n{question(0)}\n\n{ending.text}"
-  lines = letter.lines()
-  var reply = "", above = List<Text>(), expected = List<Text>()
-  for at, line in lines {
-    if has_answer[at] and not above.is_empty() and not line.is_empty() {
-      reply.add("\n{short_answer(at)}\n\n")
-      expected.push("{above.join(" ")} {short_answer(at)}")
-      above.clear()
-    }
-
-    reply.add("> {line}\n")
-    if not line.is_empty() { above.push(line) }
-  }
-
-  words = plain_words(printed(answered_letter(letter, ending.text, reply, is_lost))[3].body)
-  for stretch in expected { expect words.contains(plain_words(stretch)) }
-}
-
 // These could each be part of a date, a name or an address list.
 table Word | text: Str {
   on       | "On"

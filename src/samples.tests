@@ -71,6 +71,9 @@ pub fn farm_letter() -> Message {
   Message { ..mail("Mom", 3, farm), sender: margaret, id: "<1@x>" }
 }
 
+pub const packing = "Tell me which weekend you can come and help us pack the china."
+pub const iphone = "Sent from my iPhone"
+
 // Sentences for generated mail, which are told apart by their numbers.
 pub fn question(number: Int) -> Text {
   "Did you see crow{number} sit on fence{number} by the barn{number} at dusk?"

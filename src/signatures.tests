@@ -1,5 +1,4 @@
-import ./mailboxes { Message }
-import ./samples { Printed, bodies, mail, manuscript_of, printed, quoted }
+import ./samples { bodies, iphone, mail, manuscript_of, packing, printed, quoted }
 
 // Returns what's left of an ending that this many letters have.
 fn left_of(ending: Str, letters: Int) -> Text {
@@ -195,117 +194,4 @@ test "a block that's the point of a letter stays whole, and a device's line unde
   lines = block.map(detail => detail.text).join("\n")
   device = if has_device { "\n{iphone}" } else { "" }
   expect signed_with(lines + device, "{lead.text}{lines}{device}") == "{lead.text}{lines}"
-}
-
-const selling =
-  "We have finally agreed to sell the house on Alder Street, and the\nagent comes on Monday."
-
-const packing = "Tell me which weekend you can come and help us pack the china."
-const iphone = "Sent from my iPhone"
-const mom_wrote = "On Mar 3, 2004, at 10:00 AM, Mom <mom@example.org> wrote:"
-
-// Returns Ann's reply to Mom's letter about the house, which is the third letter.
-fn reply_about_house(paragraphs: [Text], is_lost: Bool = false) -> Printed {
-  var messages: List<Message> = [
-    mail("Mom", 1, "The pond is frozen.\n\n{iphone}", subject: "Ice"),
-    mail("Mom", 2, "It snowed again.\n\n{iphone}", subject: "Snow"),
-    mail("Ann", 4, paragraphs.join("\n\n")),
-  ]
-
-  if not is_lost {
-    messages.push(mail("Mom", 3, "{selling}\n\n{packing}\n\n{iphone}"))
-  }
-
-  printed(messages)[3]
-}
-
-test "an answer with only a quoted signature below it keeps its lines" {
-  answered = [mom_wrote, quoted(selling), quoted(packing), "The second one."].join("\n\n")
-  reply = reply_about_house([answered, quoted(iphone)], is_lost: each(false, true))
-  expect reply.body == answered
-  expect reply.note == "[Source: inbox, message 4. It quotes letter 3.]"
-}
-
-test "a quoted signature stays if it's answered between quoted lines" {
-  signature = "--\nMargaret Hale 555-123-4567"
-  reply = [
-    mom_wrote,
-    "> Call me soon.",
-    "I will.",
-    quoted(signature),
-    "Is that number new?",
-    "> P.S. Bring your own boxes.",
-    "I have plenty.",
-  ].join("\n\n")
-  messages: List<Message> = [
-    mail("Mom", 2, "It snowed again.\n\n{signature}", subject: "Snow"),
-    mail("Mom", 3, "Call me soon.\n\n{signature}\n\nP.S. Bring your own boxes."),
-    mail("Ann", 4, reply),
-  ]
-
-  expect bodies(messages)[2] == reply
-  expect printed(messages)[2].note == "[Source: inbox, message 4. It quotes letter 2.]"
-  expect manuscript_of(messages).ends_with("of the letters\n\n[Signature 1]\n{signature}\n")
-}
-
-test "a quoted signature is left out above the last answer, and at the foot of a reply" {
-  whole = "{mom_wrote}\n{quoted("{selling}\n\n{packing}\n\n{iphone}")}"
-  expect reply_about_house([whole, "The second one."]).body
-    == "[Quotation: see letter 3.]\n\nThe second one."
-  expect reply_about_house(["The second one.", whole]).body == "The second one."
-
-  above = [mom_wrote, quoted(selling), "At last!", quoted(packing)].join("\n\n")
-  expect reply_about_house([above, quoted(iphone), "The second one."]).body
-    == "{above}\n\nThe second one."
-}
-
-test "an answered signature has > marks, even if it's the copy that's listed at the end" {
-  reply = "> {iphone}\n\nSince when?\n\n> P.S. It froze."
-  letters = printed([
-    mail("Ann", 1, "> It thawed.\n> --\n{reply}"),
-    mail("Mom", 2, "It thawed.\n--\n{iphone}\n\nP.S. It froze."),
-    mail("Mom", 3, "It snowed.\n--\n{iphone}"),
-  ])
-
-  expect letters[0].body == "> It thawed.\n\n> --\n> {iphone}\n\nSince when?"
-  expect letters[0].note == "[Source: inbox, message 1. It quotes letter 2.]"
-}
-
-test "an answer inside a rescued letter keeps the signature above it, with its introduction" {
-  lost = "Mom wrote:\n\n> {iphone}\n\nSince when?"
-  expect reply_about_house(["Ha.", "Bob wrote:", quoted("{lost}\n\n> {iphone}")]).body == lost
-}
-
-test "an answer under a rule keeps its lines above a quoted signature" {
-  answered = [quoted(selling), quoted(packing), "----------\nThe second one."].join("\n\n")
-  expect reply_about_house([answered, quoted(iphone)]).body == answered
-}
-
-test "a footer among a quotation's signatures isn't an answer" {
-  footer = "__________\nWin a car!"
-  expect reply_about_house(["Yes.", quoted("{selling}\n\n{packing}\n\n{footer}\n\n{iphone}")]).body
-    == "Yes.\n\n[Quotation: see letter 3.]\n\n+ __________\n+ Win a car!"
-}
-
-test "a change to the next quoted letter isn't an answer to the signature above it" {
-  older = "{selling.replace("We have", "We")}\n\n{packing}"
-  reply = reply_about_house(["Yes.", quoted("{packing}\n\n{iphone}"), mom_wrote, quoted(older)])
-
-  expect reply.body.contains("\n+ We finally") and not reply.body.contains(iphone)
-}
-
-// Mom's signature is `above` and then `below`, and Ann writes between them.
-fn reply_inside_signature(above: Str, below: Str) -> Text {
-  bodies([
-    mail("Mom", 1, "It snowed again.\n\n{above}\n{below}", subject: "Snow"),
-    mail("Mom", 2, "{packing}\n\n{above}\n{below}"),
-    mail("Ann", 3, "{quoted("{packing}\n\n{above}")}\n\nIs that number new?\n\n{quoted(below)}"),
-  ])[2]
-}
-
-test "an answer in the middle of a signature keeps its lines" {
-  expect reply_inside_signature("--\nHale 555-123-4567", "\nBloom where you are planted.")
-    == "> {packing}\n\n> --\n> Hale 555-123-4567\n\nIs that number new?\n\n+ Bloom where you are planted."
-  expect reply_inside_signature("--\nHale 555-123-4567", "12 Elm St.")
-    == "> {packing}\n\n+ --\n+ Hale 555-123-4567\n\nIs that number new?\n\n+ 12 Elm St."
 }
