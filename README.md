@@ -228,7 +228,7 @@ These hold for any run that finishes. src/rules.stet has the exact terms of thos
   headers, and test/date_headers.py runs some 12,000 whole and partial ones through the real Python.
 - That what's moved as a signature really recurs.
 - Finding the letter that's quoted, deciding what to rescue, putting letters in order, and the letter
-  and signature numbers in notes. src/main.tests checks generated correspondences, and
+  and signature numbers in notes. src/correspondences.tests checks generated correspondences, and
   test/twenty_years.py checks ten thousand letters.
 - That an answer in any copy of a lost letter is rescued under its lines. src/copies.tests generates
   sets of copies. The proofs cover only the copies that were chosen for rescue.

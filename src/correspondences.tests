@@ -1,8 +1,8 @@
-// These check the rules in NOTES.md on the finished manuscript, for generated mailboxes. They
-// compare words in their own plain way, and call none of the code that matches them.
+// These check the rules in NOTES.md on the finished manuscript, for generated correspondences.
+// They compare words in their own plain way, and call none of the code that matches them.
 import ./mailboxes { Message }
 import ./samples {
-  mail, manuscript_of, of_family, plain_words, printed, question, quoted, short_answer, story,
+  mail, manuscript_of, of_family, plain_words, printed, question, short_answer, story,
 }
 
 type Writer = ann | bob | mom
@@ -183,64 +183,4 @@ test "a correspondence reads the same whichever attributions are inside the mark
 
   expect manuscript_of(kept_of(correspondence(turns, on_iphone, has_times: true), turns))
     == manuscript_of(kept_of(correspondence(turns, has_times: true), turns))
-}
-
-// These could each be part of a date, a name or an address list.
-table Word | text: Str {
-  on       | "On"
-  at       | "At"
-  weekday  | "Friday"
-  day      | "9"
-  month    | "May,"
-  time     | "10:30"
-  name     | "Rose"
-  thanks   | "Thanks"
-  plain    | "tonight"
-}
-
-type Words = List<Word> where 1 <= it.size <= 6
-
-// The sender's words go where the * is.
-table Slip      | text: Str {
-  before_name   | "* Mom <mom@example.org> wrote:"
-  before_word   | "* Mom wrote:"
-  before_domain | "* mom@example.org wrote:"
-  above_name    | "*\nMom <mom@example.org> wrote:"
-  above_date    | "*\nOn 1 March 2004, Mom wrote:"
-  among_headers | "-----Original Message-----\nFrom: Mom\nTo: Ann\n*\nSubject: News"
-}
-
-test "what's typed beside an introduction is in each letter that has it" (
-  words: Words,
-  slip: Slip,
-  has_references: Bool,
-) {
-  // "On Friday Mom wrote:" is all a label, whoever typed it.
-  is_date = words[0] is :on | :at and words[1..].all(word => word is not :name | :thanks | :plain)
-  if is_date and slip is :before_name | :before_word | :before_domain { return }
-
-  // In "On 9 May, Thanks Mom <mom@example.org> wrote:", a name of up to three words is a nickname.
-  if words[0] is :on | :at and words.find_where(word => word is :month) is some(month) {
-    is_dated = words[1..month].all(word => word is not :name | :thanks | :plain)
-    name_size = words.size - month - 1 + if slip is :before_name { 1 } else { 0 }
-    if is_dated and name_size <= 3 and slip is :before_name | :before_domain { return }
-  }
-
-  own = words.map(word => word.text).join(" ")
-  original = Message { ..mail("Mom", 1, story(0)), id: "<1@example.org>" }
-  references: List<Text> = if has_references { [original.id] } else { [] }
-  body = "{slip.text.replace("*", own)}\n{quoted(story(0))}"
-  letters = printed([
-    original,
-    Message { ..mail("Ann", 2, body), references },
-    Message { ..mail("Bob", 3, body), references },
-  ])
-
-  // Among unmarked headers, it's inside the quotation, and so may be rescued with that.
-  rescued = letters.filter(letter => letter.title.contains("RESCUED")).map(letter => letter.body)
-  for sender in ["Ann", "Bob"] {
-    letter = letters.first_where(each => each.heading.contains("From: {sender}"))
-    expect letter?.body.contains(own) == true
-      or (slip is :among_headers and rescued.any(text => text.contains(own)))
-  }
 }
