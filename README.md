@@ -238,7 +238,7 @@ These hold for any run that finishes. src/rules.stet has the exact terms of thos
 - Finding addresses, listing people, reading a family list, putting its names in headings, and which
   letters `--family` and `--years` choose (testdata/manuscripts has whole examples).
 - That choosing, by any of the three options, changes nothing in a letter's text but letter numbers.
-  src/jumbles.tests compares generated choices with the full manuscript.
+  src/choosing.tests compares generated choices with the full manuscript.
 - That the background has every letter that's quoted, the lines above a lost letter's answers, and
   nothing more, and that no other signatures are listed.
 - That `--out` does write new files, earlier manuscripts, devices and pipes (test/saving.py).
