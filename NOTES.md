@@ -76,9 +76,11 @@ These are the ones that SPEC.md and README.md don't give.
 - A quotation is marked by `>`, by HTML's blockquote, by AOL's brackets, or by a mail program's English
   introduction, under which unmarked lines run to the end of the message. Anything else is the sender's
   own writing, as is a blockquote whose left border is turned off.
-- AOL's introduction makes brackets count in its own letter and in those that it quotes, but not in a
-  letter that quotes it. One line may open or close several pairs. A line with fewer `>` marks than the
-  one with the `<<` is an answer, and doesn't close the pair unless it could be overflow from above.
+- AOL's brackets run from a line that begins with `<<` and a space to the matching one that ends with a
+  space and `>>`, and one line may open or close several. They count below AOL's introduction, in its
+  own letter and those that it quotes. Any others, such as `<<hugs>>`, are ordinary text. A line with
+  fewer `>` marks than the one with the `<<` is an answer, and doesn't close the pair unless it could be
+  overflow from above.
 - If a line ends with three or more `<`, and at least that many `>` stand together just before its
   words, the last that many are writing, as in ">>> BRING A DISH <<<". Any others are marks.
 - A line that lost its `>` in rewrapping rejoins its quotation if the original shows that it
@@ -115,7 +117,7 @@ These are the ones that SPEC.md and README.md don't give.
 - A lost letter is rescued from its fullest copy: the one with the most words of its own, and then with
   the most answers under their lines. A shorter copy is rescued too if it would keep lines above an
   answer, not counting `+` paragraphs, and no rescued copy keeps them in the stretch above that answer.
-  Of rescued copies with the same day, or none, the fuller is printed first.
+  Copies are never merged, and of those with the same day, or none, the fuller is printed first.
 - The fullest copy brings in all its shorter rescued copies as background, whoever's message they're
   from. Any other copy brings in those that keep lines above one of its answers, where it doesn't print
   them itself. If the two were rescued as different letters, that takes an answer of eight words or more.

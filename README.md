@@ -1,27 +1,58 @@
 # Family Letters Untangled
 
-Turns years of family email into a dated manuscript in plain text, with a source note under each
-letter. Repeated quotations and recurring signatures are taken out, inline answers keep their
-questions, and letters that survive only inside someone's reply are rescued.
+This program turns years of family email into a dated manuscript in plain text, for someone who wants
+to read it as letters or draw on it for a memoir. It takes out repeated quotations and recurring
+signatures, but an answer that was written between quoted lines keeps its question. A *lost* letter,
+which survives only inside someone's reply, is rescued and printed by itself. A note under each letter
+says where it was found.
 
 ## Running it
 
-Building needs Python 3.11 or later and a C compiler.
+To build it you need Stet, Python 3.11 or later and a C compiler. These commands build it and print
+the manuscript of three sample messages:
 
     stet build
     tmp/main example/family.mbox
-    tmp/main example/family.mbox --out tmp/letters.txt
+
+Here is the second of its four letters. Ann's answers have kept their questions, and the rest of what
+she quoted is gone:
+
+    Letter 2: Thursday, 4 March 2004
+    From: Ann Hale <ann@example.org>
+    To: Margaret Hale <margaret@example.org>
+    Subject: Re: The old house
+
+    On Wed, Mar 3, 2004 at 4:12 PM, Margaret Hale <margaret@example.org>
+    wrote:
+
+    > Do you want the piano? It has not been tuned
+    > since you left.
+
+    Yes, please, if Bob will lend us the truck.
+
+    > And whatever became of Grandma's blue platter?
+
+    Ask Bob. He knows what he did.
+
+    [Source: example/family.mbox, message 2. Message-ID:
+    <house-2@example.org>. It quotes letter 1.]
+
+For your own mail, name as many mailboxes as you like, such as an inbox and its sent mail. Each is an
+mbox file or a Maildir folder, and can't be piped in.
 
 **Close the mail program before a run.** If it compacts an mbox file that's being read, letters are
 lost or scrambled, usually with no warning.
 
-Keep the folder tmp/main.foreign beside the program. Name as many mailboxes as you like, such as an
-inbox and its sent mail. Each is an mbox file or a Maildir folder, and can't be piped in. The program
-exits with 1 if it can't read one or save the manuscript, and with 2 for a wrong command line. Ten
-thousand messages (66 MB of text) take about 12 seconds and 400 MB of memory.
+To save the manuscript, add `--out`:
 
-`--out` replaces an ordinary file only if it's empty or begins with "FAMILY LETTERS". So keep your
-own edits to a manuscript under another name.
+    tmp/main example/family.mbox --out tmp/letters.txt
+
+That replaces an ordinary file only if it's empty or begins with "FAMILY LETTERS". So keep your own
+edits to a manuscript under another name.
+
+If you move the program, keep the folder tmp/main.foreign beside it. It exits with 1 if it can't read a
+mailbox or save the manuscript, and with 2 for a wrong command line. Ten thousand messages (66 MB of
+text) take 5 to 12 seconds, depending on the computer, and about 400 MB of memory.
 
 ## Choosing the letters
 
@@ -64,6 +95,8 @@ Choosing has limits:
 - A letter that isn't chosen is still printed, as background, if a printed letter quotes it or relies
   on it for quoted words or the lines above an answer. That brings in whole letters, outsiders' too,
   and whole chains of replies. So read the background before you pass a manuscript on.
+- Choosing, here or by `--min-words`, can take minutes if thousands of lost letters share a footer, as
+  they may in work mail.
 
 ## Leaving out the one-line notes
 
@@ -98,153 +131,117 @@ NOTES.md has the finer rules.
 ## Where words can be left out, garbled, misplaced or misdated
 
 Mail doesn't always show who wrote what, and the program has known bugs. Before you quote someone in
-these cases, look at the message that the source note names. A number in parentheses is a bug in
-REVIEWS.md.
+these cases, look at the message that the source note names. The likeliest come first. An
+*introduction* is what a mail program puts above a quotation, such as "On ..., Mom wrote:" or Outlook's
+headers, and an *unmarked* quotation is one with no `>` marks.
 
-Words can be left out:
-- If two files in one Maildir folder have the same name, such as `cur/1` and `new/1`, only one is
-  read, with no warning. They're normally copies of one message.
-- A word or two typed into the name in "On 3 March 2004, Mom <mom@example.org> wrote:" passes for
-  part of a nickname, and goes with that line. So does a date that's typed before "Mom wrote:".
-- An answer that's typed into an unmarked quotation can be dropped, or pass for the quoted writer's,
-  if the quoted letter's own text has the same words (1). So can one of eight words or more that any
-  letter has, or one that's typed in place of someone else's same answer.
-- Nothing is read from an mbox file whose lines end in a carriage return alone (5).
-- A lost letter isn't rescued if it's taken for another with the same words (15). If it's nearly the
-  same, as a corrected one is, what differs is marked `+` in the reply.
-- `--family` can miss a recipient who's in a second To header, in a forward's wrapped To line (17), or
-  in a list with only spaces between its addresses. It also drops "(by way of Joe)" from a heading (24).
-- HTML loses its links' addresses, its lists' numbers and any emoji that are images. All of it is
-  dropped if there's a plain part, even one that only says "Your mail program does not support HTML".
+**Answers typed into quotations**
+- An answer in an unmarked quotation is printed as the quoted writer's if that letter is lost, and a
+  long one can be even if it isn't. It can be dropped, or pass for theirs, if their letter has the same
+  words, if it has eight or more that any letter has, or if it replaces someone else's same answer.
+- A reply above Mom's `>` lines is taken for hers if it's under "Original Message" headers, or under an
+  "On ..., Mom wrote:" that follows more than a greeting. If `>` lines come right under those headers,
+  the answers between them are taken for the sender's, though they may be Mom's.
+- A `+` can mark words that nobody typed in: a paragraph that only a lost letter's shorter copy has, a
+  piece of a signature or a changed paragraph under one, or a header such as "Organization:".
+- Short answers in lower case can be run into a lost letter's lines. A rewrapped word can pass for an
+  answer if the replier's clock was slow.
 
-Words can be garbled:
-- A letter isn't decoded if a space follows its encoding's name (7). An attachment's name can lose its
-  accents (11), and a mark of writing direction is printed as a replacement character.
-- HTML can run words and numbers together, so that one and a half is "11/2" (21). Struck-out words read
-  as if they stood.
-- A uuencoded photograph is printed as text.
-
-Words can be printed under the wrong name, or in the wrong letter:
-- A reply typed between "On ..., Mom wrote:" and her `>` lines is taken for Mom's, if more than a
-  greeting is above that line. So is one typed between "Original Message" headers and `>` lines.
-- If `>` lines come right under "Original Message" headers, the answers between them are taken for
-  the sender's, though they may belong to the quoted letter.
-- AOL's brackets make a quotation only below "In a message dated ... writes:", from a line that begins
-  with `<<` and a space to the matching one that ends with a space and `>>`. Any others are ordinary
-  text: `<<hugs>>`, one with no partner, or a pair with no such introduction above it. So a reply under
-  a quotation that's never closed is taken for the quoted writer's, and a pair with no introduction for
-  the sender's own.
-- Whatever is typed into a lost letter's copy that has no `>` marks is printed as part of that letter.
-- Words that run into a lost letter's introduction, like the "Thanks" in "Thanks Mom
-  <mom@example.org> wrote:", end up in the rescued letter's From line.
-- Copies of a lost letter aren't merged. A paragraph that only a shorter copy has is printed in the
-  reply that quotes it, marked `+`, unless that copy is rescued too.
-- In an mbox file, a quoted line that begins ">From ", with no space after the mark, passes for the
-  sender's own. So does a line quoted with ">>>" that happens to end in "<<<".
-- A piece of a quoted signature, or a changed paragraph under one, is marked `+` as if someone had
-  typed it there. So is an unusual quoted header, such as "Organization:".
-- A long answer that's typed into part of an unmarked copy can be rescued as the asker's letter (3).
-- An unmarked copy passes for the sender's own under Outlook's headers if their From line is wrapped
-  (6), or under a "Mom wrote:" with no date. So does an inline text attachment (20).
-- A sender's own words are rescued as someone else's if they're indented in some HTML (10), begin with
-  `>`, or follow a line such as "On June 6, 1944 at 6:30 AM, Grandpa wrote:".
-- A sign-off with no comma (8), or a postscript or news that recurs (19), can be moved to the signatures.
-- A rewrapped word can pass for an answer if the replier's clock was slow (23). Short answers in lower
-  case can be run into a lost letter's lines.
-- Of two letters that are pasted in a row, the first is said to quote the second.
+**Formatting, drafts and endings**
+- HTML loses its links' addresses, its lists' numbers and any emoji that are images. Struck-out words
+  read as if they stood, and words can run together, so that one and a half is "11/2". All of it is
+  dropped if there's a plain part, even "Your mail program does not support HTML".
 - Drafts, and messages that are marked as deleted, are printed like any other letter.
+- A sign-off with no comma, or a postscript or news that recurs, can be moved to the signatures.
 
-A letter can be misdated, or out of order:
-- Some introductions aren't understood, so a lost letter has no date or writer (6, 9, 22). Nor has one
-  whose fullest copy has no introduction.
-- An answer such as "On June 5, 1971", right above an introduction, becomes the quoted letter's date (16).
-- An uncertain date that isn't three numbers, such as "25 Dec 08", doesn't keep a lost letter from being
-  taken for a similar one of another year.
-- A mistyped year such as 2130 is believed. A message goes at the end if its Date has no time, or is
-  like 2004-03-13. A Date's "8:00 PM" is sorted as if it were the morning (25).
+**Who wrote it, and when**
+- A lost letter has no date or writer if its fullest copy's introduction is missing or isn't understood.
+- Someone else's words pass for the sender's if they're unmarked and follow a "Mom wrote:" with no date,
+  or Outlook's headers with a wrapped From line. So do an inline text attachment, a line that begins
+  ">From " in an mbox file, and a line quoted with ">>>" that ends in "<<<".
+- The sender's words are rescued as someone else's if they begin with `>`, are indented in some HTML, or
+  follow a line such as "On June 6, 1944 at 6:30 AM, Grandpa wrote:".
+- AOL's `<< quotation >>` passes for the sender's own unless it's below "In a message dated ... writes:".
+  If it's never closed, the reply under it is taken for the quoted writer's.
+- Words that are typed beside an introduction can join it. "Thanks Mom <mom@example.org> wrote:" makes a
+  lost letter from "Thanks Mom", and an answer such as "On June 5, 1971" just above one becomes the
+  letter's date. A word or two in the name, or a date before "Mom wrote:", can be left out with that line.
+- A lost letter isn't rescued if it's taken for another with the same words, or nearly the same, as a
+  corrected one has. What differs is marked `+` in the reply. An uncertain date such as "25 Dec 08"
+  doesn't prevent that, even if the other letter is from another year.
+- A message goes at the end if its Date has no time, or is like 2004-03-13. A Date's "8:00 PM" is sorted
+  as the morning, and a mistyped year such as 2130 is believed.
+- Of two letters that are pasted in a row, the first is said to quote the second.
+
+**Unusual mail**
+- `--family` can miss a recipient who's in a forward's wrapped To line, a second To header, or a list
+  with only spaces between its addresses. It also drops "(by way of Joe)" from a heading.
+- A uuencoded photograph is printed as text, and a letter isn't decoded if a space follows its encoding's
+  name. An attachment's name can lose its accents, and a mark of writing direction is printed as "�".
+- If two files in one Maildir folder have the same name, such as `cur/1` and `new/1`, only one is read.
+- Nothing is read from an mbox file whose lines end in a carriage return alone.
 
 ## How sure it is
 
 Python's mailbox and email modules read the mail, in a sandbox that can't write files or reach the
-network. Everything else is in Stet.
+network. Everything else is in Stet, whose compiler can prove that a rule holds for every input.
 
-**Proved**
+**What's proved**
 
-The proofs begin once the mail has been read and divided into paragraphs, each with its writer. That
-division is only tested, and it can be wrong. An answer that's mistaken for quoted text is treated as
-quoted text, so it can be left out, or printed under the wrong name. REVIEWS.md has examples.
-
-These hold for any run that finishes. src/rules.stet has the exact terms of those about letters.
-
-*Which letters are printed*
-- With no `--family`, `--years` or `--min-words`, every message that was read has a letter. So does
-  every quotation that the program decides to rescue.
-- With any of those, every letter that they choose is printed. Any other that's printed is labeled as
-  background, and a chosen one never is.
-- `--min-words N` chooses the rescued letters and those with at least N words, among the letters that
-  pass the other two options. It counts a letter's own writing and its `+` paragraphs, as printed.
-
-*What's in a letter*
+The proofs about letters begin once the mail has been divided into paragraphs, each with its writer. So
+they don't protect an answer that was mistaken for quoted text. In any run that finishes:
+- Every message that was read has a letter, and so does every quotation that the program decides to
+  rescue. If you choose letters, each chosen one is printed, and just the other printed ones are labeled
+  as background. `--min-words` counts a letter's own and `+` paragraphs as they're printed, and never
+  rejects a rescued letter.
 - A letter has all its own writing apart from signatures, word for word, once and in order. What it
-  quotes is marked, apart from introductions such as "Ann wrote:".
-- A quoted paragraph or a signature is left out only if the same words, in the same order, are
-  somewhere in this manuscript. That isn't proved of introductions.
+  quotes is marked, apart from introductions.
+- A quoted paragraph or a signature is left out only if the same words are in this manuscript.
 - An answer between quoted paragraphs or signatures keeps the one just above it. Back to the previous
-  answer or `+` paragraph, it also keeps all that's quoted from that letter and from the one that it
-  replies to, apart from signatures. That isn't proved of an answer that's itself marked `+`.
-- The finished text has every letter's number, label, paragraphs and notes, and every listed signature.
-
-*Labels, dates and sources*
-- A letter is labeled as rescued if it came from a quotation, and never otherwise.
-- A message's letter has a date only if that passed a check against its own Date header.
-- A rescued letter's date comes only from its introduction. The day, month and year have to stand
-  together there, and have one reading.
-- Every letter has a source note, with every place where its message, or the one quoting it, was found.
-
-*Saving*
-- The program saves only the file that `--out` names or links to, and only after the system has said
-  that it isn't any of the mailboxes being read, or inside one.
-- It replaces an ordinary file only if it found that file empty, or beginning with "FAMILY LETTERS".
-  Another program could still change the file between that look and the save. /dev/stdout and
+  answer or `+` paragraph, it keeps the rest of that letter's quoted writing too, and that of the letter
+  that it replies to. That isn't proved of an answer that's itself marked `+`.
+- A letter is labeled as rescued just if it came from a quotation. Its date then comes only from a day,
+  month and year that stand together in its introduction and have one reading. Any other letter's date
+  is checked against its own Date header on every run, and is dropped if it fails.
+- Every letter's note gives every place where its message was found, and every letter and listed
+  signature is in the finished text.
+- Only the file that `--out` names is saved, and only after the system has said that it isn't a mailbox
+  being read, or inside one. An ordinary file is replaced only if it was found to be empty or to begin
+  with "FAMILY LETTERS", though another program could change it after that look. /dev/stdout and
   /dev/stderr are written wherever the shell has sent them.
 
-**Only tested**
-- Finding every message in a mailbox, and decoding it. The scripts in test/ generate mbox files,
-  Maildirs, trees of MIME parts, flowed replies and blockquotes for the real Python.
-- Splitting text into words and numbers, counting a paragraph's words, and dividing text into
-  paragraphs.
-- Picking the date out of an introduction, and reading the names of months.
-- That an introduction is left out only if it says no more than a heading does, apart from a
-  nickname. The proofs would let any of them go, along with words that were mistaken for one.
-- Telling writing, quotations, introductions and signatures apart, and so whose a paragraph is and
-  which letter an introduction belongs to. src/jumbles.tests checks rules 1 to 6 of NOTES.md on
-  generated jumbles of lines, and counts every copy of a sender's own.
-- That AOL's brackets read as `>` marks do. src/brackets.tests generates nests of both.
-- That a typed answer isn't taken for someone else's with the same words, which the proofs would allow.
-  src/additions.tests generates conversations in which everyone says "Yes".
-- That a date such as 12/25/08 tells two letters apart. src/identity.tests compares that with a search
-  of five centuries.
-- That the check of a Date header accepts whole dates and no others. src/archive.tests generates
-  headers, and test/date_headers.py runs some 12,000 whole and partial ones through the real Python.
-- That what's moved as a signature really recurs.
-- Finding the letter that's quoted, deciding what to rescue, putting letters in order, and the letter
-  and signature numbers in notes. src/correspondences.tests checks generated correspondences, and
-  test/twenty_years.py checks ten thousand letters.
-- That an answer in any copy of a lost letter is rescued under its lines. src/copies.tests generates
-  sets of copies. The proofs cover only the copies that were chosen for rescue.
-- That a quotation with no answer is left out, and what stays above a reply's last answer. The choice
-  is proved in src/answers.stet, but not its effect on the finished letter.
-- Which quoted paragraphs are marked `+`, and reading the number after `--min-words`.
-- Finding addresses, listing people, reading a family list, putting its names in headings, and which
-  letters `--family` and `--years` choose (testdata/manuscripts has whole examples).
-- That choosing, by any of the three options, changes nothing in a letter's text but letter numbers.
-  src/choosing.tests compares generated choices with the full manuscript.
-- That the background has every letter that's quoted, the lines above a lost letter's answers, and
-  nothing more, and that no other signatures are listed.
-- That `--out` does write new files, earlier manuscripts, devices and pipes (test/saving.py).
-- Printing a heading's date and its From, To and Subject lines, printing and wrapping the lines of a
-  paragraph or a note, and the few calls that join the proved steps.
+**What's only tested**
 
-**Checked at run time**
-- Python proposes each message's date, and it's dropped unless the Date header spells it out.
-- The runtime denies a write to any file but the one that `--out` names.
+The rest is tested on examples and on generated mail, including ten thousand messages at once:
+- Finding and decoding every message, reading addresses, family lists and options, and `--people`.
+- Splitting and counting words, picking out dates, and checking a Date header correctly.
+- Telling writing, quotations, introductions, signatures and `+` paragraphs apart, and so whose each
+  paragraph is. That includes telling one person's "Yes" from another's.
+- Leaving out an introduction only if it says no more than a heading does, apart from a nickname.
+- Leaving out a quotation that has no answer, and what stays above a reply's last answer.
+- Finding the letter that's quoted, and deciding what to rescue, so that an answer in any copy of a lost
+  letter is printed under its lines.
+- Which letters `--family` and `--years` choose, that the background has all that it should and no
+  more, and that choosing changes nothing in a letter's text but letter numbers.
+- Ordering and numbering the letters, printing and wrapping their lines, and writing the file. The few
+  calls that join the proved steps are only tested too.
+
+## Working on it
+
+`stet prove --thorough` checks the proofs, and `stet test --thorough --scripts` runs all the tests.
+NOTES.md has the rules, and src/rules.stet states those about letters for the proofs. In src/, mail goes
+through these stages:
+
+| Stage | Where to start | What it uses |
+|-|-|-|
+| Read the messages | mailboxes.py, archive.stet | plain_text.py |
+| Find who wrote each paragraph | transcription.stet | transcript, layouts, introductions, signatures |
+| Match or rescue each quotation | edition.stet, matching.stet | sources, identity, copies |
+| Take out what's repeated | removal.stet | ledger, additions |
+| Choose and order the letters | letters.stet | choice, lengths, background, chronology |
+| Lay them out and print them | bodies.stet, manuscript.stet | selection, answers |
+
+A module's tests are beside it, and samples.tests has the helpers that they share. The files
+correspondences.tests, jumbles.tests, choosing.tests and quoted_signatures.tests check the rules on
+finished manuscripts. The scripts in test/ run the built program, and test/manuscripts.sh says how to
+add a whole manuscript as a case.
