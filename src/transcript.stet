@@ -1,7 +1,7 @@
 // Works out who is speaking in each paragraph of each message.
 import ./introductions { Introduction, Label }
 import ./layouts { Introduced, Layout, OpenVoice }
-import ./lines { Line, is_divider, compared_word_count, words_of }
+import ./lines { Line, is_divider, words_of }
 
 // A message's own writer, or one letter that's quoted in it. Voices are numbered as they begin, so
 // the ones that are quoted inside a voice come straight after it.

@@ -15,13 +15,11 @@ pub type Writer {
 // Both writers are cut alike, so they still match. A semicolon or a tab ends an address only there.
 const part_ends = ascii_set(" <>[]():\"',")
 
-// A nickname's limit is in words as they're written, so there "O'Hara" is one word and not two
-// parts.
+// A nickname's limit needs a coarser split, in which "O'Hara" is one word, as it's written.
 const word_ends = ascii_set(" \t<>[]")
 const most_nickname_words = 3
 
-// Unless something sets the name off, it may begin with someone's own words, and so isn't a
-// nickname.
+// A name that isn't set off may begin with someone's own words, so it can't pass for a nickname.
 pub fn Writer.new(text: Str, is_set_off: Bool = false) -> Writer {
   folded = unicode.lower(text)
   parts = split(folded, part_ends)
